@@ -1,0 +1,39 @@
+import unicode
+
+test "Japanese text may break between any two ordinary characters" {
+  expect fault_between(each('安', 'の', '。', '」', 'ー', 'A'), each('全', 'ネ', '「'), false)
+    == :no_fault
+}
+
+test "closing punctuation may not start a line, even after a space" {
+  before = each('安', 'A', '「')
+  is_spaced = each(false, true)
+  for c in "、。，．！？）」』】｡､｣,.)!?".chars {
+    expect fault_between(before, c, is_spaced) == :strands_closing
+  }
+}
+
+test "small kana, long vowels and units may not start a line" {
+  for c in "っゃョヶｯーｰ々・…～℃％".chars {
+    expect fault_between('安', c, false) == :strands_character
+  }
+}
+
+test "opening brackets and prefixes may not end a line" {
+  for c in "「『（【｢(￥№±※".chars { expect fault_between(c, '安', false) == :strands_character }
+}
+
+test "a word is only divided where it has no space" {
+  (before, after) = each(('O', 'K'), ('.', '5'), ('：', '３'), ('φ', '8'), ('―', '―'))
+  expect fault_between(before, after, false) == :divides_word
+  expect fault_between(before, after, true) == :no_fault
+}
+
+test "the table has every ASCII, CJK and full-width bracket that Unicode lists" {
+  (first, last) = each((0x20, 0x7e), (0x3000, 0x30ff), (0xff00, 0xffef))
+  for code in first..=last {
+    c = Char.of(u32(code)) else panic("these blocks have no surrogates")
+    if unicode.category(c) == :close_punctuation { expect class_of(c) == :closing }
+    if unicode.category(c) == :open_punctuation { expect class_of(c) == :non_ender }
+  }
+}
