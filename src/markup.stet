@@ -1,0 +1,90 @@
+// Reads a notice's marks. None of them is left in the text, so they can't take up columns.
+import unicode
+import ./pieces { Span }
+
+// One line of the source.
+pub data Paragraph { line_number: Int, spans: List<Span> }
+
+pub data Mistake { line_number: Int, problem: Problem }
+
+pub table Problem   | message: Str {
+  not_utf8          | "the text isn't UTF-8"
+  control_character | "there's a control character"
+  unclosed_part     | "a part number has no closing brace"
+  unopened_part     | "a closing brace has no part number before it"
+  nested_part       | "a part number begins inside another"
+  empty_part        | "a part number is empty"
+}
+
+type Mark = open_part | close_part | escape
+
+// A Japanese keyboard types the full-width forms, so they're marks too.
+table mark_of(c: Char) -> Mark? {
+  '{' or '\u{ff5b}' => :open_part
+  '}' or '\u{ff5d}' => :close_part
+  '\\'              => :escape
+  else              => none
+}
+
+pub fn parse(source: [u8]) -> List<Paragraph> {
+  var paragraphs = List<Paragraph>()
+  for line in (source.strip_prefix("\u{feff}") else source).split('\n') {
+    line_number = paragraphs.size + 1
+    paragraph = parse_line(decode(line), line_number) catch problem {
+      fail Mistake { line_number, problem }
+    }
+
+    paragraphs.push(paragraph)
+  }
+
+  paragraphs
+}
+
+// Control characters are refused because they could move the cursor anywhere.
+fn decode(line: [u8]) -> Text {
+  raw = line.utf8() else fail Problem.not_utf8
+  text = raw.trim_suffix("\r").replace("\t", " ")
+  if text.chars.any(c => c.is_unsafe_to_print()) { fail Problem.control_character }
+
+  text
+}
+
+fn parse_line(line: Str, line_number: Int) -> Paragraph {
+  Paragraph { line_number, spans: parse_spans(line) }
+}
+
+fn parse_spans(text: Str) -> List<Span> {
+  chars = text.char_list()
+  var spans = List<Span>(), span = Span { text: "" }, at = 0
+  while at < chars.size {
+    match mark_of(chars[at]) {
+      some(:open_part) => {
+        if span.is_part_number { fail Problem.nested_part }
+        if not span.text.is_empty() { spans.push(span) }
+        span = Span { text: "", is_part_number: true }
+      }
+      some(:close_part) => {
+        if not span.is_part_number { fail Problem.unopened_part }
+        number = unicode.trim(span.text)
+        if number.is_empty() { fail Problem.empty_part }
+        spans.push(Span { text: number, is_part_number: true })
+        span = Span { text: "" }
+      }
+      // Any other backslash is text, since Japanese terminals draw it as the yen sign.
+      some(:escape) if chars.get(at + 1) is some(next) and can_escape(next) => {
+        at += 1
+        span.text.push_char(chars[at])
+      }
+      else => span.text.push_char(chars[at])
+    }
+
+    at += 1
+  }
+
+  if span.is_part_number { fail Problem.unclosed_part }
+  if not span.text.is_empty() { spans.push(span) }
+
+  spans
+}
+
+fn can_escape(c: Char) -> Bool { mark_of(c) is not none }

@@ -1,0 +1,31 @@
+fn plain(text: Str) -> Span { Span { text } }
+fn part_number(text: Str) -> Span { Span { text, is_part_number: true } }
+
+test "braces of either width mark a part number" {
+  source = each(`部品{AB-1 X}を`, `部品{ AB-1 X }を`, "部品\u{ff5b}AB-1 X\u{ff5d}を")
+  expect parse(source)[0].spans == [plain("部品"), part_number("AB-1 X"), plain("を")]
+}
+
+test "a backslash escapes a mark, and is otherwise text" {
+  expect parse(`\{a\} \500 \\{b\}}\`)[0].spans
+    == [plain(`{a} \500 \`), part_number(`b}`), plain(`\`)]
+}
+
+test "a file from Windows is read, and a tab is a space" {
+  expect parse("\u{feff}甲\t乙\r\n\r\n丙")
+      .map(paragraph => paragraph.spans.map(span => span.text).join(""))
+    == ["甲 乙", "", "丙"]
+}
+
+test "a mistake is reported with its line" {
+  expect parse("甲\n\{A\n}") fails Mistake { line_number: 2, problem: :unclosed_part }
+  expect parse(`A}`) fails Mistake { line_number: 1, problem: :unopened_part }
+  expect parse(`{A{B}}`) fails Mistake { line_number: 1, problem: :nested_part }
+  expect parse(`{ }`) fails Mistake { line_number: 1, problem: :empty_part }
+  expect parse(['\n', 0x88, 0xc0]) fails Mistake { line_number: 2, problem: :not_utf8 }
+}
+
+test "control characters never reach the terminal" {
+  source = each("\u{1b}[2J", "a\rb", "\u{9b}H", "\u{202e}", "\u{2028}")
+  expect parse(source) fails Mistake { line_number: 1, problem: :control_character }
+}
