@@ -1,24 +1,46 @@
 // Lays out a whole notice for one terminal.
 import ./markup { Paragraph }
+import ./paging { Row }
 import ./pieces
 import ./widths { Ambiguous }
 import ./wrap { Room }
 
 // A terminal reports its size in 16 bits.
 pub type Width = Int where 1 <= it <= 65_535
+pub type Height = Int where 2 <= it <= 65_535
 
-// The margin is part of the width.
-pub data Display { width: Width, margin: u16, ambiguous: Ambiguous }
+// The margin is part of the width, and the row with the screen's number is part of the height.
+pub data Display { width: Width, height: Height, margin: u16, ambiguous: Ambiguous }
 
-pub data Row { text: Text }
+pub type Screen = List<Row>
 
-pub type Misfit = text(line_number: Int, text: Text, room: Int)
+pub type Misfit = text(line_number: Int, text: Text, room: Int) | screen_number(Text)
 
-pub fn lay_out(paragraphs: [Paragraph], display: Display) -> List<Row> {
+pub fn lay_out(paragraphs: [Paragraph], display: Display) -> List<Screen> {
   var rows = List<Row>()
   for paragraph in paragraphs { rows.append(paragraph_rows(paragraph, display)) }
 
-  rows
+  capacity = display.height - 1
+  pages = paging.paginate(rows, capacity)
+
+  var screens = List<Screen>()
+  for at, page in pages {
+    var screen = copy rows[page.start..page.end]
+    screen.grow_to(capacity, Row { text: "" })
+    screen.push(footer(at + 1, pages.size, display))
+    screens.push(screen)
+  }
+
+  screens
+}
+
+// It's centered, since some terminals scroll when their bottom right corner is written to.
+fn footer(number: Int, total: Int, display: Display) -> Row {
+  text = "{number}/{total}"
+  spare = display.width - widths.text_width(text, display.ambiguous)
+  if spare < 0 { fail Misfit.screen_number(text) }
+
+  Row { text: " ".repeat(spare / 2) + text }
 }
 
 fn paragraph_rows(paragraph: Paragraph, display: Display) -> List<Row> {

@@ -6,16 +6,21 @@ import ./layout { Display, Misfit }
 import ./markup { Mistake }
 import ./widths { Ambiguous }
 
-// Lays out a marked-up Japanese notice for a fixed-width terminal.
+// Lays out a marked-up Japanese notice as numbered screens for a fixed-width terminal.
 data Options {
   file: cli.FileOrDash?,  // the notice, in UTF-8 (default: standard input)
   width: layout.Width = 80,  // the terminal's columns, including the margin
+  height: layout.Height = 24,  // the terminal's rows, including the one for the screen's number
   margin: u16 = 2,  // columns reserved for hanging punctuation, or 0 to always push text down
   ambiguous: Ambiguous = :wide,  // how the terminal draws characters such as ※ and ①
 } where margin < width, "--margin must be less than --width"
 
 Options is cli.Cli {
-  file as "FILE", width as "-w --width", margin as "-m --margin", ambiguous as "--ambiguous"
+  file as "FILE",
+  width as "-w --width",
+  height as "-H --height",
+  margin as "-m --margin",
+  ambiguous as "--ambiguous"
 }
 
 table Failure | exit_code: u8 {
@@ -34,14 +39,24 @@ fn explain(misfit: Misfit, ambiguous: Ambiguous) -> Text {
       needed = widths.text_width(text, ambiguous).with_noun("column", "columns")
       "line {line_number}: \"{text}\" needs {needed}, but a line has room for {room}"
     }
+    :screen_number(text) => "the screen number {text} is wider than the terminal"
   }
 }
+
+fn draw(screen: layout.Screen) -> Text { screen.map(row => row.text).join("\n") }
 
 // The whole notice is laid out first, so that one that's refused prints nothing.
 fn output_for(options: Options) -> Text {
   source = io.reader_or_stdin(options.file?.path()).read_all()
-  display = Display { width: options.width, margin: options.margin, ambiguous: options.ambiguous }
-  layout.lay_out(markup.parse(source), display).map(row => "{row.text}\n").join("")
+  display = Display {
+    width: options.width,
+    height: options.height,
+    margin: options.margin,
+    ambiguous: options.ambiguous,
+  }
+
+  screens = layout.lay_out(markup.parse(source), display)
+  screens.map(screen => "{draw(screen)}\n").join("")
 }
 
 fn main() -> u8 {

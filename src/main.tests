@@ -11,15 +11,24 @@ fn refusal(message: Str) -> CommandResult {
 
 test "the margin decides between hanging and pushing down" with scenarios {
   with_tool(() => {
-    expect run_command("notice -w 10") == CommandResult { stdout: "点検する。\n以上\n" }
-    expect run_command("notice -w 8 -m 0") == CommandResult { stdout: "点検す\nる。以上\n" }
+    expect run_command("notice -w 10 -H 3")
+      == CommandResult { stdout: "点検する。\n以上\n   1/1\n" }
+    expect run_command("notice -w 8 -H 3 -m 0")
+      == CommandResult { stdout: "点検す\nる。以上\n  1/1\n" }
   })
 }
 
 test "ambiguous characters are wide unless the user says otherwise" with scenarios {
   with_tool(() => {
-    expect run_command("-w 6", input: "○→×").stdout == "○→\n×\n"
-    expect run_command("- -w 6 --ambiguous narrow", input: "○→×").stdout == "○→×\n"
+    expect run_command("-w 6 -H 3", input: "○→×").stdout == "○→\n×\n 1/1\n"
+    expect run_command("- -w 6 -H 3 --ambiguous narrow", input: "○→×").stdout == "○→×\n\n 1/1\n"
+  })
+}
+
+test "every screen fills the terminal and ends with its number" with scenarios {
+  with_tool(() => {
+    expect run_command("-w 7 -H 3", input: "甲\n乙\n丙\n").stdout == "甲\n乙\n  1/2\n丙\n\n  2/2\n"
+    expect run_command("", input: " \n") == CommandResult {}
   })
 }
 
@@ -29,6 +38,8 @@ test "a notice that's refused prints nothing" with scenarios {
       == refusal("line 2: a part number has no closing brace")
     expect run_command("-w 8", input: "甲\n\{AB-1234}")
       == refusal(`line 2: "AB-1234" needs 7 columns, but a line has room for 6`)
+    expect run_command("-w 4 -H 2", input: "甲".repeat(10))
+      == refusal("the screen number 10/10 is wider than the terminal")
   })
 }
 
@@ -36,7 +47,7 @@ test "a wrong option or a missing file exits with 2" with scenarios {
   with_tool(() => {
     expect run_command("x")
       == CommandResult { exit_code: 2, stderr: "notices: \"x\": no such file or folder\n" }
-    for options in ["-w 0", "-w 4 -m 4", "-m -1", "--ambiguous both"] {
+    for options in ["-w 0", "-H 1", "-w 4 -m 4", "-m -1", "--ambiguous both"] {
       expect run_command("notice {options}").exit_code == 2
     }
   })

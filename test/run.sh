@@ -19,8 +19,8 @@ expect_text() {
 }
 
 printf '部品{AB-1234}。' > in
-printf '部品\nAB-1234。\n' > expected
-expect_exit 0 "$PROGRAM" in --width 10
+printf '部品\nAB-1234。\n   1/1\n' > expected
+expect_exit 0 "$PROGRAM" in --width 10 --height 3
 diff expected out
 
 expect_exit 2 "$PROGRAM" missing
