@@ -44,8 +44,9 @@ fn footer(number: Int, total: Int, display: Display) -> Row {
 }
 
 fn paragraph_rows(paragraph: Paragraph, display: Display) -> List<Row> {
+  warning_line = if paragraph.is_warning { some(paragraph.line_number) } else { none }
   cut = pieces.split(paragraph.spans)
-  if cut.is_empty() { return [Row { text: "" }] }
+  if cut.is_empty() { return [Row { text: "", warning_line }] }
 
   room = Room {
     text: display.width - display.margin,
@@ -62,7 +63,7 @@ fn paragraph_rows(paragraph: Paragraph, display: Display) -> List<Row> {
     text = wrap.line_text(cut, line)
 
     // A line is empty if it only held an indent that had to be dropped.
-    if not text.is_empty() { rows.push(Row { text }) }
+    if not text.is_empty() { rows.push(Row { text, warning_line }) }
   }
 
   rows

@@ -32,6 +32,13 @@ test "every screen fills the terminal and ends with its number" with scenarios {
   })
 }
 
+test "a warning moves to the next screen whole, and its mark takes no columns" with scenarios {
+  with_tool(() => {
+    expect run_command("-w 6 -H 3", input: "連絡\n! 火気厳禁").stdout
+      == "連絡\n\n 1/2\n火気\n厳禁\n 2/2\n"
+  })
+}
+
 test "a notice that's refused prints nothing" with scenarios {
   with_tool(() => {
     expect run_command("", input: "甲\n\{A")

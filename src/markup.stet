@@ -2,8 +2,8 @@
 import unicode
 import ./pieces { Span }
 
-// One line of the source.
-pub data Paragraph { line_number: Int, spans: List<Span> }
+// One line of the source. A warning is a run of paragraphs with `is_warning`.
+pub data Paragraph { line_number: Int, is_warning: Bool, spans: List<Span> }
 
 pub data Mistake { line_number: Int, problem: Problem }
 
@@ -16,10 +16,11 @@ pub table Problem   | message: Str {
   empty_part        | "a part number is empty"
 }
 
-type Mark = open_part | close_part | escape
+type Mark = warning | open_part | close_part | escape
 
 // A Japanese keyboard types the full-width forms, so they're marks too.
 table mark_of(c: Char) -> Mark? {
+  '!' or '！'       => :warning
   '{' or '\u{ff5b}' => :open_part
   '}' or '\u{ff5d}' => :close_part
   '\\'              => :escape
@@ -37,8 +38,24 @@ pub fn parse(source: [u8]) -> List<Paragraph> {
     paragraphs.push(paragraph)
   }
 
+  trim_warnings(edit paragraphs)
   paragraphs
 }
+
+// Blank lines at either end of a warning mustn't make it too long for a screen.
+fn trim_warnings(edit paragraphs: [Paragraph]) {
+  for at in 0..paragraphs.size {
+    is_first = at == 0 or not paragraphs[at - 1].is_warning
+    if is_first and paragraphs[at].is_blank() { paragraphs[at].is_warning = false }
+  }
+
+  for at in reverse 0..paragraphs.size {
+    is_last = at == paragraphs.size - 1 or not paragraphs[at + 1].is_warning
+    if is_last and paragraphs[at].is_blank() { paragraphs[at].is_warning = false }
+  }
+}
+
+fn Paragraph.is_blank(self) -> Bool { @spans.all(span => unicode.trim(span.text).is_empty()) }
 
 // Control characters are refused because they could move the cursor anywhere.
 fn decode(line: [u8]) -> Text {
@@ -50,8 +67,20 @@ fn decode(line: [u8]) -> Text {
 }
 
 fn parse_line(line: Str, line_number: Int) -> Paragraph {
-  Paragraph { line_number, spans: parse_spans(line) }
+  warning = warning_text(line)
+  Paragraph { line_number, is_warning: warning is not none, spans: parse_spans(warning else line) }
 }
+
+// What follows the warning mark and one optional space, or none if the line has no such mark.
+fn warning_text(line: Str) -> Str? {
+  (_, unindented) = split_spaces(line)
+  (marks, rest) = unicode.split_prefix_where(unindented, c => mark_of(c) is some(:warning))
+  if marks.is_empty() { return none }
+
+  rest.strip_prefix(" ") else rest.trim_prefix("\u{3000}")
+}
+
+fn split_spaces(text: Str) -> (Str, Str) { unicode.split_prefix_where(text, c => c.is_space()) }
 
 fn parse_spans(text: Str) -> List<Span> {
   chars = text.char_list()

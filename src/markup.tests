@@ -29,3 +29,17 @@ test "control characters never reach the terminal" {
   source = each("\u{1b}[2J", "a\rb", "\u{9b}H", "\u{202e}", "\u{2028}")
   expect parse(source) fails Mistake { line_number: 1, problem: :control_character }
 }
+
+test "an exclamation mark of either width begins a warning's line" {
+  source = each("!高温！", "! 高温！", "！\u{3000}高温！", "  !! 高温！")
+  expect parse(source) == [Paragraph { line_number: 1, is_warning: true, spans: [plain("高温！")] }]
+}
+
+test "an escaped exclamation mark is text" {
+  expect parse(`\!A`) == [Paragraph { line_number: 1, is_warning: false, spans: [plain("!A")] }]
+}
+
+test "a blank line only counts inside a warning" {
+  expect parse("!\n!\n!甲\n!\n!乙\n!  \n丙").map(paragraph => paragraph.is_warning)
+    == [false, false, true, true, true, false, false]
+}

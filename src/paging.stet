@@ -1,10 +1,30 @@
 // Chooses where screens end.
 
-// A blank row has no text.
-pub data Row { text: Text }
+pub data Row {
+  text: Text,                 // Empty if the row is blank.
+  warning_line: Int? = none,  // The line of the source that it's from, if that's in a warning.
+}
+
+pub fn Row.is_warning(self) -> Bool { @warning_line is not none }
 
 // A screen shows rows[start..end].
 pub data Page { start: Size, end: Size }
+
+pub spec fn is_whole_warning(rows: [Row], start: Int, end: Int) -> Bool {
+  0 <= start < end <= rows.size
+    and (every at in start..end { rows[at].is_warning() })
+    and (start == 0 or not rows[start - 1].is_warning())
+    and (end == rows.size or not rows[end].is_warning())
+}
+
+// Whether ending a screen before rows[at] would divide a warning that fits on one.
+pub spec fn divides_short_warning(rows: [Row], at: Int, capacity: Int) -> Bool {
+  any start in 0..at {
+    any end in at + 1..=rows.size {
+      is_whole_warning(rows, start, end) and end - start <= capacity
+    }
+  }
+}
 
 pub fn paginate(rows: [Row], capacity: Size) -> List<Page> {
   require capacity >= 1
@@ -12,6 +32,8 @@ pub fn paginate(rows: [Row], capacity: Size) -> List<Page> {
   claim every page in result {
     page.start < page.end <= min(page.start + capacity, rows.size)
   }
+
+  claim every page in result { not divides_short_warning(rows, page.end, capacity) }
 
   // Every row with text is on exactly one screen, in order.
   claim every at in 1..result.size { result[at - 1].end <= result[at].start }
@@ -24,11 +46,46 @@ pub fn paginate(rows: [Row], capacity: Size) -> List<Page> {
     if rows[start].text.is_empty() {
       start += 1
     } else {
-      end = min(start + capacity, rows.size)
+      end = page_end(rows, start, capacity)
       pages.push(Page { start, end })
       start = end
     }
   }
 
   pages
+}
+
+// Ends the screen as late as it can among the places that divide least.
+fn page_end(rows: [Row], start: Size, capacity: Size) -> Size {
+  require start < rows.size and capacity >= 1
+  claim start < result <= min(start + capacity, rows.size)
+  claim not divides_short_warning(rows, result, capacity)
+
+  // Only a warning can end a screen early.
+  claim result == min(start + capacity, rows.size) or rows[result].is_warning()
+
+  if rows.size - start <= capacity { return rows.size }
+
+  var best = start + capacity
+  for end in reverse start + 1..start + capacity {
+    invariant start < best <= start + capacity
+    invariant best == start + capacity or rows[best].is_warning()
+    invariant if divided_at(rows, best) != :nothing {
+      every at in end - 1..=start + capacity { rows[at].is_warning() }
+    }
+
+    if Int(divided_at(rows, end)) < Int(divided_at(rows, best)) { best = end }
+  }
+
+  best
+}
+
+// What the end of a screen divides, from the least serious to the most.
+type Divided = nothing | warning | warning_paragraph
+
+fn divided_at(rows: [Row], end: Int) -> Divided {
+  require 0 < end < rows.size
+
+  if not (rows[end - 1].is_warning() and rows[end].is_warning()) { return :nothing }
+  if rows[end - 1].warning_line == rows[end].warning_line { :warning_paragraph } else { :warning }
 }
