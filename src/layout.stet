@@ -45,11 +45,18 @@ fn footer(number: Int, total: Int, display: Display) -> Row {
 
 fn paragraph_rows(paragraph: Paragraph, display: Display) -> List<Row> {
   warning_line = if paragraph.is_warning { some(paragraph.line_number) } else { none }
-  cut = pieces.split(paragraph.spans)
+
+  // A label with nothing after it is laid out as text.
+  var label = copy paragraph.label, cut = pieces.split(paragraph.spans)
+  if cut.is_empty() {
+    cut = pieces.split([pieces.Span { text: replace(edit label, "") }])
+  }
+
   if cut.is_empty() { return [Row { text: "", warning_line }] }
 
+  indent = widths.text_width(label, display.ambiguous)
   room = Room {
-    text: display.width - display.margin,
+    text: display.width - display.margin - indent,
     margin: display.margin,
     ambiguous: display.ambiguous,
   }
@@ -60,7 +67,8 @@ fn paragraph_rows(paragraph: Paragraph, display: Display) -> List<Row> {
 
   var rows = List<Row>()
   for line in lines {
-    text = wrap.line_text(cut, line)
+    var text = if line.start == 0 { copy label } else { " ".repeat(indent) }
+    text.add(wrap.line_text(cut, line))
 
     // A line is empty if it only held an indent that had to be dropped.
     if not text.is_empty() { rows.push(Row { text, warning_line }) }

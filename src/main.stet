@@ -35,6 +35,8 @@ fn report(failure: Failure, message: Str) -> u8 {
 
 fn explain(misfit: Misfit, ambiguous: Ambiguous) -> Text {
   match misfit {
+    :text(line_number, _, room) if room <= 0 =>
+      "line {line_number}: the list's indent leaves no room for text"
     :text(line_number, text, room) => {
       needed = widths.text_width(text, ambiguous).with_noun("column", "columns")
       "line {line_number}: \"{text}\" needs {needed}, but a line has room for {room}"

@@ -39,12 +39,21 @@ test "a warning moves to the next screen whole, and its mark takes no columns" w
   })
 }
 
+test "a list item's lines start under its text" with scenarios {
+  with_tool(() => {
+    expect run_command("-w 11 -H 6", input: "1. 油圧を見る\n  - 朝と夕方。\n2.").stdout
+      == "1. 油圧を\n   見る\n  ・朝と\n    夕方。\n2.\n    1/1\n"
+  })
+}
+
 test "a notice that's refused prints nothing" with scenarios {
   with_tool(() => {
     expect run_command("", input: "甲\n\{A")
       == refusal("line 2: a part number has no closing brace")
     expect run_command("-w 8", input: "甲\n\{AB-1234}")
       == refusal(`line 2: "AB-1234" needs 7 columns, but a line has room for 6`)
+    expect run_command("-w 5", input: "100. 甲")
+      == refusal("line 1: the list's indent leaves no room for text")
     expect run_command("-w 4 -H 2", input: "甲".repeat(10))
       == refusal("the screen number 10/10 is wider than the terminal")
   })

@@ -3,7 +3,12 @@ import unicode
 import ./pieces { Span }
 
 // One line of the source. A warning is a run of paragraphs with `is_warning`.
-pub data Paragraph { line_number: Int, is_warning: Bool, spans: List<Span> }
+pub data Paragraph {
+  line_number: Int,
+  is_warning: Bool,
+  label: Text = "",  // A list item's bullet or number, with the spaces around it.
+  spans: List<Span>,
+}
 
 pub data Mistake { line_number: Int, problem: Problem }
 
@@ -55,7 +60,9 @@ fn trim_warnings(edit paragraphs: [Paragraph]) {
   }
 }
 
-fn Paragraph.is_blank(self) -> Bool { @spans.all(span => unicode.trim(span.text).is_empty()) }
+fn Paragraph.is_blank(self) -> Bool {
+  @label.is_empty() and @spans.all(span => unicode.trim(span.text).is_empty())
+}
 
 // Control characters are refused because they could move the cursor anywhere.
 fn decode(line: [u8]) -> Text {
@@ -68,7 +75,8 @@ fn decode(line: [u8]) -> Text {
 
 fn parse_line(line: Str, line_number: Int) -> Paragraph {
   warning = warning_text(line)
-  Paragraph { line_number, is_warning: warning is not none, spans: parse_spans(warning else line) }
+  (label, text) = split_label(warning else line)
+  Paragraph { line_number, is_warning: warning is not none, label, spans: parse_spans(text) }
 }
 
 // What follows the warning mark and one optional space, or none if the line has no such mark.
@@ -79,6 +87,38 @@ fn warning_text(line: Str) -> Str? {
 
   rest.strip_prefix(" ") else rest.trim_prefix("\u{3000}")
 }
+
+// The label is empty unless the line is a list item.
+fn split_label(line: Str) -> (Text, Str) {
+  (indent, item) = split_spaces(line)
+  if after_bullet(item) is some(rest) { return ("{indent}・", split_spaces(rest).1) }
+
+  rest = after_number(item) else return ("", line)
+  (_, text) = split_spaces(rest)
+  (line[..line.size - text.size], text)
+}
+
+// A hyphen needs a space after it, so that -5℃ keeps its sign.
+fn after_bullet(item: Str) -> Str? {
+  if item.strip_prefix("-") is some(rest) and starts_with_space(rest) { return rest }
+  if item.starts_with("・・") { return none }  // This is typed for an ellipsis.
+
+  item.strip_prefix("・")
+}
+
+// A digit can't follow the dot, so that 1.5mm is text.
+fn after_number(item: Str) -> Str? {
+  (circled, after_circled) = unicode.split_prefix_where(item, c => c is '①'..='⑳')
+  if circled.char_count() == 1 { return after_circled }
+
+  (digits, after_digits) = unicode.split_prefix_where(item, unicode.is_digit)
+  if digits.is_empty() { return none }
+
+  rest = try (after_digits.strip_prefix(".") else after_digits.strip_prefix("．"))
+  if rest.chars.first() is some(c) and unicode.is_digit(c) { none } else { rest }
+}
+
+fn starts_with_space(text: Str) -> Bool { text.chars.first() is some(c) and c.is_space() }
 
 fn split_spaces(text: Str) -> (Str, Str) { unicode.split_prefix_where(text, c => c.is_space()) }
 
@@ -116,4 +156,4 @@ fn parse_spans(text: Str) -> List<Span> {
   spans
 }
 
-fn can_escape(c: Char) -> Bool { mark_of(c) is not none }
+fn can_escape(c: Char) -> Bool { c == '-' or mark_of(c) is not none }

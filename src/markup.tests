@@ -43,3 +43,24 @@ test "a blank line only counts inside a warning" {
   expect parse("!\n!\n!甲\n!\n!乙\n!  \n丙").map(paragraph => paragraph.is_warning)
     == [false, false, true, true, true, false, false]
 }
+
+fn label_and_text(source: Str) -> Text {
+  paragraph = parse(source)[0]
+  paragraph.label + "|" + paragraph.spans.map(span => span.text).join("")
+}
+
+test "a list item has a bullet" {
+  expect label_and_text(each("- 点検", "-\u{3000}点検", "・点検", "! - 点検")) == "・|点検"
+  expect label_and_text("  - 点検") == "  ・|点検"
+}
+
+test "an item's number is kept as it was written" {
+  label = each("1. ", "3.", " 10.  ", "２．", "①", "⑳ ")
+  expect label_and_text("{label}点検") == "{label}|点検"
+}
+
+test "a measurement isn't a list item, and nor is an escaped hyphen" {
+  text = each("-5℃", "1.5mm", "１．５ｍｍ", "10時", "---", "・・・", "①②は中止")
+  expect label_and_text(text) == "|{text}"
+  expect label_and_text(`\- 5`) == "|- 5"
+}
