@@ -13,14 +13,18 @@ data Options {
   height: layout.Height = 24,  // the terminal's rows, including the one for the screen's number
   margin: u16 = 2,  // columns reserved for hanging punctuation, or 0 to always push text down
   ambiguous: Ambiguous = :wide,  // how the terminal draws characters such as ※ and ①
+  highlight: Highlight = :auto,  // show warnings in reverse video; auto does so on a terminal
 } where margin < width, "--margin must be less than --width"
 
+type Highlight = auto | on | off
+
 Options is cli.Cli {
-  file as "FILE",
-  width as "-w --width",
-  height as "-H --height",
-  margin as "-m --margin",
+  file as "FILE"
+  width as "-w --width"
+  height as "-H --height"
+  margin as "-m --margin"
   ambiguous as "--ambiguous"
+  highlight as "--highlight"
 }
 
 table Failure | exit_code: u8 {
@@ -45,7 +49,21 @@ fn explain(misfit: Misfit, ambiguous: Ambiguous) -> Text {
   }
 }
 
-fn draw(screen: layout.Screen) -> Text { screen.map(row => row.text).join("\n") }
+// These VT100 codes take no columns.
+const reverse_video = "\u{1b}[7m"
+const normal_video = "\u{1b}[0m"
+
+fn draw(screen: layout.Screen, highlights: Bool) -> Text {
+  lines = screen.map(row => {
+    if highlights and row.is_warning() {
+      "{reverse_video}{row.text}{normal_video}"
+    } else {
+      row.text
+    }
+  })
+
+  lines.join("\n")
+}
 
 // The whole notice is laid out first, so that one that's refused prints nothing.
 fn output_for(options: Options) -> Text {
@@ -58,7 +76,13 @@ fn output_for(options: Options) -> Text {
   }
 
   screens = layout.lay_out(markup.parse(source), display)
-  screens.map(screen => "{draw(screen)}\n").join("")
+  highlights = match options.highlight {
+    :auto => Terminal.is_terminal(:output)
+    :on => true
+    :off => false
+  }
+
+  screens.map(screen => "{draw(screen, highlights)}\n").join("")
 }
 
 fn main() -> u8 {

@@ -39,6 +39,18 @@ test "a warning moves to the next screen whole, and its mark takes no columns" w
   })
 }
 
+test "warnings are in reverse video on a terminal, or on request" with scenarios {
+  with_tool(() => {
+    input = "連絡\n!火気厳禁"
+    plain = "連絡\n火気\n厳禁\n 1/1\n"
+    bright = "連絡\n\u{1b}[7m火気\u{1b}[0m\n\u{1b}[7m厳禁\u{1b}[0m\n 1/1\n"
+    expect run_command("-w 6 -H 4", input).stdout == plain
+    expect run_command("-w 6 -H 4", input, has_terminal: true).stdout == bright
+    expect run_command("-w 6 -H 4 --highlight on", input).stdout == bright
+    expect run_command("-w 6 -H 4 --highlight off", input, has_terminal: true).stdout == plain
+  })
+}
+
 test "a list item's lines start under its text" with scenarios {
   with_tool(() => {
     expect run_command("-w 11 -H 6", input: "1. 油圧を見る\n  - 朝と夕方。\n2.").stdout
