@@ -14,6 +14,7 @@ data Options {
   margin: u16 = 2,  // columns reserved for hanging punctuation, or 0 to always push text down
   ambiguous: Ambiguous = :wide,  // how the terminal draws characters such as ※ and ①
   highlight: Highlight = :auto,  // show warnings in reverse video; auto does so on a terminal
+  screen: Int?,  // print only screen N, with no newline after its last row
 } where margin < width, "--margin must be less than --width"
 
 type Highlight = auto | on | off
@@ -25,12 +26,15 @@ Options is cli.Cli {
   margin as "-m --margin"
   ambiguous as "--ambiguous"
   highlight as "--highlight"
+  screen as "-s --screen"
 }
 
-table Failure | exit_code: u8 {
-  refused     | 1
-  unreadable  | 2
-  output_lost | 3
+data NoSuchScreen { number: Int, total: Int }
+
+table Failure  | exit_code: u8 {
+  refused      | 1
+  bad_argument | 2
+  output_lost  | 3
 }
 
 fn report(failure: Failure, message: Str) -> u8 {
@@ -82,6 +86,13 @@ fn output_for(options: Options) -> Text {
     :off => false
   }
 
+  if options.screen is some(number) {
+    if not (1 <= number <= screens.size) { fail NoSuchScreen { number, total: screens.size } }
+
+    // A newline after the last row would scroll the first off the terminal.
+    return draw(screens[number - 1], highlights)
+  }
+
   screens.map(screen => "{draw(screen, highlights)}\n").join("")
 }
 
@@ -89,8 +100,10 @@ fn main() -> u8 {
   options = cli.read<Options>("notices") catch e { return cli.report(e) }
   output = output_for(options) catch e {
     return match e {
-      io.Error(error) => report(:unreadable, "{error}")
+      io.Error(error) => report(:bad_argument, "{error}")
       Mistake(mistake) => report(:refused, "line {mistake.line_number}: {mistake.problem.message}")
+      NoSuchScreen(missing) =>
+        report(:bad_argument, "there's no screen {missing.number}: the notice has {missing.total}")
       Misfit(misfit) => report(:refused, explain(misfit, options.ambiguous))
     }
   }

@@ -32,6 +32,20 @@ test "every screen fills the terminal and ends with its number" with scenarios {
   })
 }
 
+test "one screen can be printed alone, without scrolling the terminal" with scenarios {
+  with_tool(() => {
+    input = "甲\n乙\n丙\n"
+    expect run_command("-w 7 -H 3 -s 1", input) == CommandResult { stdout: "甲\n乙\n  1/2" }
+    expect run_command("-w 7 -H 3 -s 2", input) == CommandResult { stdout: "丙\n\n  2/2" }
+    for number in [0, 3] {
+      expect run_command("-H 3 -s {number}", input) == CommandResult {
+        exit_code: 2,
+        stderr: "notices: there's no screen {number}: the notice has 2\n",
+      }
+    }
+  })
+}
+
 test "a warning moves to the next screen whole, and its mark takes no columns" with scenarios {
   with_tool(() => {
     expect run_command("-w 6 -H 3", input: "連絡\n! 火気厳禁").stdout
