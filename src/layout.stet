@@ -2,7 +2,7 @@
 import ./markup { Paragraph }
 import ./paging { Row }
 import ./pieces
-import ./widths { Ambiguous }
+import ./widths { Ambiguous, columns }
 import ./wrap { Room }
 
 // A terminal reports its size in 16 bits.
@@ -16,7 +16,15 @@ pub type Screen = List<Row>
 
 pub type Misfit = text(line_number: Int, text: Text, room: Int) | screen_number(Text)
 
+pub spec fn all_fit(rows: [Row], display: Display) -> Bool {
+  every row in rows { columns(row.text, display.ambiguous) <= display.width }
+}
+
 pub fn lay_out(paragraphs: [Paragraph], display: Display) -> List<Screen> {
+  claim if succeeds {
+    every screen in result { screen.size == display.height and all_fit(screen, display) }
+  }
+
   var rows = List<Row>()
   for paragraph in paragraphs { rows.append(paragraph_rows(paragraph, display)) }
 
@@ -36,14 +44,20 @@ pub fn lay_out(paragraphs: [Paragraph], display: Display) -> List<Screen> {
 
 // It's centered, since some terminals scroll when their bottom right corner is written to.
 fn footer(number: Int, total: Int, display: Display) -> Row {
+  claim if succeeds { columns(result.text, display.ambiguous) <= display.width }
+
   text = "{number}/{total}"
   spare = display.width - widths.text_width(text, display.ambiguous)
   if spare < 0 { fail Misfit.screen_number(text) }
 
-  Row { text: " ".repeat(spare / 2) + text }
+  var centered = widths.spaces(spare / 2)
+  widths.append(edit centered, text)
+  Row { text: centered }
 }
 
 fn paragraph_rows(paragraph: Paragraph, display: Display) -> List<Row> {
+  claim if succeeds { all_fit(result, display) }
+
   warning_line = if paragraph.is_warning { some(paragraph.line_number) } else { none }
 
   // A label with nothing after it is laid out as text.
@@ -67,8 +81,8 @@ fn paragraph_rows(paragraph: Paragraph, display: Display) -> List<Row> {
 
   var rows = List<Row>()
   for line in lines {
-    var text = if line.start == 0 { copy label } else { " ".repeat(indent) }
-    text.add(wrap.line_text(cut, line))
+    var text = if line.start == 0 { copy label } else { widths.spaces(indent) }
+    widths.append(edit text, wrap.line_text(cut, line))
 
     // A line is empty if it only held an indent that had to be dropped.
     if not text.is_empty() { rows.push(Row { text, warning_line }) }

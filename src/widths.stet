@@ -26,7 +26,33 @@ pub fn text_width(text: Str, ambiguous: Ambiguous) -> Int {
 }
 
 pub spec fn columns(text: Str, ambiguous: Ambiguous) -> Int {
+  claim result >= 0
+
   text.chars.remaining().sum(c => char_width(c, ambiguous))
+}
+
+// Joining texts adds up their widths.
+pub fn append(edit text: Text, more: Str) {
+  claim text == old text + more
+  claim every ambiguous: Ambiguous {
+    columns(text, ambiguous) == columns(old text, ambiguous) + columns(more, ambiguous)
+  }
+
+  proof utf8_chars_join(text, more)
+  text.add(more)
+}
+
+pub fn spaces(count: Size) -> Text {
+  claim every ambiguous: Ambiguous { columns(result, ambiguous) == count }
+
+  var text = ""
+  for done in 0..count {
+    invariant every ambiguous: Ambiguous { columns(text, ambiguous) == done }
+
+    append(edit text, " ")
+  }
+
+  text
 }
 
 // Unicode's East Asian Ambiguous characters (UAX 11), and the four others that JIS X 0208 makes

@@ -130,11 +130,18 @@ pub fn fault_at(pieces: [Piece], end: Int) -> Fault {
 
 pub fn line_text(pieces: [Piece], line: Line) -> Text {
   require line.start < line.end <= pieces.size
+  claim every ambiguous: Ambiguous {
+    columns(result, ambiguous) == line_width(pieces, line.start, line.end, ambiguous)
+  }
 
   var text = ""
   for at in line.start..line.end {
-    if at > line.start { text.add(pieces[at].gap) }
-    text.add(pieces[at].text)
+    invariant every ambiguous: Ambiguous {
+      columns(text, ambiguous) == line_width(pieces, line.start, at, ambiguous)
+    }
+
+    if at > line.start { widths.append(edit text, pieces[at].gap) }
+    widths.append(edit text, pieces[at].text)
   }
 
   text
