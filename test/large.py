@@ -1,0 +1,65 @@
+#!/usr/bin/env python3
+# Checks the rules on large notices. A character's size in Shift JIS is its width on an old Japanese
+# terminal, which gives a measure that's independent of the program's.
+import os
+import random
+import re
+import subprocess
+
+WIDTH, HEIGHT = 40, 12
+REVERSE, NORMAL = "\x1b[7m", "\x1b[0m"
+
+
+def screens_for(source, *options):
+    """Returns each screen's rows, having checked its size and number, and that no text is lost."""
+    command = [os.environ["PROGRAM"], "-w", str(WIDTH), "-H", str(HEIGHT), *options]
+    run = subprocess.run(command, input=source.encode(), capture_output=True, check=True, timeout=50)
+    rows = run.stdout.decode().split("\n")[:-1]
+    assert len(rows) % HEIGHT == 0
+
+    screens = [rows[at : at + HEIGHT] for at in range(0, len(rows), HEIGHT)]
+    for number, screen in enumerate(screens, 1):
+        assert screen.pop().strip() == f"{number}/{len(screens)}"
+
+    shown = [row.removeprefix(REVERSE).removesuffix(NORMAL) for screen in screens for row in screen]
+    for row in shown:
+        # Shift JIS has no combining dakuten, which takes no columns.
+        assert len(row.replace("\u3099", "").encode("cp932")) <= WIDTH, row
+    assert re.sub(r"\s", "", "".join(shown)) == re.sub(r"[\s!{}]", "", source)
+    return screens
+
+
+def every_jis_character_is_wide():
+    wide = [
+        character
+        for character in map(chr, range(0x80, 0x10000))
+        if len(character.encode("cp932", "ignore")) == 2 and character not in "\u3000！｛｝"
+    ]
+    screens = screens_for("\n".join("安" * 19 + "A" + character for character in wide), "-m", "0")
+    assert sum(row != "" for screen in screens for row in screen) == 2 * len(wide)
+
+
+def a_long_notice_keeps_the_rules():
+    rng = random.Random(1)
+    phrases = ["点検する。", "「停止」を", "{BRG-6204 ZZ}、", "80℃で", "ﾎﾞﾙﾄの", "※チェック", "（3.5MPa）"]
+    lines = []
+    for _ in range(20_000):
+        first, second, third = ("".join(rng.choices(phrases, k=rng.randint(1, 9))) for _ in range(3))
+        lines += [f"1. {first}", f"! 始{second}", f"! ・{third}終"]
+
+    for screen in screens_for("\n".join(lines), "--highlight", "on"):
+        assert re.fullmatch("(始終)*", re.sub("[^始終]", "", "".join(screen))), screen
+        for row in screen:
+            assert not row.removeprefix(REVERSE).lstrip().startswith(tuple("。、」）ェッ℃ﾞ")), row
+            assert not row.removesuffix(NORMAL).endswith(tuple("「（※")), row
+            assert row.count("B") == row.count("BRG-6204 ZZ"), row
+
+
+def a_huge_paragraph_is_laid_out_in_time():
+    for run in ["安", "。", "「", "A", " ", "\u3099"]:
+        screens_for("!か" + run * 500_000 + "終")
+
+
+every_jis_character_is_wide()
+a_long_notice_keeps_the_rules()
+a_huge_paragraph_is_laid_out_in_time()
