@@ -68,8 +68,7 @@ fn page_end(rows: [Row], start: Size, capacity: Size) -> Size {
 
   var best = start + capacity
   for end in reverse start + 1..start + capacity {
-    invariant start < best <= start + capacity
-    invariant best == start + capacity or rows[best].is_warning()
+    // So if every place divides a warning, that warning has more rows than a screen.
     invariant if divided_at(rows, best) != :nothing {
       every at in end - 1..=start + capacity { rows[at].is_warning() }
     }

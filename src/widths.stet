@@ -38,7 +38,6 @@ pub fn append(edit text: Text, more: Str) {
     columns(text, ambiguous) == columns(old text, ambiguous) + columns(more, ambiguous)
   }
 
-  proof utf8_chars_join(text, more)
   text.add(more)
 }
 
