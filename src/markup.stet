@@ -34,7 +34,7 @@ table mark_of(c: Char) -> Mark? {
 
 pub fn parse(source: [u8]) -> List<Paragraph> {
   var paragraphs = List<Paragraph>()
-  for line in (source.strip_prefix("\u{feff}") else source).split('\n') {
+  for line in source.split('\n') {
     line_number = paragraphs.size + 1
     paragraph = parse_line(decode(line), line_number) catch problem {
       fail Mistake { line_number, problem }
@@ -67,7 +67,9 @@ fn Paragraph.is_blank(self) -> Bool {
 // Control characters are refused because they could move the cursor anywhere.
 fn decode(line: [u8]) -> Text {
   raw = line.utf8() else fail Problem.not_utf8
-  text = raw.trim_suffix("\r").replace("\t", " ")
+
+  // Any line may have a byte order mark, if several files were joined.
+  text = raw.trim_prefix("\u{feff}").trim_suffix("\r").replace("\t", " ")
   if text.chars.any(c => c.is_unsafe_to_print()) { fail Problem.control_character }
 
   text

@@ -64,3 +64,7 @@ test "a measurement isn't a list item, and nor is an escaped hyphen" {
   expect label_and_text(text) == "|{text}"
   expect label_and_text(`\- 5`) == "|- 5"
 }
+
+test "a byte order mark from a joined file doesn't hide a warning" {
+  expect parse("\u{feff}甲\r\n\u{feff}!乙\r\n")[1].is_warning
+}
