@@ -2,132 +2,225 @@
 import random
 import unicode
 
-type Role = free | word | closes | follows | opens
+// Punctuation that `leads` may not start a line, but can't hang, as it's in a part number.
+type Role = free | closes | leads | follows | opens
 
-table Token    | source: Str  | shown: Str   | width: Int | role: Role {
-  kanji        | "安"         | "安"         | 2          | :free
-  voiced       | "か\u{3099}" | "か\u{3099}" | 2          | :free
-  half_width   | "ﾙ"          | "ﾙ"          | 1          | :free
-  arrow        | "→"          | "→"          | 2          | :free
-  letter       | "A"          | "A"          | 1          | :word
-  spaced       | " B"         | " B"         | 2          | :word
-  part_number  | `{M-8 X}`    | "M-8 X"      | 5          | :word
-  full_stop    | "。"         | "。"         | 2          | :closes
-  narrow_comma | "､"          | "､"          | 1          | :closes
-  small_kana   | "っ"         | "っ"         | 2          | :follows
-  bracket      | "「"         | "「"         | 2          | :opens
+table Token    | gap: Str   | source: Str             | shown: Str   | role: Role {
+  kanji        | ""         | "安"                    | "安"         | :free
+  spaced_kanji | "\u{3000}" | "安"                    | "安"         | :free
+  voiced       | ""         | "か\u{3099}"            | "か\u{3099}" | :free
+  half_width   | ""         | "ﾙ"                     | "ﾙ"          | :free
+  arrow        | ""         | "→"                     | "→"          | :free
+  letter       | ""         | "A"                     | "A"          | :free
+  spaced       | " "        | "B"                     | "B"          | :free
+  part_number  | ""         | `{M-8 X}`               | "M-8 X"      | :free
+  wide_braces  | ""         | "\u{ff5b} 軸A \u{ff5d}" | "軸A"        | :free
+  dotted_part  | ""         | `{.5}`                  | ".5"         | :leads
+  full_stop    | ""         | "。"                    | "。"         | :closes
+  spaced_stop  | " "        | "。"                    | "。"         | :closes
+  narrow_comma | ""         | "､"                     | "､"          | :closes
+  end_quote    | ""         | "”"                     | "”"          | :closes
+  small_kana   | ""         | "っ"                    | "っ"         | :follows
+  celsius      | ""         | "℃"                     | "℃"          | :follows
+  bracket      | ""         | "「"                    | "「"         | :opens
+  open_brace   | ""         | `\{`                    | `{`          | :opens
+  close_brace  | ""         | `\}`                    | `}`          | :closes
+  exclamation  | ""         | "\\！"                  | "！"         | :closes
+  hyphen       | ""         | `\-`                    | "-"          | :free
+  backslash    | ""         | `\\`                    | `\`          | :free
 }
 
-data Written { is_warning: Bool, is_item: Bool, tokens: List<Token> }
+// What comes before a paragraph's text. A list's label indents every line, and spaces only one.
+table Lead    | source: Str | label: Str  | indent: Str {
+  nothing     | ""          | ""          | ""
+  spaces      | "  "        | ""          | "  "
+  tab         | "\t"        | ""          | " "
+  wide_space  | "\u{3000}"  | ""          | "\u{3000}"
+  dash        | "- "        | "・"        | ""
+  bullet      | "・"        | "・"        | ""
+  nested      | "  -  "     | "  ・"      | ""
+  number      | "1. "       | "1. "       | ""
+  wide_number | "１０．"    | "１０．"    | ""
+  circled     | "\u{3000}②" | "\u{3000}②" | ""
+}
+
+const warning_marks: List<Text> = ["! ", "！\u{3000}", " !! ", "!"]
+
+data Written { mark: Text, lead: Lead, tokens: List<Token> }
 
 fn Written.source(self) -> Text {
-  if @tokens.is_empty() { return "" }
+  var text = copy @lead.source
+  for at, token in @tokens {
+    text.add(if at == 0 { token.source } else { token.gap + token.source })
+  }
 
-  warning = if @is_warning { "! " } else { "" }
-  bullet = if @is_item { "- " } else { "" }
-  warning + bullet + @tokens.map(token => token.source).join("").trim()
+  // A mark with no space of its own would take the first one of an indent.
+  if @mark == "!" and unicode.trim(@lead.source) != @lead.source {
+    "! {text}"
+  } else {
+    @mark + text
+  }
 }
 
-fn model_fits(line: [Token], room: Int, margin: Int) -> Bool {
-  dropped = if line[0] == :spaced { 1 } else { 0 }
+fn Written.is_blank(self) -> Bool { @tokens.is_empty() and @lead.label.is_empty() }
+
+fn model_width(text: Str, display: Display) -> Int {
+  text.char_list().sum(c => match c {
+    '\u{3099}' => 0
+    ' '..='~' | 'ﾙ' | '､' => 1
+    '→' | '”' | '℃' | '②' => if display.ambiguous == :wide { 2 } else { 1 }
+    else => 2
+  })
+}
+
+fn model_text(indent: Str, line: [Token]) -> Text {
+  var text = copy indent
+  for at, token in line {
+    text.add(if at == 0 { token.shown } else { token.gap + token.shown })
+  }
+
+  text
+}
+
+fn model_fits(indent: Str, line: [Token], room: Int, display: Display) -> Bool {
   text_size = (line.find_last_where(token => token.role != :closes) else -1) + 1
-  line.sum(token => token.width) - dropped <= room + margin
-    and line[..text_size].sum(token => token.width) - dropped <= room
+  model_width(model_text(indent, line), display) <= room + display.margin
+    and (text_size == 0 or model_width(model_text(indent, line[..text_size]), display) <= room)
 }
 
-// Tries every length with all three rules, and then gives them up one at a time.
-fn model_line_size(tokens: [Token], room: Int, margin: Int) -> Int {
-  for rules_kept in reverse 0..4 {
-    for size in reverse 1..tokens.size + 1 {
-      if not model_fits(tokens[..size], room, margin) { continue }
+fn model_joins(last: Token, next: Token) -> Bool {
+  next.gap.is_empty() and last.shown.last_bytes(1).size == 1 and next.shown.first_bytes(1).size == 1
+}
 
-      last = tokens[size - 1]
+// Tries every length with all three rules, and then gives them up one at a time. A size of 0 drops
+// the indent, and none means that the first token doesn't fit.
+fn model_line_size(indent: Str, tokens: [Token], room: Int, display: Display) -> Int? {
+  var longest = 0
+  while longest < tokens.size and model_fits(indent, tokens[..longest + 1], room, display) {
+    longest += 1
+  }
+
+  for rules_kept in reverse 0..4 {
+    for size in reverse 0..longest + 1 {
+      if size == 0 and indent.is_empty() { continue }
+
       next = tokens.get(size) else return size
+      last = tokens.get(size - 1)
       broken = [
-        next.role == :closes,
-        next.role == :follows or last.role == :opens,
-        last.role == :word and next.role == :word and next != :spaced,
+        next.role is :closes | :leads,
+        next.role == :follows or last?.role == :opens,
+        last is some(token) and model_joins(token, next),
       ]
       if not broken[..rules_kept].has(true) { return size }
     }
   }
 
-  panic("every token fits on a line of its own")
+  none
 }
 
-fn model_lines(written: Written, display: Display) -> List<Text> {
-  if written.tokens.is_empty() { return [""] }
+fn model_lines(written: Written, line_number: Int, display: Display) -> List<Text> {
+  label = written.lead.label
+  if written.tokens.is_empty() { return [label.trim_end()] }
 
-  room = display.width - display.margin - if written.is_item { 2 } else { 0 }
-  var lines = List<Text>(), rest = written.tokens[..]
+  label_width = model_width(label, display)
+  room = display.width - display.margin - label_width
+  var lines = List<Text>(), rest = written.tokens[..], indent = written.lead.indent
   while not rest.is_empty() {
-    size = model_line_size(rest, room, display.margin)
-    lead = if not written.is_item { "" } else if lines.is_empty() { "・" } else { "  " }
-    lines.push(lead + rest[..size].map(token => token.shown).join("").trim())
+    size = model_line_size(indent, rest, room, display)
+      else fail Misfit.text(line_number, rest[0].shown, room)
+
+    lead = if lines.is_empty() { copy label } else { " ".repeat(label_width) }
+    if size > 0 { lines.push(lead + model_text(indent, rest[..size])) }
     rest = rest[size..]
+    indent = ""
   }
 
   lines
 }
 
-// Adds lines that go on one screen if they can.
-fn place(edit screens: List<List<Text>>, lines: [Text], capacity: Int) {
-  var needs_screen = (screens.last()?.size else capacity) + lines.size > capacity
-  for line in lines {
-    if needs_screen and line.is_empty() { continue }
+// A marked line is in a warning if the marked lines around it have text both ways.
+fn model_is_warning(notice: [Written], at: Int) -> Bool {
+  [notice[..at + 1].reversed(), copy notice[at..]].all(lines => {
+    nearest = lines.first_where(written => written.mark.is_empty() or not written.is_blank())
+    nearest is some(written) and not written.mark.is_empty()
+  })
+}
+
+// Adds rows that go on one screen if they can.
+fn place(edit screens: List<Screen>, rows: [Row], capacity: Int) {
+  var needs_screen = (screens.last()?.size else capacity) + rows.size > capacity
+  for row in rows {
+    if needs_screen and row.text.is_empty() { continue }
     if needs_screen { screens.push([]) }
     edit screen = screens[screens.size - 1]
-    screen.push(line)
+    screen.push(row)
     needs_screen = screen.size == capacity
   }
 }
 
-fn model(notice: [Written], display: Display) -> List<List<Text>> {
+fn model(notice: [Written], display: Display) -> List<Screen> {
+  var paragraphs = List<List<Row>>()
+  for at, written in notice {
+    warning_line = if model_is_warning(notice, at) { some(at + 1) } else { none }
+    paragraphs.push(model_lines(written, at + 1, display).map(text => Row { text, warning_line }))
+  }
+
   capacity = display.height - 1
-  var screens = List<List<Text>>()
-  for run in notice.chunks_by(written => written.source().starts_with("!")) {
-    lines = run.flat_map(written => model_lines(written, display))
-    if not run[0].source().starts_with("!") {
-      for line in lines { place(edit screens, [line], capacity) }
+  var screens = List<Screen>()
+  for run in paragraphs.chunks_by(rows => rows[0].warning_line is none) {
+    if run[0][0].warning_line is none {
+      for row in run.flat_map(rows => copy rows) { place(edit screens, [row], capacity) }
       continue
     }
 
-    if edit screens.last() is some(screen) and screen.size + lines.size > capacity {
-      screen.grow_to(capacity, "")
+    if edit screens.last() is some(screen) and screen.size + run.sum(rows => rows.size) > capacity {
+      screen.grow_to(capacity, Row { text: "" })
     }
 
-    for written in run { place(edit screens, model_lines(written, display), capacity) }
+    for rows in run { place(edit screens, rows, capacity) }
   }
 
   total = screens.size
   for at, edit screen in screens {
     number = "{at + 1}/{total}"
-    screen.grow_to(capacity, "")
-    screen.push(number.pad_start((display.width + number.size) / 2))
+    if number.size > display.width { fail Misfit.screen_number(number) }
+    screen.grow_to(capacity, Row { text: "" })
+    screen.push(Row { text: number.pad_start((display.width + number.size) / 2) })
   }
 
   screens
 }
 
-test "whole notices match the model" (seed: u64) {
-  var rng = random.new(seed)
-  notice = List.filled_by(rng.below(12), _ => Written {
-    is_warning: rng.below(2) == 0,
-    is_item: rng.below(3) == 0,
+fn draw_notice(edit rng: random.Rng) -> List<Written> {
+  List.filled_by(rng.below(12), _ => Written {
+    mark: if rng.below(3) == 0 { "" } else { warning_marks[rng.below(warning_marks.size)] },
+    lead: if rng.below(3) == 0 { :nothing } else { Lead.all[rng.below(Lead.all.size)] },
     tokens: List.filled_by(rng.below(5) * rng.below(9), _ => Token.all[rng.below(Token.all.size)]),
   })
+}
 
-  // There's always room for a bullet and the part number. Refusals are tested in main.tests.
+// There's always room for a label by itself, but not always for the text after it.
+fn draw_display(edit rng: random.Rng) -> Display {
   margin = u16(rng.below(5))
-  display = Display {
-    width: 7 + margin + rng.below(12),
-    height: 2 + rng.below(8),
+  Display {
+    width: 6 + margin + rng.below(16),
+    height: 2 + rng.below(12),
     margin,
-    ambiguous: :wide,
+    ambiguous: Ambiguous.all[rng.below(2)],
+  }
+}
+
+test "whole notices match the model, and are refused just when it refuses them" (seed: u64) {
+  var rng = random.new(seed)
+  notice = draw_notice(edit rng)
+  display = draw_display(edit rng)
+  paragraphs = markup.parse(notice.map(written => written.source()).join("\n"))
+  expected = model(notice, display) catch misfit {
+    expect lay_out(paragraphs, display) fails refusal and refusal == misfit
+    return
   }
 
-  screens = lay_out(markup.parse(notice.map(written => written.source()).join("\n")), display)
-  expect screens.map(screen => screen.map(row => row.text)) == model(notice, display)
+  expect lay_out(paragraphs, display) == expected
 }
 
 const scraps: List<Text> = [
