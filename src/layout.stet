@@ -61,7 +61,8 @@ fn paragraph_rows(paragraph: Paragraph, display: Display) -> List<Row> {
   warning_line = if paragraph.is_warning { some(paragraph.line_number) } else { none }
 
   // A label with nothing after it is laid out as text.
-  var label = copy paragraph.label, cut = pieces.split(paragraph.spans)
+  var label = copy paragraph.label
+  var cut = pieces.split(paragraph.spans, keeps_indent: label.is_empty())
   if cut.is_empty() {
     cut = pieces.split([pieces.Span { text: replace(edit label, "") }])
   }

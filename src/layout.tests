@@ -1,6 +1,8 @@
 // Compares whole notices with a slow model, which has its own widths and rules.
 import random
 import unicode
+import ./markup { Mistake, Problem }
+import ./pieces { Span }
 
 // Punctuation that `leads` may not start a line, but can't hang, as it's in a part number.
 type Role = free | closes | leads | follows | opens
@@ -246,18 +248,98 @@ const scraps: List<Text> = [
   "\u{200b}",
   "\u{a0}",
   "⚠\u{fe0f}",
+  "\u{ff5b}",
+  "\u{ff5d}",
+  "\u{1b}",
 ]
 
 fn without_marks_or_space(text: Str) -> List<Char> {
   text.char_list().filter(c => {
-    unicode.char_width(c) > 0 and not c.is_space() and c is not '!' | '-' | '・' | '{' | '}' | '\\'
+    unicode.char_width(c) > 0 and not c.is_space() and not is_mark(c) and c != '・'
   })
 }
 
-test "any jumble is refused, or else fits with all its text" (picks: List<u8>, columns_drawn: u8) {
-  source = picks.map(pick => scraps[pick % scraps.size]).join("")
+fn is_mark(c: Char) -> Bool { c is '!' | '-' | '{' | '}' | '\u{ff5b}' | '\u{ff5d}' | '\\' }
+
+// Finds a line's mistake without the parser, from the text on each side of its braces.
+fn model_problem(line: Str) -> Problem? {
+  if line.contains("\u{1b}") { return :control_character }
+
+  braces = line.replace("\u{ff5b}", "\{").replace("\u{ff5d}", "}")
+  unescaped = braces.replace(`\\`, "x").replace(`\{`, "x").replace(`\}`, "x")
+  parts = unescaped.split('}').list()
+  for at, part in parts {
+    is_closed = at < parts.size - 1
+    (_, number) = part.cut('{')
+    match number {
+      none => if is_closed { return :unopened_part }
+      some(text) if text.has('{') => return :nested_part
+      some(_) if not is_closed => return :unclosed_part
+      some(text) => if unicode.trim(text).is_empty() { return :empty_part }
+    }
+  }
+
+  none
+}
+
+fn jumble(picks: [u8]) -> Text { picks.map(pick => scraps[pick % scraps.size]).join("") }
+
+test "a jumble is refused for its first mistake, and only if it has one" (picks: List<u8>) {
+  source = jumble(picks)
+  for at, line in source.split('\n').list() {
+    if model_problem(line) is some(problem) {
+      expect markup.parse(source) fails found and found == Mistake { line_number: at + 1, problem }
+      return
+    }
+  }
+
+  expect markup.parse(source) succeeds
+}
+
+// The first thing that can't be divided and is wider than a line, as it would be reported.
+fn model_misfit(paragraph: Paragraph, display: Display) -> Misfit? {
+  has_text = paragraph.spans.any(span => span.text.chars.any(is_drawn))
+  label = if has_text { paragraph.label } else { "" }
+  spans = if has_text { paragraph.spans } else { [Span { text: paragraph.label }] }
+  room = display.width - display.margin - widths.text_width(label, display.ambiguous)
+  for span in spans {
+    units = if span.is_part_number { [span.text[..]] } else { unicode.graphemes(span.text).list() }
+    for unit in units.filter(text => text.chars.any(is_drawn)) {
+      may_hang = not span.is_part_number and unit.chars.any(c => "。.!}\u{ff5d}".contains("{c}"))
+      limit = if may_hang { room + display.margin } else { room }
+      if widths.text_width(unit, display.ambiguous) > limit {
+        return :text(paragraph.line_number, unit, room)
+      }
+    }
+  }
+
+  none
+}
+
+fn is_drawn(c: Char) -> Bool { c is not ' ' | '\u{3000}' | '\u{3099}' | '\u{200b}' }
+
+test "a jumble fits with all its text, unless something in it is too wide" (
+  picks: List<u8>,
+  columns_drawn: u8,
+) {
+  source = jumble(picks).split('\n').filter(line => model_problem(line) is none).join("\n")
+  paragraphs = markup.parse(source)
   display = Display { width: 3 + columns_drawn % 16, height: 4, margin: 2, ambiguous: :wide }
-  screens = lay_out(markup.parse(source), display) catch _ { return }
+  misfit = paragraphs.filter_map(paragraph => model_misfit(paragraph, display)).first()
+  screens = lay_out(paragraphs, display) catch refusal {
+    match refusal {
+      :text(line_number, text, room) => {
+        expect misfit is some(:text(expected_line, unit, expected_room))
+          and (line_number, room) == (expected_line, expected_room)
+          and text.starts_with(unit)
+      }
+      :screen_number(number) => expect misfit is none and number.size > display.width
+    }
+
+    return
+  }
+
+  expect misfit is none
 
   lines = screens.flat_map(screen => screen[..3].map(row => row.text))
   expect lines.all(line => unicode.display_width(line) <= display.width)

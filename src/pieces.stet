@@ -17,7 +17,7 @@ pub data Piece {
 // it would keep the first word from fitting.
 const line_start = Piece { gap: "", text: "", first: ' ', last: ' ', may_hang: false }
 
-pub fn split(spans: [Span]) -> List<Piece> {
+pub fn split(spans: [Span], keeps_indent: Bool = true) -> List<Piece> {
   var pieces = List<Piece>(), gap = ""
   for span in spans {
     if span.is_part_number {
@@ -25,6 +25,10 @@ pub fn split(spans: [Span]) -> List<Piece> {
     } else {
       for grapheme in unicode.graphemes(span.text) { add(edit pieces, edit gap, grapheme) }
     }
+  }
+
+  if keeps_indent and pieces.first() is some(first) and not first.gap.is_empty() {
+    pieces.insert(0, line_start)
   }
 
   pieces
@@ -41,8 +45,6 @@ fn add(edit pieces: List<Piece>, edit gap: Text, text: Str, is_part_number: Bool
 
     return
   }
-
-  if pieces.is_empty() and not gap.is_empty() { pieces.push(line_start) }
 
   may_hang = not is_part_number and kinsoku.class_of(first) == :closing
   pieces.push(Piece { gap: replace(edit gap, ""), text, first, last, may_hang })
