@@ -17,13 +17,13 @@
 7. Every screen has its number, and is no taller than the terminal.
 
 ## Other rules
-- Latin words and numbers aren't divided, and the spaces at a break are dropped.
+- Latin words and numbers aren't divided, and the spaces at a break are dropped. A no-break space joins two words into one.
 - If a line has no permitted break, the rules give way in this order: a word is divided; a small kana or the like starts a line, or an opening bracket ends one; closing punctuation starts a line.
 - A paragraph that its author begins with closing punctuation is printed that way.
 - Spaces before a paragraph indent its first line only, and are dropped if its first word wouldn't fit after them.
 - A list item's lines start under its text. A part number has to fit between that indent and the margin.
 - A warning that's longer than a screen starts a new one, and is divided between its paragraphs where it can be.
-- One space after a warning's mark belongs to the mark. A blank `!` line is only part of a warning if it's inside it.
+- One space after a warning's mark belongs to the mark. A blank `!` line is only part of a warning if it's inside it. A line of only spaces and zero-width characters is blank.
 - Blank lines are kept, except at the top of a screen. A blank notice prints nothing.
 - A tab is one space. Any other control character, a brace with no partner, or an empty or nested part number refuses the notice.
 - A backslash that isn't before a mark is printed, since Japanese terminals draw it as the yen sign.

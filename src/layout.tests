@@ -316,7 +316,9 @@ fn model_misfit(paragraph: Paragraph, display: Display) -> Misfit? {
   none
 }
 
-fn is_drawn(c: Char) -> Bool { c is not ' ' | '\u{3000}' | '\u{3099}' | '\u{200b}' }
+fn is_drawn(c: Char) -> Bool {
+  c is not ' ' | '\u{3000}' | '\u{a0}' | '\u{3099}' | '\u{200b}'
+}
 
 test "a jumble fits with all its text, unless something in it is too wide" (
   picks: List<u8>,

@@ -61,7 +61,7 @@ fn trim_warnings(edit paragraphs: [Paragraph]) {
 }
 
 fn Paragraph.is_blank(self) -> Bool {
-  @label.is_empty() and @spans.all(span => unicode.trim(span.text).is_empty())
+  @label.is_empty() and not @spans.any(span => span.text.chars.any(pieces.is_visible))
 }
 
 // Control characters are refused because they could move the cursor anywhere.

@@ -44,6 +44,12 @@ test "a blank line only counts inside a warning" {
     == [false, false, true, true, true, false, false]
 }
 
+test "a line that shows nothing is blank" {
+  blank = each("\u{200b}", "\u{a0}")
+  expect parse("!{blank}\n!甲\n!{blank}").map(paragraph => paragraph.is_warning)
+    == [false, true, false]
+}
+
 fn label_and_text(source: Str) -> Text {
   paragraph = parse(source)[0]
   paragraph.label + "|" + paragraph.spans.map(span => span.text).join("")

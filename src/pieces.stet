@@ -6,7 +6,8 @@ pub data Span { text: Text, is_part_number: Bool = false }
 
 // A part number, or one character with its combining marks.
 pub data Piece {
-  gap: Text,  // The spaces before it, which are dropped at the start of a line.
+  gap: Text,                // The spaces before it, which are dropped at the start of a line.
+  is_spaced: Bool = false,  // Whether one of them ends a word, as a no-break space doesn't.
   text: Text,
   first: Char,  // The first and last characters that a reader sees.
   last: Char,
@@ -37,7 +38,7 @@ pub fn split(spans: [Span], keeps_indent: Bool = true) -> List<Piece> {
 fn add(edit pieces: List<Piece>, edit gap: Text, text: Str, is_part_number: Bool = false) {
   // Something invisible can't be a piece, or a line could start with it and then a full stop.
   (first, last) = visible_ends(text) else {
-    if gap.is_empty() and not pieces.is_empty() and not text.chars.any(is_breaking_space) {
+    if gap.is_empty() and not pieces.is_empty() and not text.chars.any(c => c.is_space()) {
       pieces[pieces.size - 1].text.add(text)
     } else {
       gap.add(text)
@@ -47,19 +48,22 @@ fn add(edit pieces: List<Piece>, edit gap: Text, text: Str, is_part_number: Bool
   }
 
   may_hang = not is_part_number and kinsoku.class_of(first) == :closing
-  pieces.push(Piece { gap: replace(edit gap, ""), text, first, last, may_hang })
+  is_spaced = gap.chars.any(is_breaking_space)
+  pieces.push(Piece { gap: replace(edit gap, ""), is_spaced, text, first, last, may_hang })
 }
 
 fn visible_ends(text: Str) -> (Char, Char)? {
   var first: Char? = none, last: Char = ' '
   for c in text.chars {
-    if is_breaking_space(c) or unicode.char_width(c) == 0 { continue }
+    if not is_visible(c) { continue }
     if first is none { first = c }
     last = c
   }
 
   (try first, last)
 }
+
+pub fn is_visible(c: Char) -> Bool { not c.is_space() and unicode.char_width(c) > 0 }
 
 fn is_breaking_space(c: Char) -> Bool {
   c.is_space() and c is not '\u{a0}' | '\u{2007}' | '\u{202f}'

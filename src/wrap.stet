@@ -125,7 +125,7 @@ pub fn fault_at(pieces: [Piece], end: Int) -> Fault {
   claim (result == :strands_closing) == is_closing_at(pieces, end)
 
   next = pieces.get(end) else return :no_fault
-  kinsoku.fault_between(pieces[end - 1].last, next.first, is_spaced: not next.gap.is_empty())
+  kinsoku.fault_between(pieces[end - 1].last, next.first, next.is_spaced)
 }
 
 pub fn line_text(pieces: [Piece], line: Line) -> Text {

@@ -36,6 +36,12 @@ test "words and numbers stay whole, and the space at a break is dropped" {
   expect wrapped("温度は80℃", 8) == ["温度は", "80℃"]
 }
 
+test "a no-break space joins words, and doesn't hide the punctuation after it" {
+  space = each("\u{a0}", "\u{2007}", "\u{202f}")
+  expect wrapped("A 10{space}kg", 6) == ["A", "10{space}kg"]
+  expect wrapped("点検する{space}。", 8) == ["点検す", "る{space}。"]
+}
+
 test "with no permitted break, other rules give way before closing punctuation starts a line" {
   expect wrapped("ABCDEF。", 6) == ["ABCDE", "F。"]
   expect wrapped("あーー。", 6) == ["あー", "ー。"]
