@@ -31,9 +31,22 @@ pub spec fn columns(text: Str, ambiguous: Ambiguous) -> Int {
   text.chars.remaining().sum(c => char_width(c, ambiguous))
 }
 
+pub spec fn chars_of(text: Str) -> [Char] { text.chars.remaining() }
+
+pub spec fn has_ink(c: Char) -> Bool { unicode.char_width(c) != 0 and not c.is_space() }
+
+// What a reader sees of a text: all but its spaces, combining marks and zero-width characters.
+pub spec fn visible(text: Str) -> [Char] { chars_of(text).filter(c => has_ink(c)) }
+
+pub proof fn visible_joins(front: Str, back: Str, whole: Str) {
+  require whole == front + back
+  claim visible(whole) == visible(front) + visible(back)
+}
+
 // Joining texts adds up their widths.
 pub fn append(edit text: Text, more: Str) {
   claim text == old text + more
+  claim visible(text) == visible(old text) + visible(more)
   claim every ambiguous: Ambiguous {
     columns(text, ambiguous) == columns(old text, ambiguous) + columns(more, ambiguous)
   }
