@@ -22,7 +22,14 @@ pub fn char_width(c: Char, ambiguous: Ambiguous) -> Int {
 pub fn text_width(text: Str, ambiguous: Ambiguous) -> Int {
   claim result == columns(text, ambiguous)
 
-  text.char_list().sum(c => char_width(c, ambiguous))
+  var width = 0
+  for c in text.chars {
+    invariant width + columns(_rest, ambiguous) == columns(text, ambiguous)
+
+    width += char_width(c, ambiguous)
+  }
+
+  width
 }
 
 pub spec fn columns(text: Str, ambiguous: Ambiguous) -> Int {
