@@ -1,7 +1,7 @@
 // Chooses where a paragraph's lines end.
 import ./kinsoku { Fault }
-import ./pieces { Piece }
-import ./widths { Ambiguous, columns, text_width }
+import ./pieces { Piece, visible_in }
+import ./widths { Ambiguous, columns, text_width, visible }
 
 // The columns that a line has for text, and those after them in which punctuation may hang.
 pub data Room { text: Int, margin: u16, ambiguous: Ambiguous }
@@ -17,6 +17,14 @@ pub spec fn line_width(pieces: [Piece], start: Int, end: Int, ambiguous: Ambiguo
   last = pieces[end - 1]
   gap = if end - 1 == start { 0 } else { columns(last.gap, ambiguous) }
   line_width(pieces, start, end - 1, ambiguous) + gap + columns(last.text, ambiguous)
+}
+
+// What a line says: its pieces, with the gaps between them.
+pub spec fn text_of(pieces: [Piece], start: Int, end: Int) -> [u8] {
+  if not (0 <= start < end <= pieces.size) { return [] }
+
+  last = pieces[end - 1]
+  if end - 1 == start { last.text } else { text_of(pieces, start, end - 1) + last.gap + last.text }
 }
 
 // The line has something on it, and only punctuation that may hang reaches into the margin.
@@ -41,38 +49,48 @@ pub spec fn is_closing_at(pieces: [Piece], at: Int) -> Bool {
   0 <= at < pieces.size and kinsoku.class_of(pieces[at].first) == :closing
 }
 
+// Every piece is on exactly one line, in order.
+pub spec fn covers(pieces: [Piece], lines: [Line]) -> Bool {
+  (lines.last()?.end else 0) == pieces.size and every at, line in lines {
+    line.start == if at == 0 { 0 } else { lines[at - 1].end }
+  }
+}
+
+// Wherever this line had ended, the next one would have started with closing punctuation.
+pub spec fn must_strand_closing(pieces: [Piece], start: Int, room: Room) -> Bool {
+  every other in start + 1..=pieces.size {
+    if fits(pieces, start, other, room) { is_closing_at(pieces, other) }
+  }
+}
+
+pub spec fn is_too_wide(piece: Piece, room: Room) -> Bool {
+  columns(piece.text, room.ambiguous) > room.text + if piece.may_hang { room.margin } else { 0 }
+}
+
 pub fn break_lines(pieces: [Piece], room: Room) -> List<Line> {
   claim terminates
-
-  // Every piece is on exactly one line, in order.
-  claim if succeeds {
-    (result.last()?.end else 0) == pieces.size and every at, line in result {
-      line.start == if at == 0 { 0 } else { result[at - 1].end }
-    }
-  }
+  claim if succeeds { covers(pieces, result) }
 
   claim if succeeds {
     every line in result { is_best(pieces, line.start, line.end, room) }
   }
 
-  // Closing punctuation starts a line only if it would have, wherever the line above had ended.
   claim if succeeds {
     every line in result {
-      every other in line.start + 1..=pieces.size {
-        if is_closing_at(pieces, line.end) and fits(pieces, line.start, other, room) {
-          is_closing_at(pieces, other)
-        }
-      }
+      if is_closing_at(pieces, line.end) { must_strand_closing(pieces, line.start, room) }
     }
   }
 
-  // It only gives up on a piece that doesn't fit on a line of its own.
-  claim if fails {
-    any at in 0..pieces.size { not fits(pieces, at, at + 1, room) }
+  // It gives up just when a piece doesn't fit on a line of its own, and names that piece.
+  claim fails == any piece in pieces { is_too_wide(piece, room) }
+  claim if fails too_wide {
+    any piece in pieces { is_too_wide(piece, room) and piece.text == too_wide.text }
   }
 
   var lines = List<Line>(), start = 0
   while start < pieces.size {
+    invariant every at in 0..start { not is_too_wide(pieces[at], room) }
+
     end = line_end(pieces, start, room) else fail TooWide { text: pieces[start].text }
     lines.push(Line { start, end })
     start = end
@@ -130,12 +148,16 @@ pub fn fault_at(pieces: [Piece], end: Int) -> Fault {
 
 pub fn line_text(pieces: [Piece], line: Line) -> Text {
   require line.start < line.end <= pieces.size
+  claim result == text_of(pieces, line.start, line.end)
+  claim visible(result) == visible_in(pieces[line.start..line.end])
   claim every ambiguous: Ambiguous {
     columns(result, ambiguous) == line_width(pieces, line.start, line.end, ambiguous)
   }
 
   var text = ""
   for at in line.start..line.end {
+    invariant text == text_of(pieces, line.start, at)
+    invariant visible(text) == visible_in(pieces[line.start..at])
     invariant every ambiguous: Ambiguous {
       columns(text, ambiguous) == line_width(pieces, line.start, at, ambiguous)
     }
