@@ -1,9 +1,12 @@
 // Lays out a whole notice for one terminal.
+import ./kinsoku
 import ./markup { Paragraph }
 import ./paging { Row }
-import ./pieces
-import ./widths { Ambiguous, columns }
-import ./wrap { Room }
+import ./pieces { Piece, visible_in, visible_in_spans }
+import ./widths { Ambiguous, columns, visible }
+import ./wrap { Line, Room }
+
+part rules
 
 // A terminal reports its size in 16 bits.
 pub type Width = Int where 1 <= it <= 65_535
@@ -15,10 +18,6 @@ pub data Display { width: Width, height: Height, margin: u16, ambiguous: Ambiguo
 pub type Screen = List<Row>
 
 pub type Misfit = text(line_number: Int, text: Text, room: Int) | screen_number(Text)
-
-pub spec fn all_fit(rows: [Row], display: Display) -> Bool {
-  every row in rows { columns(row.text, display.ambiguous) <= display.width }
-}
 
 pub fn lay_out(paragraphs: [Paragraph], display: Display) -> List<Screen> {
   claim if succeeds {
@@ -56,9 +55,70 @@ fn footer(number: Int, total: Int, display: Display) -> Row {
 }
 
 fn paragraph_rows(paragraph: Paragraph, display: Display) -> List<Row> {
-  claim if succeeds { all_fit(result, display) }
+  claim if succeeds {
+    all_fit(result, display) and is_wrapped(paragraph, result, display)
+  }
+
+  claim fails == has_misfit(paragraph, display)
+  claim if fails misfit {
+    misfit is :text(line_number, _, _) and line_number == paragraph.line_number
+  }
 
   warning_line = if paragraph.is_warning { some(paragraph.line_number) } else { none }
+  body = cut_up(paragraph, display)
+  if body.pieces.is_empty() { return [Row { text: "", warning_line }] }
+
+  lines = wrap.break_lines(body.pieces, body.room) catch too_wide {
+    fail Misfit.text(paragraph.line_number, too_wide.text, body.room.text)
+  }
+
+  var rows = List<Row>()
+  for at, line in lines {
+    invariant all_fit(rows, display)
+    invariant every row in rows { row.warning_line == warning_line }
+    invariant rows.size == at or (rows.size == at - 1 and only_holds_indent(body, lines[0]))
+    invariant every done, row in rows { shows_line(row, body, lines[done + at - rows.size]) }
+    invariant every done, row in rows { starts_well(row, body, lines, done + at - rows.size) }
+
+    invariant visible_in_rows(rows)
+      == if at == 0 {
+        []
+      } else {
+        visible(body.label) + visible_in(body.pieces[..lines[at - 1].end])
+      }
+
+    text = row_text(body, line)
+    prove if at > 0 { visible(text).first() == body.pieces[line.start].first } by {
+      prove body.pieces[line.start..line.end]
+        == [body.pieces[line.start]] + body.pieces[line.start + 1..line.end]
+    }
+
+    prove starts_well(Row { text, warning_line }, body, lines, at)
+
+    // A line is empty if it only held an indent that had to be dropped.
+    if not text.is_empty() { rows.push(Row { text, warning_line }) }
+  }
+
+  prove shows_lines(rows, body, lines)
+  rows
+}
+
+// A paragraph that's ready to wrap. Its label goes before the first line, and indents the others.
+data Body { label: Text, indent: Size, pieces: List<Piece>, room: Room }
+
+fn cut_up(paragraph: Paragraph, display: Display) -> Body {
+  claim result.indent == columns(result.label, display.ambiguous)
+  claim result.room.text == display.width - display.margin - result.indent
+  claim result.room.margin == display.margin and result.room.ambiguous == display.ambiguous
+  claim visible(result.label) + visible_in(result.pieces) == visible_in_paragraph(paragraph)
+  claim result.label
+    == if visible_in_spans(paragraph.spans).is_empty() { "" } else { paragraph.label }
+  claim pieces.keeps_part_numbers(paragraph.spans, result.pieces)
+  claim every at, piece in result.pieces {
+    if visible(piece.text).is_empty() {
+      result.label.is_empty() and at == 0 and piece.text.is_empty() and result.pieces.size > 1
+    }
+  }
 
   // A label with nothing after it is laid out as text.
   var label = copy paragraph.label
@@ -67,8 +127,6 @@ fn paragraph_rows(paragraph: Paragraph, display: Display) -> List<Row> {
     cut = pieces.split([pieces.Span { text: replace(edit label, "") }])
   }
 
-  if cut.is_empty() { return [Row { text: "", warning_line }] }
-
   indent = widths.text_width(label, display.ambiguous)
   room = Room {
     text: display.width - display.margin - indent,
@@ -76,18 +134,21 @@ fn paragraph_rows(paragraph: Paragraph, display: Display) -> List<Row> {
     ambiguous: display.ambiguous,
   }
 
-  lines = wrap.break_lines(cut, room) catch too_wide {
-    fail Misfit.text(paragraph.line_number, too_wide.text, room.text)
+  Body { label, indent, pieces: cut, room }
+}
+
+fn row_text(body: Body, line: Line) -> Text {
+  require line.start < line.end <= body.pieces.size
+  claim result == lead_of(body, line) + wrap.text_of(body.pieces, line.start, line.end)
+  claim visible(result)
+    == (if line.start == 0 { visible(body.label) } else { [] })
+      + visible_in(body.pieces[line.start..line.end])
+  claim if body.indent == columns(body.label, body.room.ambiguous) {
+    columns(result, body.room.ambiguous)
+      == body.indent + wrap.line_width(body.pieces, line.start, line.end, body.room.ambiguous)
   }
 
-  var rows = List<Row>()
-  for line in lines {
-    var text = if line.start == 0 { copy label } else { widths.spaces(indent) }
-    widths.append(edit text, wrap.line_text(cut, line))
-
-    // A line is empty if it only held an indent that had to be dropped.
-    if not text.is_empty() { rows.push(Row { text, warning_line }) }
-  }
-
-  rows
+  var text = if line.start == 0 { copy body.label } else { widths.spaces(body.indent) }
+  widths.append(edit text, wrap.line_text(body.pieces, line))
+  text
 }

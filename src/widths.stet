@@ -62,10 +62,12 @@ pub fn append(edit text: Text, more: Str) {
 }
 
 pub fn spaces(count: Size) -> Text {
+  claim result == repeated_byte(' ', count) and visible(result).is_empty()
   claim every ambiguous: Ambiguous { columns(result, ambiguous) == count }
 
   var text = ""
   for done in 0..count {
+    invariant text == repeated_byte(' ', done) and visible(text).is_empty()
     invariant every ambiguous: Ambiguous { columns(text, ambiguous) == done }
 
     append(edit text, " ")
