@@ -1,12 +1,12 @@
 // Lays out a whole notice for one terminal.
 import ./kinsoku
 import ./markup { Paragraph }
-import ./paging { Row }
+import ./paging { Page, Row }
 import ./pieces { Piece, visible_in, visible_in_spans }
 import ./widths { Ambiguous, columns, visible }
 import ./wrap { Line, Room }
 
-part rules
+part rules, proofs/layout
 
 // A terminal reports its size in 16 bits.
 pub type Width = Int where 1 <= it <= 65_535
@@ -24,26 +24,64 @@ pub fn lay_out(paragraphs: [Paragraph], display: Display) -> List<Screen> {
     every screen in result { screen.size == display.height and all_fit(screen, display) }
   }
 
+  claim if succeeds { is_layout(paragraphs, result, display) }
+
+  // Nothing is lost, repeated or moved.
+  claim if succeeds {
+    visible_on(result) == paragraphs.flat_map(paragraph => visible_in_paragraph(paragraph))
+  }
+
+  spec var blocks: [List<Row>] = []
   var rows = List<Row>()
-  for paragraph in paragraphs { rows.append(paragraph_rows(paragraph, display)) }
+  for at, paragraph in paragraphs {
+    invariant all_fit(rows, display)
+    invariant are_wrapped(paragraphs[..at], blocks, display) and rows == joined(blocks)
+    invariant visible_in_rows(rows) == paragraphs[..at].flat_map(done => visible_in_paragraph(done))
+
+    block = paragraph_rows(paragraph, display)
+    spec blocks += [block]
+    rows.append(block)
+  }
+
+  screens = fill_screens(rows, display)
+  prove are_wrapped(paragraphs, blocks, display) and is_paged(joined(blocks), screens, display)
+  screens
+}
+
+fn fill_screens(rows: [Row], display: Display) -> List<Screen> {
+  claim if succeeds and all_fit(rows, display) {
+    every screen in result { screen.size == display.height and all_fit(screen, display) }
+  }
+
+  claim if succeeds { is_paged(rows, result, display) }
+  claim if succeeds { visible_on(result) == visible_in_rows(rows) }
 
   capacity = display.height - 1
   pages = paging.paginate(rows, capacity)
 
   var screens = List<Screen>()
   for at, page in pages {
+    invariant screens.size == at
+    invariant every done, screen in screens { shows_page(screen, rows, pages, done, display) }
+    invariant if all_fit(rows, display) {
+      every screen in screens { all_fit(screen, display) }
+    }
+
     var screen = copy rows[page.start..page.end]
     screen.grow_to(capacity, Row { text: "" })
     screen.push(footer(at + 1, pages.size, display))
     screens.push(screen)
   }
 
+  proof nothing_is_left_off(rows, pages, screens, display, pages.size)
   screens
 }
 
 // It's centered, since some terminals scroll when their bottom right corner is written to.
 fn footer(number: Int, total: Int, display: Display) -> Row {
   claim if succeeds { columns(result.text, display.ambiguous) <= display.width }
+
+  claim if succeeds { is_footer(result, number, total) }
 
   text = "{number}/{total}"
   spare = display.width - widths.text_width(text, display.ambiguous)

@@ -26,20 +26,35 @@ pub spec fn divides_short_warning(rows: [Row], at: Int, capacity: Int) -> Bool {
   }
 }
 
+// Every row with text is on exactly one screen, in order, and no screen starts with a blank row.
+pub spec fn covers(rows: [Row], pages: [Page], capacity: Int) -> Bool {
+  (every page in pages {
+    page.start < page.end <= min(page.start + capacity, rows.size)
+      and not rows[page.start].text.is_empty()
+  })
+    and (every at in 1..pages.size { pages[at - 1].end <= pages[at].start })
+    and every at, row in rows {
+      row.text.is_empty() or any page in pages { page.start <= at < page.end }
+    }
+}
+
+// A screen is full, unless the notice ends there or what follows is a warning that wouldn't fit.
+pub spec fn is_filled(rows: [Row], page: Page, capacity: Int) -> Bool {
+  full = page.start + capacity
+  page.end == min(full, rows.size)
+    or (full < rows.size and every at in page.end..=full { rows[at].is_warning() })
+}
+
+pub spec fn is_paging(rows: [Row], pages: [Page], capacity: Int) -> Bool {
+  covers(rows, pages, capacity) and every page in pages {
+    is_filled(rows, page, capacity) and not divides_short_warning(rows, page.end, capacity)
+  }
+}
+
 pub fn paginate(rows: [Row], capacity: Size) -> List<Page> {
   require capacity >= 1
   claim terminates
-  claim every page in result {
-    page.start < page.end <= min(page.start + capacity, rows.size)
-  }
-
-  claim every page in result { not divides_short_warning(rows, page.end, capacity) }
-
-  // Every row with text is on exactly one screen, in order.
-  claim every at in 1..result.size { result[at - 1].end <= result[at].start }
-  claim every at, row in rows {
-    row.text.is_empty() or any page in result { page.start <= at < page.end }
-  }
+  claim is_paging(rows, result, capacity)
 
   var pages = List<Page>(), start = 0
   while start < rows.size {
@@ -60,14 +75,15 @@ fn page_end(rows: [Row], start: Size, capacity: Size) -> Size {
   require start < rows.size and capacity >= 1
   claim start < result <= min(start + capacity, rows.size)
   claim not divides_short_warning(rows, result, capacity)
-
-  // Only a warning can end a screen early.
-  claim result == min(start + capacity, rows.size) or rows[result].is_warning()
+  claim is_filled(rows, Page { start, end: result }, capacity)
 
   if rows.size - start <= capacity { return rows.size }
 
   var best = start + capacity
   for end in reverse start + 1..start + capacity {
+    invariant best == start + capacity
+      or every at in best..=start + capacity { rows[at].is_warning() }
+
     // So if every place divides a warning, that warning has more rows than a screen.
     invariant if divided_at(rows, best) != :nothing {
       every at in end - 1..=start + capacity { rows[at].is_warning() }

@@ -71,3 +71,51 @@ pub spec fn has_misfit(paragraph: Paragraph, display: Display) -> Bool {
   body = cut_up(paragraph, display)
   any piece in body.pieces { wrap.is_too_wide(piece, body.room) }
 }
+
+// The screens are the notice's layout. Each block holds the rows of one paragraph.
+pub spec fn is_layout(paragraphs: [Paragraph], screens: [Screen], display: Display) -> Bool {
+  any blocks: List<List<Row>> {
+    are_wrapped(paragraphs, blocks, display) and is_paged(joined(blocks), screens, display)
+  }
+}
+
+spec fn joined(blocks: [List<Row>]) -> [Row] { blocks.flat_map(block => block) }
+
+spec fn are_wrapped(paragraphs: [Paragraph], blocks: [List<Row>], display: Display) -> Bool {
+  blocks.size == paragraphs.size
+    and every at, block in blocks { is_wrapped(paragraphs[at], block, display) }
+}
+
+spec fn is_paged(rows: [Row], screens: [Screen], display: Display) -> Bool {
+  any pages: List<Page> {
+    paging.is_paging(rows, pages, display.height - 1)
+      and screens.size == pages.size
+      and every at, screen in screens { shows_page(screen, rows, pages, at, display) }
+  }
+}
+
+// The screen has the rows of pages[at], then blank rows, and then its number.
+spec fn shows_page(screen: [Row], rows: [Row], pages: [Page], at: Int, display: Display) -> Bool {
+  page = pages.get(at) else return false
+  size = page.end - page.start
+  0 <= size < screen.size
+    and screen.size == display.height
+    and page.end <= rows.size
+    and screen[..size] == rows[page.start..page.end]
+    and (every row in screen[size..screen.size - 1] {
+      row.text.is_empty() and not row.is_warning()
+    })
+    and is_footer(screen[screen.size - 1], at + 1, pages.size)
+}
+
+spec fn is_footer(row: Row, number: Int, total: Int) -> Bool {
+  label = signed_decimal(number) + "/" + signed_decimal(total)
+  not row.is_warning()
+    and row.text.size >= label.size
+    and row.text == repeated_byte(' ', row.text.size - label.size) + label
+}
+
+// All that a reader sees on the screens, apart from their numbers.
+pub spec fn visible_on(screens: [Screen]) -> [Char] {
+  screens.flat_map(screen => visible_in_rows(screen[..max(screen.size - 1, 0)]))
+}
