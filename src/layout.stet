@@ -45,6 +45,7 @@ pub fn lay_out(paragraphs: [Paragraph], display: Display) -> List<Screen> {
 
   screens = fill_screens(rows, display)
   prove are_wrapped(paragraphs, blocks, display) and is_paged(joined(blocks), screens, display)
+  proof warnings_stay_whole(paragraphs, blocks, screens, display)
   screens
 }
 

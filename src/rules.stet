@@ -75,8 +75,45 @@ pub spec fn has_misfit(paragraph: Paragraph, display: Display) -> Bool {
 // The screens are the notice's layout. Each block holds the rows of one paragraph.
 pub spec fn is_layout(paragraphs: [Paragraph], screens: [Screen], display: Display) -> Bool {
   any blocks: List<List<Row>> {
-    are_wrapped(paragraphs, blocks, display) and is_paged(joined(blocks), screens, display)
+    are_wrapped(paragraphs, blocks, display)
+      and is_paged(joined(blocks), screens, display)
+      and keeps_warnings_whole(paragraphs, blocks, screens, display)
   }
+}
+
+// If a warning's rows fit above a screen's number, one screen shows them all together.
+spec fn keeps_warnings_whole(
+  paragraphs: [Paragraph],
+  blocks: [List<Row>],
+  screens: [Screen],
+  display: Display,
+) -> Bool {
+  every start in 0..blocks.size {
+    every end in start + 1..=blocks.size {
+      if is_one_warning(paragraphs, start, end)
+          and joined(blocks[start..end]).size < display.height {
+        is_on_one_screen(joined(blocks[start..end]), screens)
+      }
+    }
+  }
+}
+
+spec fn is_one_warning(paragraphs: [Paragraph], start: Int, end: Int) -> Bool {
+  0 <= start < end <= paragraphs.size
+    and (every at in start..end { paragraphs[at].is_warning })
+    and (start == 0 or not paragraphs[start - 1].is_warning)
+    and (end == paragraphs.size or not paragraphs[end].is_warning)
+}
+
+// Only blank rows at the top may be left out.
+spec fn is_on_one_screen(rows: [Row], screens: [Screen]) -> Bool {
+  every top, row in rows {
+    row.text.is_empty() or any screen in screens { has_run(screen, rows[top..]) }
+  }
+}
+
+spec fn has_run(screen: [Row], run: [Row]) -> Bool {
+  any at in 0..screen.size - run.size { screen[at..at + run.size] == run }
 }
 
 spec fn joined(blocks: [List<Row>]) -> [Row] { blocks.flat_map(block => block) }

@@ -52,3 +52,110 @@ proof fn nothing_is_left_off(
     prove screens[..count] == screens[..count - 1] + [screen]
   }
 }
+
+proof fn warnings_stay_whole(
+  paragraphs: [Paragraph],
+  blocks: [List<Row>],
+  screens: [Screen],
+  display: Display,
+) {
+  require are_wrapped(paragraphs, blocks, display) and is_paged(joined(blocks), screens, display)
+  claim keeps_warnings_whole(paragraphs, blocks, screens, display)
+
+  prove every start in 0..blocks.size {
+    every end in start + 1..=blocks.size {
+      if is_one_warning(paragraphs, start, end)
+          and joined(blocks[start..end]).size < display.height {
+        is_on_one_screen(joined(blocks[start..end]), screens)
+      }
+    }
+  } by {
+    warning_has_its_own_rows(paragraphs, blocks, start, end)
+    top = joined(blocks[..start]).size
+    short_run_is_on_one_screen(
+      joined(blocks),
+      top,
+      top + joined(blocks[start..end]).size,
+      screens,
+      display,
+    )
+  }
+}
+
+// A warning's paragraphs give a run of flagged rows, with no flagged row on either side.
+proof fn warning_has_its_own_rows(
+  paragraphs: [Paragraph],
+  blocks: [List<Row>],
+  start: Int,
+  end: Int,
+) {
+  require blocks.size == paragraphs.size and is_one_warning(paragraphs, start, end)
+  require every at, block in blocks {
+    block.size >= 1 and every row in block { row.is_warning() == paragraphs[at].is_warning }
+  }
+
+  spec top = joined(blocks[..start]).size
+  spec run = joined(blocks[start..end])
+  claim paging.is_whole_warning(joined(blocks), top, top + run.size)
+  claim joined(blocks)[top..top + run.size] == run
+
+  prove blocks == blocks[..start] + blocks[start..end] + blocks[end..]
+  prove joined(blocks) == joined(blocks[..start]) + run + joined(blocks[end..])
+  all_are_flagged(blocks[start..end])
+  prove blocks[start..end] == [blocks[start]] + blocks[start + 1..end]
+  prove run.size >= 1
+  if start > 0 {
+    prove blocks[..start] == blocks[..start - 1] + [blocks[start - 1]]
+    prove joined(blocks[..start]) == joined(blocks[..start - 1]) + blocks[start - 1]
+    prove not joined(blocks)[top - 1].is_warning()
+  }
+
+  if end < blocks.size {
+    prove blocks[end..] == [blocks[end]] + blocks[end + 1..]
+    prove joined(blocks[end..]) == blocks[end] + joined(blocks[end + 1..])
+    prove not joined(blocks)[top + run.size].is_warning()
+  }
+}
+
+proof fn all_are_flagged(blocks: [List<Row>]) {
+  require every block in blocks {
+    every row in block { row.is_warning() }
+  }
+
+  claim every row in joined(blocks) { row.is_warning() }
+}
+
+proof fn short_run_is_on_one_screen(
+  rows: [Row],
+  start: Int,
+  end: Int,
+  screens: [Screen],
+  display: Display,
+) {
+  require is_paged(rows, screens, display)
+  require paging.is_whole_warning(rows, start, end) and end - start < display.height
+  claim is_on_one_screen(rows[start..end], screens)
+
+  prove every pages: List<Page> {
+    if paging.is_paging(rows, pages, display.height - 1)
+        and screens.size == pages.size
+        and every at, screen in screens { shows_page(screen, rows, pages, at, display) } {
+      is_on_one_screen(rows[start..end], screens)
+    }
+  } by {
+    prove every top in 0..end - start {
+      if not rows[start + top].text.is_empty() {
+        any screen in screens { has_run(screen, rows[start..end][top..]) }
+      }
+    } by {
+      if pages.find_where(page => page.start <= start + top < page.end) is some(at) {
+        page = pages[at]
+        prove not paging.divides_short_warning(rows, page.end, display.height - 1)
+        prove end <= page.end
+        prove shows_page(screens[at], rows, pages, at, display)
+        prove screens[at][start + top - page.start..end - page.start] == rows[start..end][top..]
+        prove has_run(screens[at], rows[start..end][top..])
+      }
+    }
+  }
+}
