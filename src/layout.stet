@@ -31,10 +31,25 @@ pub fn lay_out(paragraphs: [Paragraph], display: Display) -> List<Screen> {
     visible_on(result) == paragraphs.flat_map(paragraph => visible_in_paragraph(paragraph))
   }
 
+  // A notice is refused if it has a misfit, and otherwise only for a screen's number.
+  claim if paragraphs.any(paragraph => has_misfit(paragraph, display)) { fails :text(_, _, _) }
+  claim if fails :text(line_number, _, _) {
+    any paragraph in paragraphs {
+      paragraph.line_number == line_number and has_misfit(paragraph, display)
+    }
+  }
+
+  claim if fails :screen_number(_) {
+    any wrapped: List<List<Row>> {
+      are_wrapped(paragraphs, wrapped, display) and has_too_many_screens(joined(wrapped), display)
+    }
+  }
+
   spec var blocks: [List<Row>] = []
   var rows = List<Row>()
   for at, paragraph in paragraphs {
     invariant all_fit(rows, display)
+    invariant every done in paragraphs[..at] { not has_misfit(done, display) }
     invariant are_wrapped(paragraphs[..at], blocks, display) and rows == joined(blocks)
     invariant visible_in_rows(rows) == paragraphs[..at].flat_map(done => visible_in_paragraph(done))
 
@@ -43,8 +58,8 @@ pub fn lay_out(paragraphs: [Paragraph], display: Display) -> List<Screen> {
     rows.append(block)
   }
 
+  prove are_wrapped(paragraphs, blocks, display)
   screens = fill_screens(rows, display)
-  prove are_wrapped(paragraphs, blocks, display) and is_paged(joined(blocks), screens, display)
   proof warnings_stay_whole(paragraphs, blocks, screens, display)
   screens
 }
@@ -56,6 +71,9 @@ fn fill_screens(rows: [Row], display: Display) -> List<Screen> {
 
   claim if succeeds { is_paged(rows, result, display) }
   claim if succeeds { visible_on(result) == visible_in_rows(rows) }
+  claim if fails misfit {
+    misfit is :screen_number(_) and has_too_many_screens(rows, display)
+  }
 
   capacity = display.height - 1
   pages = paging.paginate(rows, capacity)
@@ -81,10 +99,11 @@ fn fill_screens(rows: [Row], display: Display) -> List<Screen> {
 // It's centered, since some terminals scroll when their bottom right corner is written to.
 fn footer(number: Int, total: Int, display: Display) -> Row {
   claim if succeeds { columns(result.text, display.ambiguous) <= display.width }
-
   claim if succeeds { is_footer(result, number, total) }
+  claim fails == (screen_label(number, total).size > display.width)
 
   text = "{number}/{total}"
+  proof widths.ascii_is_narrow(text, display.ambiguous)
   spare = display.width - widths.text_width(text, display.ambiguous)
   if spare < 0 { fail Misfit.screen_number(text) }
 

@@ -145,8 +145,20 @@ spec fn shows_page(screen: [Row], rows: [Row], pages: [Page], at: Int, display: 
     and is_footer(screen[screen.size - 1], at + 1, pages.size)
 }
 
+spec fn screen_label(number: Int, total: Int) -> [u8] {
+  signed_decimal(number) + "/" + signed_decimal(total)
+}
+
+// The rows need so many screens that one's number would be wider than the terminal.
+spec fn has_too_many_screens(rows: [Row], display: Display) -> Bool {
+  any pages: List<Page> {
+    paging.is_paging(rows, pages, display.height - 1)
+      and any number in 1..=pages.size { screen_label(number, pages.size).size > display.width }
+  }
+}
+
 spec fn is_footer(row: Row, number: Int, total: Int) -> Bool {
-  label = signed_decimal(number) + "/" + signed_decimal(total)
+  label = screen_label(number, total)
   not row.is_warning()
     and row.text.size >= label.size
     and row.text == repeated_byte(' ', row.text.size - label.size) + label

@@ -45,6 +45,11 @@ pub spec fn has_ink(c: Char) -> Bool { unicode.char_width(c) != 0 and not c.is_s
 // What a reader sees of a text: all but its spaces, combining marks and zero-width characters.
 pub spec fn visible(text: Str) -> [Char] { chars_of(text).filter(c => has_ink(c)) }
 
+pub proof fn ascii_is_narrow(text: Str, ambiguous: Ambiguous) {
+  require every byte in text.bytes { byte is ' '..='~' }
+  claim columns(text, ambiguous) == text.size
+}
+
 pub proof fn visible_joins(front: Str, back: Str, whole: Str) {
   require whole == front + back
   claim visible(whole) == visible(front) + visible(back)
