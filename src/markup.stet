@@ -1,6 +1,9 @@
 // Reads a notice's marks. None of them is left in the text, so they can't take up columns.
 import unicode
 import ./pieces { Span }
+import ./widths { Ambiguous, chars_of, columns, has_ink, visible }
+
+part marks, proofs/markup
 
 // One line of the source. A warning is a run of paragraphs with `is_warning`.
 pub data Paragraph {
@@ -125,9 +128,22 @@ fn starts_with_space(text: Str) -> Bool { text.chars.first() is some(c) and c.is
 fn split_spaces(text: Str) -> (Str, Str) { unicode.split_prefix_where(text, c => c.is_space()) }
 
 fn parse_spans(text: Str) -> List<Span> {
+  claim if succeeds { holds_text(result, chars_of(text)) }
+
   chars = text.char_list()
   var spans = List<Span>(), span = Span { text: "" }, at = 0
   while at < chars.size {
+    invariant 0 <= at <= chars.size
+    invariant symbols_in(spans) + opening(span) + inked(symbols_of(chars[at..]))
+      == inked(symbols_of(chars))
+    invariant every ambiguous: Ambiguous {
+      spans_width(spans, ambiguous)
+          + columns(span.text, ambiguous)
+          + width_of(symbols_of(chars[at..]), ambiguous)
+        <= width_of(symbols_of(chars), ambiguous)
+    }
+
+    proof reads_one_symbol(chars, at)
     match mark_of(chars[at]) {
       some(:open_part) => {
         if span.is_part_number { fail Problem.nested_part }
@@ -136,7 +152,7 @@ fn parse_spans(text: Str) -> List<Span> {
       }
       some(:close_part) => {
         if not span.is_part_number { fail Problem.unopened_part }
-        number = unicode.trim(span.text)
+        number = widths.trim(span.text)
         if number.is_empty() { fail Problem.empty_part }
         spans.push(Span { text: number, is_part_number: true })
         span = Span { text: "" }
@@ -144,9 +160,9 @@ fn parse_spans(text: Str) -> List<Span> {
       // Any other backslash is text, since Japanese terminals draw it as the yen sign.
       some(:escape) if chars.get(at + 1) is some(next) and can_escape(next) => {
         at += 1
-        span.text.push_char(chars[at])
+        widths.push(edit span.text, chars[at])
       }
-      else => span.text.push_char(chars[at])
+      else => widths.push(edit span.text, chars[at])
     }
 
     at += 1

@@ -66,6 +66,43 @@ pub fn append(edit text: Text, more: Str) {
   text.add(more)
 }
 
+pub fn push(edit text: Text, c: Char) {
+  claim chars_of(text) == chars_of(old text) + [c]
+  claim visible(text) == visible(old text) + if has_ink(c) { [c] } else { [] }
+  claim every ambiguous: Ambiguous {
+    columns(text, ambiguous) == columns(old text, ambiguous) + char_width(c, ambiguous)
+  }
+
+  text.push_char(c)
+}
+
+pub fn from_chars(chars: [Char]) -> Text {
+  claim chars_of(result) == chars
+
+  var text = ""
+  for at, c in chars {
+    invariant chars_of(text) == chars[..at]
+
+    push(edit text, c)
+  }
+
+  text
+}
+
+// The same as unicode.trim, whose claims don't say which characters are left.
+pub fn trim(text: Str) -> Text {
+  claim visible(result) == visible(text)
+  claim every ambiguous: Ambiguous { columns(result, ambiguous) <= columns(text, ambiguous) }
+
+  chars = text.char_list()
+  start = chars.find_where(c => not c.is_space()) else return ""
+  last = chars.find_last_where(c => not c.is_space()) else start
+  prove chars == chars[..start] + chars[start..last + 1] + chars[last + 1..]
+  prove chars[..start].filter(c => has_ink(c)).is_empty()
+  prove chars[last + 1..].filter(c => has_ink(c)).is_empty()
+  from_chars(chars[start..last + 1])
+}
+
 pub fn spaces(count: Size) -> Text {
   claim result == repeated_byte(' ', count) and visible(result).is_empty()
   claim every ambiguous: Ambiguous { columns(result, ambiguous) == count }

@@ -1,0 +1,19 @@
+// Lemmas for the parser's claims.
+part of markup
+
+proof fn reads_one_symbol(chars: [Char], at: Int) {
+  require 0 <= at < chars.size
+
+  spec is_escape = chars[at] == '\\' and at + 1 < chars.size and is_escapable(chars[at + 1])
+  claim every ambiguous: Ambiguous {
+    width_of(symbols_of(chars[at..]), ambiguous)
+      == if is_escape {
+        widths.char_width(chars[at + 1], ambiguous)
+          + width_of(symbols_of(chars[at + 2..]), ambiguous)
+      } else if chars[at] is '{' | '\u{ff5b}' | '}' | '\u{ff5d}' {
+        width_of(symbols_of(chars[at + 1..]), ambiguous)
+      } else {
+        widths.char_width(chars[at], ambiguous) + width_of(symbols_of(chars[at + 1..]), ambiguous)
+      }
+  }
+}
