@@ -1,6 +1,41 @@
 // What the marks mean, for the parser's claims. None of this is compiled.
 part of markup
 
+// The paragraph shows all of the line but its marks.
+pub spec fn holds_line(paragraph: Paragraph, line: [Char]) -> Bool {
+  text = if is_marked(line) { after_warning_mark(line) } else { line }
+  any size in 0..=text.size {
+    is_label_for(chars_of(paragraph.label), text[..size])
+      and holds_text(paragraph.spans, text[size..])
+  }
+}
+
+pub spec fn is_marked(line: [Char]) -> Bool {
+  line.first_where(c => not c.is_space()) is some('!' | '！')
+}
+
+// A warning's mark is any spaces, any number of exclamation marks, and then one space if there is
+// one.
+spec fn after_warning_mark(line: [Char]) -> [Char] {
+  marked = line[line.find_where(c => not c.is_space()) else line.size..]
+  rest = marked[marked.find_where(c => c is not '!' | '！') else marked.size..]
+  if rest.first() is some(' ' | '\u{3000}') { rest[1..] } else { rest }
+}
+
+// A number is shown as it was written. A bullet keeps its indent, and loses the spaces after it.
+spec fn is_label_for(label: [Char], written: [Char]) -> Bool {
+  is_number = label == written and every c in written { c.is_space() or is_in_number(c) }
+  indent = label.size - 1
+  is_number
+    or (0 <= indent < written.size
+      and label == written[..indent] + ['・']
+      and every at, c in written {
+        if at == indent { c is '-' | '・' } else { c.is_space() }
+      })
+}
+
+spec fn is_in_number(c: Char) -> Bool { unicode.is_digit(c) or c is '①'..='⑳' | '.' | '．' }
+
 pub spec type Symbol = character(Char) | opens_part | closes_part
 
 // Reads the braces and backslashes in a paragraph's text.

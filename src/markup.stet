@@ -68,69 +68,95 @@ fn Paragraph.is_blank(self) -> Bool {
 }
 
 // Control characters are refused because they could move the cursor anywhere.
-fn decode(line: [u8]) -> Text {
+fn decode(line: [u8]) -> List<Char> {
   raw = line.utf8() else fail Problem.not_utf8
 
   // Any line may have a byte order mark, if several files were joined.
   text = raw.trim_prefix("\u{feff}").trim_suffix("\r").replace("\t", " ")
-  if text.chars.any(c => c.is_unsafe_to_print()) { fail Problem.control_character }
+  chars = text.char_list()
+  if chars.any(c => c.is_unsafe_to_print()) { fail Problem.control_character }
 
-  text
+  chars
 }
 
-fn parse_line(line: Str, line_number: Int) -> Paragraph {
+fn parse_line(line: [Char], line_number: Int) -> Paragraph {
+  claim if succeeds {
+    result.line_number == line_number
+      and result.is_warning == is_marked(line)
+      and holds_line(result, line)
+  }
+
   warning = warning_text(line)
   (label, text) = split_label(warning else line)
-  Paragraph { line_number, is_warning: warning is not none, label, spans: parse_spans(text) }
+  spans = parse_spans(text)
+  Paragraph { line_number, is_warning: warning is not none, label, spans }
 }
 
 // What follows the warning mark and one optional space, or none if the line has no such mark.
-fn warning_text(line: Str) -> Str? {
+fn warning_text(line: [Char]) -> [Char]? {
+  claim (result is not none) == is_marked(line)
+  claim if result is some(text) { text == after_warning_mark(line) }
+
   (_, unindented) = split_spaces(line)
-  (marks, rest) = unicode.split_prefix_where(unindented, c => mark_of(c) is some(:warning))
+  (marks, rest) = split_run(unindented, c => mark_of(c) is some(:warning))
   if marks.is_empty() { return none }
 
-  rest.strip_prefix(" ") else rest.trim_prefix("\u{3000}")
+  if rest is [' ' | '\u{3000}', ..] { rest[1..] } else { rest }
 }
 
 // The label is empty unless the line is a list item.
-fn split_label(line: Str) -> (Text, Str) {
+fn split_label(line: [Char]) -> (Text, [Char]) {
+  claim result.1.size <= line.size and result.1 == line[line.size - result.1.size..]
+  claim is_label_for(chars_of(result.0), line[..line.size - result.1.size])
+
   (indent, item) = split_spaces(line)
-  if after_bullet(item) is some(rest) { return ("{indent}・", split_spaces(rest).1) }
+  if has_bullet(item) {
+    var label = widths.from_chars(indent)
+    widths.push(edit label, '・')
+    return (label, split_spaces(item[1..]).1)
+  }
 
   rest = after_number(item) else return ("", line)
   (_, text) = split_spaces(rest)
-  (line[..line.size - text.size], text)
+  (widths.from_chars(line[..line.size - text.size]), text)
 }
 
-// A hyphen needs a space after it, so that -5℃ keeps its sign.
-fn after_bullet(item: Str) -> Str? {
-  if item.strip_prefix("-") is some(rest) and starts_with_space(rest) { return rest }
-  if item.starts_with("・・") { return none }  // This is typed for an ellipsis.
-
-  item.strip_prefix("・")
+fn has_bullet(item: [Char]) -> Bool {
+  match item {
+    ['-', next, ..] => next.is_space()  // So -5℃ keeps its sign.
+    ['・', '・', ..] => false           // This is typed for an ellipsis.
+    else => item is ['・', ..]
+  }
 }
 
 // A digit can't follow the dot, so that 1.5mm is text.
-fn after_number(item: Str) -> Str? {
-  (circled, after_circled) = unicode.split_prefix_where(item, c => c is '①'..='⑳')
-  if circled.char_count() == 1 { return after_circled }
+fn after_number(item: [Char]) -> [Char]? {
+  claim if result is some(rest) {
+    rest.size <= item.size
+      and rest == item[item.size - rest.size..]
+      and every c in item[..item.size - rest.size] { is_in_number(c) }
+  }
 
-  (digits, after_digits) = unicode.split_prefix_where(item, unicode.is_digit)
-  if digits.is_empty() { return none }
+  (circled, after_circled) = split_run(item, c => c is '①'..='⑳')
+  if circled.size == 1 { return after_circled }
 
-  rest = try (after_digits.strip_prefix(".") else after_digits.strip_prefix("．"))
-  if rest.chars.first() is some(c) and unicode.is_digit(c) { none } else { rest }
+  (digits, after_digits) = split_run(item, unicode.is_digit)
+  if digits.is_empty() or after_digits is not ['.' | '．', ..] { return none }
+
+  rest = after_digits[1..]
+  if rest.first() is some(c) and unicode.is_digit(c) { none } else { rest }
 }
 
-fn starts_with_space(text: Str) -> Bool { text.chars.first() is some(c) and c.is_space() }
+fn split_spaces(text: [Char]) -> ([Char], [Char]) { split_run(text, c => c.is_space()) }
 
-fn split_spaces(text: Str) -> (Str, Str) { unicode.split_prefix_where(text, c => c.is_space()) }
+fn split_run(text: [Char], is_in_run: fn(Char) -> Bool) -> ([Char], [Char]) {
+  size = text.find_where(c => not is_in_run(c)) else text.size
+  (text[..size], text[size..])
+}
 
-fn parse_spans(text: Str) -> List<Span> {
-  claim if succeeds { holds_text(result, chars_of(text)) }
+fn parse_spans(chars: [Char]) -> List<Span> {
+  claim if succeeds { holds_text(result, chars) }
 
-  chars = text.char_list()
   var spans = List<Span>(), span = Span { text: "" }, at = 0
   while at < chars.size {
     invariant 0 <= at <= chars.size
