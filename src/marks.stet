@@ -1,6 +1,61 @@
 // What the marks mean, for the parser's claims. None of this is compiled.
 part of markup
 
+// There's a paragraph for each line of the source.
+pub spec fn is_reading_of(source: [u8], paragraphs: [Paragraph]) -> Bool {
+  any lines: List<List<Char>> {
+    lines.size == source.parts('\n').size
+      and (every at, line in lines { decodes_to(source.parts('\n')[at], line) })
+      and holds_lines(paragraphs, lines)
+  }
+}
+
+spec fn decodes_to(bytes: [u8], line: [Char]) -> Bool {
+  decode(bytes) returns decoded and decoded == line
+}
+
+// Only marked lines are warnings, and a run of them is one from its first text to its last.
+spec fn holds_lines(paragraphs: [Paragraph], lines: [List<Char>]) -> Bool {
+  paragraphs.size == lines.size
+    and (every at, paragraph in paragraphs {
+      paragraph.line_number == at + 1
+        and holds_line(paragraph, lines[at])
+        and (is_marked(lines[at]) or not paragraph.is_warning)
+    })
+    and every first in 0..lines.size {
+      every last in first..lines.size {
+        if has_text(paragraphs[first])
+            and has_text(paragraphs[last])
+            and every at in first..=last { is_marked(lines[at]) } {
+          every at in first..=last { paragraphs[at].is_warning }
+        }
+      }
+    }
+}
+
+spec fn has_text(paragraph: Paragraph) -> Bool {
+  not paragraph.label.is_empty()
+    or any span in paragraph.spans { not visible(span.text).is_empty() }
+}
+
+// The only change is that some paragraphs at the ends of warnings have left them.
+spec fn only_trims(before: [Paragraph], after: [Paragraph]) -> Bool {
+  before.size == after.size
+    and (every at, paragraph in after {
+      paragraph
+        == Paragraph { ..before[at], is_warning: before[at].is_warning and paragraph.is_warning }
+    })
+    and every first in 0..before.size {
+      every last in first..before.size {
+        if has_text(before[first])
+            and has_text(before[last])
+            and every at in first..=last { before[at].is_warning } {
+          every at in first..=last { after[at].is_warning }
+        }
+      }
+    }
+}
+
 // The paragraph shows all of the line but its marks.
 pub spec fn holds_line(paragraph: Paragraph, line: [Char]) -> Bool {
   text = if is_marked(line) { after_warning_mark(line) } else { line }

@@ -36,34 +36,57 @@ table mark_of(c: Char) -> Mark? {
 }
 
 pub fn parse(source: [u8]) -> List<Paragraph> {
+  claim if succeeds { is_reading_of(source, result) }
+
+  spec var lines: [List<Char>] = []
   var paragraphs = List<Paragraph>()
   for line in source.split('\n') {
+    invariant paragraphs.size + _rest.remaining().size == source.parts('\n').size
+    invariant _rest.remaining() == source.parts('\n')[paragraphs.size..]
+    invariant lines.size == paragraphs.size
+    invariant every at, done in lines { decodes_to(source.parts('\n')[at], done) }
+    invariant every at, done in paragraphs {
+      done.line_number == at + 1
+        and done.is_warning == is_marked(lines[at])
+        and holds_line(done, lines[at])
+    }
+
     line_number = paragraphs.size + 1
     paragraph = parse_line(decode(line), line_number) catch problem {
       fail Mistake { line_number, problem }
     }
 
+    spec lines += [decode(line)]
     paragraphs.push(paragraph)
   }
 
   trim_warnings(edit paragraphs)
+  prove holds_lines(paragraphs, lines)
   paragraphs
 }
 
 // Blank lines at either end of a warning mustn't make it too long for a screen.
 fn trim_warnings(edit paragraphs: [Paragraph]) {
+  claim only_trims(old paragraphs, paragraphs)
+
   for at in 0..paragraphs.size {
+    invariant only_trims(old paragraphs, paragraphs)
+
     is_first = at == 0 or not paragraphs[at - 1].is_warning
     if is_first and paragraphs[at].is_blank() { paragraphs[at].is_warning = false }
   }
 
   for at in reverse 0..paragraphs.size {
+    invariant only_trims(old paragraphs, paragraphs)
+
     is_last = at == paragraphs.size - 1 or not paragraphs[at + 1].is_warning
     if is_last and paragraphs[at].is_blank() { paragraphs[at].is_warning = false }
   }
 }
 
 fn Paragraph.is_blank(self) -> Bool {
+  claim result == not has_text(self)
+
   @label.is_empty() and not @spans.any(span => span.text.chars.any(pieces.is_visible))
 }
 
