@@ -4,6 +4,7 @@ import io
 import system
 import ./layout { Display, Misfit }
 import ./markup { Mistake }
+import ./paging { Row }
 import ./widths { Ambiguous }
 
 // Lays out a marked-up Japanese notice as numbered screens for a fixed-width terminal.
@@ -57,7 +58,18 @@ fn explain(misfit: Misfit, ambiguous: Ambiguous) -> Text {
 const reverse_video = "\u{1b}[7m"
 const normal_video = "\u{1b}[0m"
 
+// A row is printed as it was laid out, and a warning's may have the two codes around it.
+spec fn drawn_row(row: Row, highlights: Bool) -> [u8] {
+  if highlights and row.is_warning() { "\u{1b}[7m" + row.text + "\u{1b}[0m" } else { row.text }
+}
+
+spec fn drawn(screen: [Row], highlights: Bool) -> [u8] {
+  screen.map(row => drawn_row(row, highlights)).join("\n")
+}
+
 fn draw(screen: layout.Screen, highlights: Bool) -> Text {
+  claim result == drawn(screen, highlights)
+
   lines = screen.map(row => {
     if highlights and row.is_warning() {
       "{reverse_video}{row.text}{normal_video}"
@@ -69,9 +81,28 @@ fn draw(screen: layout.Screen, highlights: Bool) -> Text {
   lines.join("\n")
 }
 
+// The output is the notice's screens, or the one that was asked for, on the user's terminal.
+spec fn is_output_for(source: [u8], options: Options, highlights: Bool, output: [u8]) -> Bool {
+  display = Display {
+    width: options.width,
+    height: options.height,
+    margin: options.margin,
+    ambiguous: options.ambiguous,
+  }
+
+  markup.parse(source) returns paragraphs
+    and layout.lay_out(paragraphs, display) returns screens
+    and match options.screen {
+      some(number) =>
+        1 <= number <= screens.size and output == drawn(screens[number - 1], highlights)
+      none => output == screens.flat_map(screen => drawn(screen, highlights) + "\n")
+    }
+}
+
 // The whole notice is laid out first, so that one that's refused prints nothing.
-fn output_for(options: Options) -> Text {
-  source = io.reader_or_stdin(options.file?.path()).read_all()
+fn output_for(source: [u8], options: Options, highlights: Bool) -> Text {
+  claim if succeeds { is_output_for(source, options, highlights, result) }
+
   display = Display {
     width: options.width,
     height: options.height,
@@ -80,12 +111,6 @@ fn output_for(options: Options) -> Text {
   }
 
   screens = layout.lay_out(markup.parse(source), display)
-  highlights = match options.highlight {
-    :auto => Terminal.is_terminal(:output)
-    :on => true
-    :off => false
-  }
-
   if options.screen is some(number) {
     if not (1 <= number <= screens.size) { fail NoSuchScreen { number, total: screens.size } }
 
@@ -93,12 +118,41 @@ fn output_for(options: Options) -> Text {
     return draw(screens[number - 1], highlights)
   }
 
-  screens.map(screen => "{draw(screen, highlights)}\n").join("")
+  var output = ""
+  for at, screen in screens {
+    invariant output == screens[..at].flat_map(done => drawn(done, highlights) + "\n")
+
+    output.add(draw(screen, highlights))
+    output.add("\n")
+  }
+
+  output
+}
+
+fn read_notice(options: Options) -> List<u8> { io.reader_or_stdin(options.file?.path()).read_all() }
+
+// Apart from --help, all that's printed is the output for the notice and options that were read.
+claim never uses Stdout except [io.write_stdout, cli.read, cli.report]
+claim before io.write_stdout(_) { not io.write_stdout called }
+
+claim before io.write_stdout(output) {
+  any cli.read<Options>(_, _, _, _, _) returned options {
+    any io.Reader.read_all returned source {
+      (options.highlight != :off and is_output_for(source, options, true, output))
+        or (options.highlight != :on and is_output_for(source, options, false, output))
+    }
+  }
 }
 
 fn main() -> u8 {
   options = cli.read<Options>("notices") catch e { return cli.report(e) }
-  output = output_for(options) catch e {
+  highlights = match options.highlight {
+    :auto => Terminal.is_terminal(:output)
+    :on => true
+    :off => false
+  }
+
+  output = output_for(read_notice(options), options, highlights) catch e {
     return match e {
       io.Error(error) => report(:bad_argument, "{error}")
       Mistake(mistake) => report(:refused, "line {mistake.line_number}: {mistake.problem.message}")
