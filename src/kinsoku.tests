@@ -37,3 +37,28 @@ test "the table has every ASCII, CJK and full-width bracket that Unicode lists" 
     if unicode.category(c) == :open_punctuation { expect class_of(c) == :non_ender }
   }
 }
+
+fn members(class: Class) -> Set<Char> {
+  var found = Set<Char>()
+  for code in 0..=0xffff {
+    if Char.of(u32(code)) is some(c) and class_of(c) == class { found.add(c) }
+  }
+
+  found
+}
+
+// The proofs take the table as given, so they wouldn't notice a character that left or joined it.
+test "each class has exactly these characters" {
+  stops = "、。，．､｡,.！？：；!?:;‼⁇⁈⁉"
+  closers = "」』）］\u{ff5d}】〕〉》〗〙〛｠\u{301e}\u{301f}’”»｣)]}"
+  expect members(:closing) == Set.of((stops + closers).char_list())
+
+  small_kana =
+    "ぁぃぅぇぉっゃゅょゎゕゖァィゥェォッャュョヮヵヶｧｨｩｪｫｬｭｮｯㇰㇱㇲㇳㇴㇵㇶㇷㇸㇹㇺㇻㇼㇽㇾㇿ"
+  followers = "ーｰ々〻ゝゞヽヾ゛゜・･…‥‐–゠〜～%％‰°℃′\u{2033}"
+  expect members(:non_starter) == Set.of((small_kana + followers).char_list())
+
+  openers = "「『（［\u{ff5b}【〔〈《〖〘〚｟\u{301d}‘“«｢([\{"
+  prefixes = "¥￥$＄£€#＃№〒±−※"
+  expect members(:non_ender) == Set.of((openers + prefixes).char_list())
+}

@@ -5,16 +5,21 @@ import os
 import random
 import re
 import subprocess
+import unicodedata
 
 WIDTH, HEIGHT = 40, 12
 REVERSE, NORMAL = "\x1b[7m", "\x1b[0m"
 
 
-def screens_for(source, *options):
-    """Returns each screen's rows, having checked its size and number, and that no text is lost."""
+def run_program(source, *options):
     command = [os.environ["PROGRAM"], "-w", str(WIDTH), "-H", str(HEIGHT), *options]
     run = subprocess.run(command, input=source.encode(), capture_output=True, check=True, timeout=50)
-    rows = run.stdout.decode().split("\n")[:-1]
+    return run.stdout.decode().split("\n")[:-1]
+
+
+def screens_for(source, *options):
+    """Returns each screen's rows, having checked its size and number, and that no text is lost."""
+    rows = run_program(source, *options)
     assert len(rows) % HEIGHT == 0
 
     screens = [rows[at : at + HEIGHT] for at in range(0, len(rows), HEIGHT)]
@@ -39,6 +44,24 @@ def every_jis_character_is_wide():
     assert sum(row != "" for screen in screens for row in screen) == 2 * len(wide)
 
 
+def unicode_widths_are_followed():
+    """Python's copy of Unicode 3.2 is the same in every release, and is older than the terminals."""
+    data = unicodedata.ucd_3_2_0
+    characters = [
+        character
+        for character in map(chr, range(0x21, 0x10000))
+        if data.category(character)[0] in "LNPS" and character not in "!{}！｛｝"
+    ]
+    for ambiguous, wide, narrow in [("wide", "W F A", "H"), ("narrow", "W F", "H Na A")]:
+        # After 39 columns, a character takes a second row just if it's wide.
+        for classes, rows in [(wide, 2), (narrow, 1)]:
+            chosen = [c for c in characters if data.east_asian_width(c) in classes.split()]
+            source = "\n".join("安" * 19 + "A" + character for character in chosen)
+            output = run_program(source, "-m", "0", "--ambiguous", ambiguous)
+            shown = [row for row in output if row and not re.fullmatch(r" +\d+/\d+", row)]
+            assert len(shown) == rows * len(chosen), (ambiguous, classes, len(shown), len(chosen))
+
+
 def a_long_notice_keeps_the_rules():
     rng = random.Random(1)
     phrases = ["点検する。", "「停止」を", "{BRG-6204 ZZ}、", "80℃で", "ﾎﾞﾙﾄの", "※チェック", "（3.5MPa）"]
@@ -56,10 +79,11 @@ def a_long_notice_keeps_the_rules():
 
 
 def a_huge_paragraph_is_laid_out_in_time():
-    for run in ["安", "。", "「", "A", " ", "\u3099"]:
+    for run in ["安", "。", "「", "A", " ", "\u3099", "\u3000 ", "{A}"]:
         screens_for("!か" + run * 500_000 + "終")
 
 
 every_jis_character_is_wide()
+unicode_widths_are_followed()
 a_long_notice_keeps_the_rules()
 a_huge_paragraph_is_laid_out_in_time()
