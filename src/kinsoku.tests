@@ -29,6 +29,13 @@ test "a word is only divided where it has no space" {
   expect fault_between(before, after, true) == :no_fault
 }
 
+test "accented and full-width letters are parts of words, and so are a date's separators" {
+  (before, after) = each(('f', 'é'), ('Đ', 'ộ'), ('Ｏ', 'ｋ'), ('１', '－'), ('\u{ff0f}', '８'))
+  expect fault_between(before, after, false) == :divides_word
+}
+
+test "a line may end after a long dash" { expect fault_between('―', '安', false) == :no_fault }
+
 test "the table has every ASCII, CJK and full-width bracket that Unicode lists" {
   (first, last) = each((0x20, 0x7e), (0x3000, 0x30ff), (0xff00, 0xffef))
   for code in first..=last {

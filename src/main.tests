@@ -9,6 +9,14 @@ fn refusal(message: Str) -> CommandResult {
   CommandResult { exit_code: 1, stderr: "notices: {message}\n" }
 }
 
+test "a terminal has 80 columns and 24 rows, unless the user says otherwise" with scenarios {
+  with_tool(() => {
+    line = "A".repeat(78)
+    expect run_command("", input: "{line}B").stdout
+      == "{line}\nB" + "\n".repeat(22) + " ".repeat(38) + "1/1\n"
+  })
+}
+
 test "the margin decides between hanging and pushing down" with scenarios {
   with_tool(() => {
     expect run_command("notice -w 10 -H 3")
@@ -89,6 +97,8 @@ test "a notice that's refused prints nothing" with scenarios {
     expect run_command("-w 8", input: "甲\n\{AB-1234}")
       == refusal(`line 2: "AB-1234" needs 7 columns, but a line has room for 6`)
     expect run_command("-w 5", input: "100. 甲")
+      == refusal("line 1: the list's indent leaves no room for text")
+    expect run_command("-w 5", input: "1. 甲")
       == refusal("line 1: the list's indent leaves no room for text")
     expect run_command("-w 4 -H 2", input: "甲".repeat(10))
       == refusal("the screen number 10/10 is wider than the terminal")

@@ -27,7 +27,7 @@ test "no combining mark in Unicode takes a column, apart from the emoji selector
 }
 
 test "the terminal decides the width of ambiguous characters" {
-  symbol = each("※", "①", "℃", "→", "×", "…", "φ", "−", "\u{e000}")
+  symbol = each("※", "①", "℃", "→", "×", "…", "φ", "−", "\u{e000}", "\u{f0000}")
   expect text_width(symbol, :wide) == 2
   expect text_width(symbol, :narrow) == 1
 }
