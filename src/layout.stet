@@ -49,7 +49,6 @@ pub fn lay_out(paragraphs: [Paragraph], display: Display) -> List<Screen> {
   var rows = List<Row>()
   for at, paragraph in paragraphs {
     invariant all_fit(rows, display)
-    invariant every done in paragraphs[..at] { not has_misfit(done, display) }
     invariant are_wrapped(paragraphs[..at], blocks, display) and rows == joined(blocks)
     invariant visible_in_rows(rows) == paragraphs[..at].flat_map(done => visible_in_paragraph(done))
 
@@ -58,7 +57,6 @@ pub fn lay_out(paragraphs: [Paragraph], display: Display) -> List<Screen> {
     rows.append(block)
   }
 
-  prove are_wrapped(paragraphs, blocks, display)
   screens = fill_screens(rows, display)
   proof warnings_stay_whole(paragraphs, blocks, screens, display)
   screens

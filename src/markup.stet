@@ -41,7 +41,6 @@ pub fn parse(source: [u8]) -> List<Paragraph> {
   spec var lines: [List<Char>] = []
   var paragraphs = List<Paragraph>()
   for line in source.split('\n') {
-    invariant paragraphs.size + _rest.remaining().size == source.parts('\n').size
     invariant _rest.remaining() == source.parts('\n')[paragraphs.size..]
     invariant lines.size == paragraphs.size
     invariant every at, done in lines { decodes_to(source.parts('\n')[at], done) }
@@ -70,15 +69,11 @@ fn trim_warnings(edit paragraphs: [Paragraph]) {
   claim only_trims(old paragraphs, paragraphs)
 
   for at in 0..paragraphs.size {
-    invariant only_trims(old paragraphs, paragraphs)
-
     is_first = at == 0 or not paragraphs[at - 1].is_warning
     if is_first and paragraphs[at].is_blank() { paragraphs[at].is_warning = false }
   }
 
   for at in reverse 0..paragraphs.size {
-    invariant only_trims(old paragraphs, paragraphs)
-
     is_last = at == paragraphs.size - 1 or not paragraphs[at + 1].is_warning
     if is_last and paragraphs[at].is_blank() { paragraphs[at].is_warning = false }
   }

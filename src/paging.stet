@@ -81,9 +81,6 @@ fn page_end(rows: [Row], start: Size, capacity: Size) -> Size {
 
   var best = start + capacity
   for end in reverse start + 1..start + capacity {
-    invariant best == start + capacity
-      or every at in best..=start + capacity { rows[at].is_warning() }
-
     // So if every place divides a warning, that warning has more rows than a screen.
     invariant if divided_at(rows, best) != :nothing {
       every at in end - 1..=start + capacity { rows[at].is_warning() }

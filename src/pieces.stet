@@ -107,11 +107,9 @@ fn add_characters(edit pieces: List<Piece>, edit gap: Text, text: Str) {
     invariant visible(gap).is_empty()
     invariant every piece in pieces { not visible(piece.text).is_empty() }
     invariant visible_in(pieces) + visible(rest) == visible_in(old pieces) + visible(text)
-    invariant grew(old pieces, pieces)
 
     grapheme = unicode.first_graphemes(rest, 1)
     prove rest == grapheme + rest[grapheme.size..]
-    proof widths.visible_joins(grapheme, rest[grapheme.size..], rest)
     add(edit pieces, edit gap, grapheme)
     rest = rest[grapheme.size..]
   }

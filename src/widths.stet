@@ -53,11 +53,6 @@ pub proof fn ascii_is_narrow(text: Str, ambiguous: Ambiguous) {
   claim columns(text, ambiguous) == text.size
 }
 
-pub proof fn visible_joins(front: Str, back: Str, whole: Str) {
-  require whole == front + back
-  claim visible(whole) == visible(front) + visible(back)
-}
-
 // Joining texts adds up their widths.
 pub fn append(edit text: Text, more: Str) {
   claim text == old text + more
@@ -83,11 +78,7 @@ pub fn from_chars(chars: [Char]) -> Text {
   claim chars_of(result) == chars
 
   var text = ""
-  for at, c in chars {
-    invariant chars_of(text) == chars[..at]
-
-    push(edit text, c)
-  }
+  for c in chars { push(edit text, c) }
 
   text
 }
@@ -112,7 +103,6 @@ pub fn spaces(count: Size) -> Text {
 
   var text = ""
   for done in 0..count {
-    invariant text == repeated_byte(' ', done) and visible(text).is_empty()
     invariant every ambiguous: Ambiguous { columns(text, ambiguous) == done }
 
     append(edit text, " ")

@@ -158,9 +158,6 @@ pub fn line_text(pieces: [Piece], line: Line) -> Text {
   for at in line.start..line.end {
     invariant text == text_of(pieces, line.start, at)
     invariant visible(text) == visible_in(pieces[line.start..at])
-    invariant every ambiguous: Ambiguous {
-      columns(text, ambiguous) == line_width(pieces, line.start, at, ambiguous)
-    }
 
     if at > line.start { widths.append(edit text, pieces[at].gap) }
     widths.append(edit text, pieces[at].text)

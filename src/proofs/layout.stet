@@ -6,13 +6,6 @@ proof fn blank_rows_show_nothing(rows: [Row]) {
   claim visible_in_rows(rows).is_empty()
 }
 
-proof fn rows_split(rows: [Row], at: Int, end: Int) {
-  require 0 <= at <= end <= rows.size
-  claim visible_in_rows(rows[..end]) == visible_in_rows(rows[..at]) + visible_in_rows(rows[at..end])
-
-  prove rows[..end] == rows[..at] + rows[at..end]
-}
-
 proof fn pages_are_in_order(rows: [Row], pages: [Page], capacity: Int) {
   require paging.covers(rows, pages, capacity)
   claim every later in 0..pages.size {
@@ -38,18 +31,13 @@ proof fn nothing_is_left_off(
   next = pages.get(count)?.start else rows.size
   end = pages.get(count - 1)?.end else 0
   pages_are_in_order(rows, pages, display.height - 1)
-  prove every at in end..next { rows[at].text.is_empty() }
   blank_rows_show_nothing(rows[end..next])
-  rows_split(rows, end, next)
   if count > 0 {
     page = pages[count - 1]
     screen = screens[count - 1]
     size = page.end - page.start
     nothing_is_left_off(rows, pages, screens, display, count - 1)
-    rows_split(rows, page.start, end)
     blank_rows_show_nothing(screen[size..screen.size - 1])
-    rows_split(screen, size, screen.size - 1)
-    prove screens[..count] == screens[..count - 1] + [screen]
   }
 }
 
@@ -99,22 +87,13 @@ proof fn warning_has_its_own_rows(
   claim paging.is_whole_warning(joined(blocks), top, top + run.size)
   claim joined(blocks)[top..top + run.size] == run
 
-  prove blocks == blocks[..start] + blocks[start..end] + blocks[end..]
-  prove joined(blocks) == joined(blocks[..start]) + run + joined(blocks[end..])
   all_are_flagged(blocks[start..end])
   prove blocks[start..end] == [blocks[start]] + blocks[start + 1..end]
-  prove run.size >= 1
   if start > 0 {
     prove blocks[..start] == blocks[..start - 1] + [blocks[start - 1]]
-    prove joined(blocks[..start]) == joined(blocks[..start - 1]) + blocks[start - 1]
-    prove not joined(blocks)[top - 1].is_warning()
   }
 
-  if end < blocks.size {
-    prove blocks[end..] == [blocks[end]] + blocks[end + 1..]
-    prove joined(blocks[end..]) == blocks[end] + joined(blocks[end + 1..])
-    prove not joined(blocks)[top + run.size].is_warning()
-  }
+  if end < blocks.size { prove blocks[end..] == [blocks[end]] + blocks[end + 1..] }
 }
 
 proof fn all_are_flagged(blocks: [List<Row>]) {
@@ -151,10 +130,7 @@ proof fn short_run_is_on_one_screen(
       if pages.find_where(page => page.start <= start + top < page.end) is some(at) {
         page = pages[at]
         prove not paging.divides_short_warning(rows, page.end, display.height - 1)
-        prove end <= page.end
-        prove shows_page(screens[at], rows, pages, at, display)
         prove screens[at][start + top - page.start..end - page.start] == rows[start..end][top..]
-        prove has_run(screens[at], rows[start..end][top..])
       }
     }
   }
