@@ -76,10 +76,19 @@ Each line is a paragraph. `!`, the braces, and a number with its dot may also be
 
 ## What's proved, and what's only tested
 
-Proved, for every input:
-- Every screen that's laid out has exactly the terminal's height, and no row is wider than the terminal. The table of character widths is only tested.
-- Closing punctuation starts a wrapped line only if it would have wherever the line above had ended. Each line ends at the best break that fits, and only characters that may hang enter the margin. Which characters those rules apply to is only tested.
-- No screen ends inside a warning that fits on one. Finding the warnings in the source is only tested.
-- Choosing the breaks puts each character and part number on exactly one line, and each row with text on exactly one screen, in order. Cutting the source into those pieces, and copying them to the output, are only tested.
+The claims run from `markup.parse` through `layout.lay_out` to what `main` prints. Their terms are in src/marks.stet and src/rules.stet. "Visible" means any character but a space, a combining mark or a zero-width one.
 
-Also only tested: that marks take no columns, lists, screen numbers, highlighting and the command line. Generated notices are compared with a slow model, and test/large.py checks the built command on large ones.
+Proved, for every notice and terminal, of a run that doesn't panic or run out of memory:
+
+| What's proved | Where the proof stops |
+|-|-|
+| Apart from the help, standard output only gets the notice's screens, or the one that was asked for, row for row. A warning's rows may have the two reverse video codes around them. | That it does print, which file it reads, and `--highlight auto` are only tested. |
+| Every screen has exactly the terminal's height and ends with its own number and the total. No row is wider than the terminal. | The table of character widths is only tested, and so is centering the number. |
+| Marks take up no columns: a warning's mark, braces and escaping backslashes are taken out, and nothing is put in their place. A character that the Unicode library calls zero-width gets no column, apart from the emoji selector. | That the library says so of every combining mark is tested. |
+| Every other visible character is shown once, in order. A list's hyphen becomes `・`. | Decoding a line (UTF-8, byte order marks, tabs and line endings), deciding that it's a list item, and keeping its spaces and combining marks are only tested. |
+| What's visible between a pair of braces is all on one row. | The spaces in a part number are only tested. |
+| A wrapped row starts with closing punctuation only if it would have wherever the row above had ended. Each row ends at the best break that fits, and only closing punctuation enters the margin. | The table of punctuation, the ranking of the other breaks, and that punctuation is allowed to hang are only tested. |
+| Only `!` lines are warnings, and a run of them is one warning from its first text to its last. Each of its rows is flagged, and no other is. If they fit on one screen, one screen shows them together. A screen is only cut short before or inside a warning that runs past its end. | Leaving out blank `!` lines at a warning's ends, and where a longer warning is divided, are only tested. |
+| The layout refuses a notice just when a character or a part number is wider than its line, and then gives that line's number, or when a screen's number is wider than the terminal. | Where one character ends and the next begins is only tested. So are the refusals for bad markup and control characters, the messages and the exit codes. |
+
+Generated notices, with every kind of mark, are compared row for row with a slow model, which also says which ones are refused. Random jumbles may only be refused for a reason that a separate reader finds. test/large.py checks the built command on large notices, and its widths against Shift JIS and Python's Unicode tables.
