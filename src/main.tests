@@ -61,6 +61,15 @@ test "a warning moves to the next screen whole, and its mark takes no columns" w
   })
 }
 
+test "an invisible character doesn't hide a warning's mark" with scenarios {
+  with_tool(() => {
+    for hidden in ["\u{200b}", " \u{feff}", "\u{feff}\u{feff}", "\u{e0100}"] {
+      expect run_command("-w 10 -H 3", input: "連絡\n! 高温\n{hidden}! 注意").stdout
+        == "連絡\n\n   1/2\n高温\n注意\n   2/2\n"
+    }
+  })
+}
+
 test "warnings are in reverse video on a terminal, or on request" with scenarios {
   with_tool(() => {
     input = "連絡\n!火気厳禁"

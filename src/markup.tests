@@ -74,3 +74,13 @@ test "a measurement isn't a list item, and nor is an escaped hyphen" {
 test "a byte order mark from a joined file doesn't hide a warning" {
   expect parse("\u{feff}甲\r\n\u{feff}!乙\r\n")[1].is_warning
 }
+
+test "a zero-width space doesn't decide what's a list item" {
+  expect label_and_text(each("\u{200b}- 点検", "-\u{200b} 点検")) == "・|点検"
+  expect label_and_text("1.\u{200b}5mm") == "|1.5mm"
+}
+
+test "a part number that shows nothing is empty" {
+  hidden = each("\u{200b}", "\u{e0100}")
+  expect parse("部品\{{hidden}}") fails Mistake { line_number: 1, problem: :empty_part }
+}
