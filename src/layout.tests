@@ -275,7 +275,7 @@ fn model_problem(line: Str) -> Problem? {
       none => if is_closed { return :unopened_part }
       some(text) if text.has('{') => return :nested_part
       some(_) if not is_closed => return :unclosed_part
-      some(text) => if unicode.trim(text).is_empty() { return :empty_part }
+      some(text) => if not text.chars.any(is_drawn) { return :empty_part }
     }
   }
 
@@ -294,6 +294,18 @@ test "a jumble is refused for its first mistake, and only if it has one" (picks:
   }
 
   expect markup.parse(source) succeeds
+}
+
+test "zero-width spaces and joiners change nothing, wherever they are" (seed: u64) {
+  var rng = random.new(seed), pasted = ""
+  source = draw_notice(edit rng).map(written => written.source()).join("\n")
+  hidden = "\u{200b}\u{200c}\u{200d}\u{2060}\u{2063}\u{feff}".char_list()
+  for c in source.chars {
+    while rng.below(4) == 0 { pasted.push_char(hidden[rng.below(hidden.size)]) }
+    pasted.push_char(c)
+  }
+
+  expect markup.parse(pasted) == markup.parse(source)
 }
 
 // The first thing that can't be divided and is wider than a line, as it would be reported.
@@ -317,7 +329,7 @@ fn model_misfit(paragraph: Paragraph, display: Display) -> Misfit? {
 }
 
 fn is_drawn(c: Char) -> Bool {
-  c is not ' ' | '\u{3000}' | '\u{a0}' | '\u{3099}' | '\u{200b}'
+  c is not ' ' | '\t' | '\u{3000}' | '\u{a0}' | '\u{3099}' | '\u{200b}'
 }
 
 test "a jumble fits with all its text, unless something in it is too wide" (

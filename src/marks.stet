@@ -65,14 +65,15 @@ pub spec fn holds_line(paragraph: Paragraph, line: [Char]) -> Bool {
   }
 }
 
+// The first character that its author can see is an exclamation mark.
 pub spec fn is_marked(line: [Char]) -> Bool {
-  line.first_where(c => not c.is_space()) is some('!' | '！')
+  line.first_where(c => has_ink(c)) is some('!' | '！')
 }
 
-// A warning's mark is any spaces, any number of exclamation marks, and then one space if there is
-// one.
+// A warning's mark is anything invisible, any number of exclamation marks, and then one space if
+// there is one.
 spec fn after_warning_mark(line: [Char]) -> [Char] {
-  marked = line[line.find_where(c => not c.is_space()) else line.size..]
+  marked = line[line.find_where(c => has_ink(c)) else line.size..]
   rest = marked[marked.find_where(c => c is not '!' | '！') else marked.size..]
   if rest.first() is some(' ' | '\u{3000}') { rest[1..] } else { rest }
 }

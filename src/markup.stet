@@ -174,6 +174,9 @@ fn split_run(text: [Char], is_in_run: fn(Char) -> Bool) -> ([Char], [Char]) {
 
 fn parse_spans(chars: [Char]) -> List<Span> {
   claim if succeeds { holds_text(result, chars) }
+  claim if succeeds {
+    every span in result { not (span.is_part_number and visible(span.text).is_empty()) }
+  }
 
   var spans = List<Span>(), span = Span { text: "" }, at = 0
   while at < chars.size {
