@@ -265,7 +265,7 @@ fn is_mark(c: Char) -> Bool { c is '!' | '-' | '{' | '}' | '\u{ff5b}' | '\u{ff5d
 fn model_problem(line: Str) -> Problem? {
   if line.contains("\u{1b}") { return :control_character }
 
-  braces = line.replace("\u{ff5b}", "\{").replace("\u{ff5d}", "}")
+  braces = line.replace("\u{200b}", "").replace("\u{ff5b}", "\{").replace("\u{ff5d}", "}")
   unescaped = braces.replace(`\\`, "x").replace(`\{`, "x").replace(`\}`, "x")
   parts = unescaped.split('}').list()
   for at, part in parts {

@@ -91,9 +91,12 @@ test "a list item's lines start under its text" with scenarios {
 
 test "an invisible character doesn't part a bullet from its text" with scenarios {
   with_tool(() => {
-    expect run_command("-w 10 -H 3", input: "- \u{200b}ABCDEFGH").stdout
-      == "・ABCDEF\n  GH\n   1/1\n"
-    expect run_command("-w 5 -H 2 -m 4", input: "- \u{200b}。").stdout == "・。\n 1/1\n"
+    for hidden in ["\u{200b}", "\u{e0100}"] {
+      expect run_command("-w 10 -H 3", input: "- {hidden}ABCDEFGH").stdout
+        == "・ABCDEF\n  GH\n   1/1\n"
+      expect run_command("-w 5 -H 2 -m 4", input: "- {hidden}。").stdout == "・。\n 1/1\n"
+    }
+
     expect run_command("-w 3", input: "- \u{3099}・")
       == refusal("line 1: the list's indent leaves no room for text")
   })

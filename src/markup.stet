@@ -87,14 +87,17 @@ fn Paragraph.is_blank(self) -> Bool {
 
 // Control characters are refused because they could move the cursor anywhere.
 fn decode(line: [u8]) -> List<Char> {
-  raw = line.utf8() else fail Problem.not_utf8
-
-  // Any line may have a byte order mark, if several files were joined.
-  text = raw.trim_prefix("\u{feff}").trim_suffix("\r").replace("\t", " ")
-  chars = text.char_list()
+  text = line.utf8() else fail Problem.not_utf8
+  chars = text.trim_suffix("\r").replace("\t", " ").char_list()
   if chars.any(c => c.is_unsafe_to_print()) { fail Problem.control_character }
 
-  chars
+  chars.filter(c => not is_ignored(c))
+}
+
+// Byte order marks, zero-width spaces and the like come with text that's pasted or joined. Its
+// author can't see them, so they mustn't change how it's read.
+fn is_ignored(c: Char) -> Bool {
+  unicode.char_width(c) == 0 and unicode.category(c) == :format and unicode.is_default_ignorable(c)
 }
 
 fn parse_line(line: [Char], line_number: Int) -> Paragraph {
@@ -115,7 +118,7 @@ fn warning_text(line: [Char]) -> [Char]? {
   claim (result is not none) == is_marked(line)
   claim if result is some(text) { text == after_warning_mark(line) }
 
-  (_, unindented) = split_spaces(line)
+  (_, unindented) = split_run(line, c => not pieces.is_visible(c))
   (marks, rest) = split_run(unindented, c => mark_of(c) is some(:warning))
   if marks.is_empty() { return none }
 
@@ -199,9 +202,8 @@ fn parse_spans(chars: [Char]) -> List<Span> {
       }
       some(:close_part) => {
         if not span.is_part_number { fail Problem.unopened_part }
-        number = widths.trim(span.text)
-        if number.is_empty() { fail Problem.empty_part }
-        spans.push(Span { text: number, is_part_number: true })
+        if not span.text.chars.any(pieces.is_visible) { fail Problem.empty_part }
+        spans.push(Span { text: widths.trim(span.text), is_part_number: true })
         span = Span { text: "" }
       }
       // Any other backslash is text, since Japanese terminals draw it as the yen sign.

@@ -45,7 +45,7 @@ test "a blank line only counts inside a warning" {
 }
 
 test "a line that shows nothing is blank" {
-  blank = each("\u{200b}", "\u{a0}")
+  blank = each("\u{200b}", "\u{e0100}", "\u{a0}")
   expect parse("!{blank}\n!甲\n!{blank}").map(paragraph => paragraph.is_warning)
     == [false, true, false]
 }
