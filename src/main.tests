@@ -33,6 +33,13 @@ test "ambiguous characters are wide unless the user says otherwise" with scenari
   })
 }
 
+test "an emoji selector takes no columns" with scenarios {
+  with_tool(() => {
+    expect run_command("-w 8 -H 2 -m 0", input: "\{⛔\u{fe0f}停止⛔\u{fe0f}}")
+      == CommandResult { stdout: "⛔停止⛔\n  1/1\n" }
+  })
+}
+
 test "every screen fills the terminal and ends with its number" with scenarios {
   with_tool(() => {
     expect run_command("-w 7 -H 3", input: "甲\n乙\n丙\n").stdout == "甲\n乙\n  1/2\n丙\n\n  2/2\n"
