@@ -87,6 +87,11 @@ fn Paragraph.is_blank(self) -> Bool {
 
 // Control characters are refused because they could move the cursor anywhere.
 fn decode(line: [u8]) -> List<Char> {
+  // Nothing is left that could move the cursor, or widen a character after it has been measured.
+  claim if succeeds {
+    every c in result { not c.is_unsafe_to_print() and c != '\u{fe0f}' }
+  }
+
   text = line.utf8() else fail Problem.not_utf8
   chars = text.trim_suffix("\r").replace("\t", " ").char_list()
   if chars.any(c => c.is_unsafe_to_print()) { fail Problem.control_character }

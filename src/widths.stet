@@ -14,7 +14,7 @@ pub fn char_width(c: Char, ambiguous: Ambiguous) -> Int {
   claim if c is ' '..='~' { result == 1 }
 
   // Combining marks take up no columns, on either kind of terminal.
-  claim if unicode.char_width(c) == 0 and c is not ' '..='~' | '\u{fe0f}' { result == 0 }
+  claim if unicode.char_width(c) == 0 and c is not ' '..='~' { result == 0 }
 
   if c is ' '..='~' or c == emoji_selector { return 1 }
 

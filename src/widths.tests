@@ -16,14 +16,14 @@ test "combining marks and variation selectors take no columns" {
   expect text_width("e\u{301}", each(Ambiguous.all)) == 1
 }
 
-test "no combining mark in Unicode takes a column, apart from the emoji selector" {
+test "no combining mark in Unicode takes a column" {
   var wide_marks = List<Char>()
   for code in 0..=0x10ffff {
     c = Char.of(u32(code)) else continue
     if unicode.category(c).label is "Mn" | "Me" and char_width(c, :wide) > 0 { wide_marks.push(c) }
   }
 
-  expect wide_marks == ['\u{fe0f}']
+  expect wide_marks == []
 }
 
 test "the terminal decides the width of ambiguous characters" {
