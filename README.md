@@ -84,7 +84,7 @@ Proved, for every notice and terminal, of a run that doesn't panic or run out of
 |-|-|
 | Apart from the help, standard output only gets the notice's screens, or the one that was asked for, row for row. A warning's rows may have the two reverse video codes around them. | That it does print, which file it reads, and `--highlight auto` are only tested. |
 | Every screen has exactly the terminal's height and ends with its own number and the total. No row is wider than the terminal. | The table of character widths is only tested, and so is centering the number. |
-| Marks take up no columns: a warning's mark, braces and escaping backslashes are taken out, and nothing is put in their place. A character that the Unicode library calls zero-width gets no column, apart from the emoji selector. | That the library says so of every combining mark is tested. |
+| Marks take up no columns: a warning's mark, braces and escaping backslashes are taken out, and nothing is put in their place. A character that the Unicode library calls zero-width gets no column. | That the library says so of every combining mark is tested. |
 | Every other visible character is shown once, in order. A list's hyphen becomes `・`. | Decoding a line (UTF-8, byte order marks, tabs and line endings), deciding that it's a list item, and keeping its spaces and combining marks are only tested. |
 | What's visible between a pair of braces is all on one row. | The spaces in a part number are only tested. |
 | A wrapped row starts with closing punctuation only if it would have wherever the row above had ended. Each row ends at the best break that fits, and only closing punctuation enters the margin. | The table of punctuation, the ranking of the other breaks, and that punctuation is allowed to hang are only tested. |

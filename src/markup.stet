@@ -85,6 +85,10 @@ fn Paragraph.is_blank(self) -> Bool {
   @label.is_empty() and not @spans.any(span => span.text.chars.any(pieces.is_visible))
 }
 
+// Asks for the sign before it to be drawn as a picture, which only some terminals make wide.
+// Without it, they all draw the sign at the width that was measured.
+const emoji_selector: Char = '\u{fe0f}'
+
 // Control characters are refused because they could move the cursor anywhere.
 fn decode(line: [u8]) -> List<Char> {
   // Nothing is left that could move the cursor, or widen a character after it has been measured.
@@ -96,7 +100,7 @@ fn decode(line: [u8]) -> List<Char> {
   chars = text.trim_suffix("\r").replace("\t", " ").char_list()
   if chars.any(c => c.is_unsafe_to_print()) { fail Problem.control_character }
 
-  chars.filter(c => not is_ignored(c))
+  chars.filter(c => not is_ignored(c) and c != emoji_selector)
 }
 
 // Byte order marks, zero-width spaces and the like come with text that's pasted or joined. Its

@@ -84,3 +84,7 @@ test "a part number that shows nothing is empty" {
   hidden = each("\u{200b}", "\u{e0100}")
   expect parse("部品\{{hidden}}") fails Mistake { line_number: 1, problem: :empty_part }
 }
+
+test "a sign loses the selector that might widen it, but a kanji keeps its variant" {
+  expect parse("⚠\u{fe0f}葛\u{e0100}")[0].spans == [plain("⚠葛\u{e0100}")]
+}

@@ -5,10 +5,6 @@ import unicode
 // Japanese terminals draw them wide.
 pub type Ambiguous = wide | narrow
 
-// Asks for the character before it to be drawn as a picture, which some terminals make wide. It's
-// given a column, so that a line fits on those too.
-const emoji_selector: Char = '\u{fe0f}'
-
 pub fn char_width(c: Char, ambiguous: Ambiguous) -> Int {
   claim 0 <= result <= 2
   claim if c is ' '..='~' { result == 1 }
@@ -16,7 +12,7 @@ pub fn char_width(c: Char, ambiguous: Ambiguous) -> Int {
   // Combining marks take up no columns, on either kind of terminal.
   claim if unicode.char_width(c) == 0 and c is not ' '..='~' { result == 0 }
 
-  if c is ' '..='~' or c == emoji_selector { return 1 }
+  if c is ' '..='~' { return 1 }
 
   width = unicode.char_width(c)
   if width == 1 and ambiguous == :wide and is_ambiguous(c) { 2 } else { width }

@@ -31,7 +31,3 @@ test "the terminal decides the width of ambiguous characters" {
   expect text_width(symbol, :wide) == 2
   expect text_width(symbol, :narrow) == 1
 }
-
-test "a warning sign that's drawn as a picture has room to be wide" {
-  expect text_width("⚠\u{fe0f}", each(Ambiguous.all)) == 2
-}
