@@ -30,6 +30,10 @@ test "control characters never reach the terminal" {
   expect parse(source) fails Mistake { line_number: 1, problem: :control_character }
 }
 
+test "a format character that a terminal draws is refused, as it has no width of its own" {
+  expect parse("点検\u{600}12") fails Mistake { line_number: 1, problem: :control_character }
+}
+
 test "an exclamation mark of either width begins a warning's line" {
   source = each("!高温！", "! 高温！", "！\u{3000}高温！", "  !! 高温！")
   expect parse(source) == [Paragraph { line_number: 1, is_warning: true, spans: [plain("高温！")] }]
