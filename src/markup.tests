@@ -34,6 +34,20 @@ test "a format character that a terminal draws is refused, as it has no width of
   expect parse("点検\u{600}12") fails Mistake { line_number: 1, problem: :control_character }
 }
 
+test "whatever is kept and has no width is drawn as part of the character before it" {
+  var unmeasured = List<Char>()
+  for code in 0..=0x10ffff {
+    c = Char.of(u32(code)) else continue
+    is_combining = unicode.category(c).label is "Mn" | "Me" or unicode.script(c) == :hangul
+    if is_combining or widths.char_width(c, :narrow) > 0 { continue }
+
+    kept = decode("{c}") catch :control_character { continue }
+    if kept.has(c) { unmeasured.push(c) }
+  }
+
+  expect unmeasured == []
+}
+
 test "an exclamation mark of either width begins a warning's line" {
   source = each("!高温！", "! 高温！", "！\u{3000}高温！", "  !! 高温！")
   expect parse(source) == [Paragraph { line_number: 1, is_warning: true, spans: [plain("高温！")] }]
