@@ -98,9 +98,18 @@ fn decode(line: [u8]) -> List<Char> {
 
   text = line.utf8() else fail Problem.not_utf8
   chars = text.trim_suffix("\r").replace("\t", " ").char_list()
-  if chars.any(c => c.is_unsafe_to_print()) { fail Problem.control_character }
+  if chars.any(c => c.is_unsafe_to_print() or has_unknown_width(c)) {
+    fail Problem.control_character
+  }
 
   chars.filter(c => not is_ignored(c) and c != emoji_selector)
+}
+
+// These measure nothing, but a terminal may draw them, if only as a box.
+fn has_unknown_width(c: Char) -> Bool {
+  unicode.char_width(c) == 0
+    and unicode.category(c) is :format | :unassigned
+    and not unicode.is_default_ignorable(c)
 }
 
 // Byte order marks, zero-width spaces and the like come with text that's pasted or joined. Its
