@@ -40,6 +40,12 @@ test "an emoji selector takes no columns" with scenarios {
   })
 }
 
+test "a half-width dakuten stays with a kana that's in braces" with scenarios {
+  with_tool(() => {
+    expect run_command("-w 6 -H 3", input: "赤\{ﾀｸ}ﾞ").stdout == "赤\nﾀｸﾞ\n 1/1\n"
+  })
+}
+
 test "every screen fills the terminal and ends with its number" with scenarios {
   with_tool(() => {
     expect run_command("-w 7 -H 3", input: "甲\n乙\n丙\n").stdout == "甲\n乙\n  1/2\n丙\n\n  2/2\n"

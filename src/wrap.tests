@@ -26,6 +26,12 @@ test "nothing but closing punctuation enters the margin" {
   expect wrapped("毎日のチェック", 8, margin: 2) == ["毎日の", "チェック"]
 }
 
+test "rarer brackets and other forms of a sign follow the same rules" {
+  expect wrapped("赤\u{2329}停止\u{232a}", 8) == ["赤\u{2329}停", "止\u{232a}"]
+  expect wrapped("赤色の⦅停止⦆", 7) == ["赤色の", "⦅停止⦆"]
+  expect wrapped("単価は￡５", 8) == ["単価は", "￡５"]
+}
+
 test "an opening bracket goes down with what it opens" {
   expect wrapped("赤色の「停止」", 8) == ["赤色の", "「停止」"]
 }
