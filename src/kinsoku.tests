@@ -36,13 +36,28 @@ test "accented and full-width letters are parts of words, and so are a date's se
 
 test "a line may end after a long dash" { expect fault_between('―', '安', false) == :no_fault }
 
-test "the table has every ASCII, CJK and full-width bracket that Unicode lists" {
-  (first, last) = each((0x20, 0x7e), (0x3000, 0x30ff), (0xff00, 0xffef))
-  for code in first..=last {
-    c = Char.of(u32(code)) else panic("these blocks have no surrogates")
-    if unicode.category(c) == :close_punctuation { expect class_of(c) == :closing }
-    if unicode.category(c) == :open_punctuation { expect class_of(c) == :non_ender }
+test "every bracket and quotation mark that Unicode lists opens or closes" {
+  for code in 0..=0x10ffff {
+    c = Char.of(u32(code)) else continue
+    if unicode.category(c).label is "Pe" | "Pf" { expect (c, class_of(c)) == (c, :closing) }
+    if unicode.category(c).label is "Ps" | "Pi" { expect (c, class_of(c)) == (c, :non_ender) }
   }
+}
+
+// The usual form of a full-width, half-width, small or vertical character.
+fn usual_form(c: Char) -> Char {
+  if unicode.nfkc("{c}").char_list() is [usual] { usual } else { c }
+}
+
+test "a rule about a character holds for all its forms" {
+  var missed = List<Char>()
+  for code in 0..=0x1ffff {
+    c = Char.of(u32(code)) else continue
+    class = class_of(usual_form(c))
+    if class != :ordinary and class_of(c) != class { missed.push(c) }
+  }
+
+  expect missed == []
 }
 
 fn members(class: Class) -> Set<Char> {
