@@ -1,4 +1,5 @@
 // Kinsoku shori: the rules about what may begin or end a line, after JIS X 4051.
+import unicode
 
 pub type Class =
   | closing      // May not start a line, and may hang in the margin.
@@ -10,6 +11,7 @@ pub table class_of(c: Char) -> Class {
   '、' or '。' or '，' or '．' or '､' or '｡' or ',' or '.' => :closing
   '！' or '？' or '：' or '；' or '!' or '?' or ':' or ';' => :closing
   '‼' or '⁇' or '⁈' or '⁉'                     => :closing
+  '︐'..='︖' or '﹐'..='﹒' or '﹔'..='﹗' or '\u{37e}' or '\u{2024}' => :closing
   '」' or '』' or '）' or '］' or '\u{ff5d}' or '】' or '〕' or '〉' or '》' => :closing
   '〗' or '〙' or '〛' or '｠' or '\u{301e}' or '\u{301f}' or '’' or '”' or '»' => :closing
   '｣' or ')' or ']' or '}'                     => :closing
@@ -23,18 +25,26 @@ pub table class_of(c: Char) -> Class {
 
   // Long vowels, repeat marks, middle dots, hyphens, leaders and units.
   'ー' or 'ｰ' or '々' or '〻' or 'ゝ' or 'ゞ' or 'ヽ' or 'ヾ' => :non_starter
-  '゛' or '゜' or '・' or '･' or '…' or '‥'    => :non_starter
-  '‐' or '–' or '゠' or '〜' or '～'           => :non_starter
-  '%' or '％' or '‰' or '°' or '℃' or '′' or '\u{2033}' => :non_starter
+  '゛' or '゜' or 'ﾞ' or 'ﾟ' or '・' or '･' or '…' or '‥' => :non_starter
+  '‐' or '\u{2011}' or '–' or '︲' or '゠' or '〜' or '～' => :non_starter
+  '%' or '％' or '﹪' or '‰' or '°' or '℃' or '′' or '\u{2033}' => :non_starter
 
   // Opening brackets, and the signs that come before a number.
   '「' or '『' or '（' or '［' or '\u{ff5b}' or '【' or '〔' or '〈' or '《' => :non_ender
   '〖' or '〘' or '〚' or '｟' or '\u{301d}' or '‘' or '“' or '«' => :non_ender
   '｢' or '(' or '[' or '{'                     => :non_ender
-  '¥' or '￥' or '$' or '＄' or '£' or '€'     => :non_ender
-  '#' or '＃' or '№' or '〒' or '±' or '−' or '※' => :non_ender
+  '¥' or '￥' or '$' or '＄' or '﹩' or '£' or '￡' or '€' => :non_ender
+  '#' or '＃' or '﹟' or '№' or '〒' or '〶' or '※' => :non_ender
+  '±' or '−' or '⁻' or '₋'                     => :non_ender
 
-  else                                         => :ordinary
+  else                                         => class_of_category(unicode.category(c))
+}
+
+// Unicode lists the rarer brackets and quotation marks.
+table class_of_category(category: unicode.Category) -> Class {
+  :close_punctuation or :final_punctuation  => :closing
+  :open_punctuation or :initial_punctuation => :non_ender
+  else                                      => :ordinary
 }
 
 // What's wrong with a line break, from the least serious to the most. A break with no fault is

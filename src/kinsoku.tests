@@ -60,27 +60,31 @@ test "a rule about a character holds for all its forms" {
   expect missed == []
 }
 
-fn members(class: Class) -> Set<Char> {
+fn all_where(is_wanted: fn(Char) -> Bool) -> Set<Char> {
   var found = Set<Char>()
   for code in 0..=0xffff {
-    if Char.of(u32(code)) is some(c) and class_of(c) == class { found.add(c) }
+    if Char.of(u32(code)) is some(c) and is_wanted(c) { found.add(c) }
   }
 
   found
 }
 
+fn members(class: Class) -> Set<Char> { all_where(c => class_of(c) == class) }
+
 // The proofs take the table as given, so they wouldn't notice a character that left or joined it.
 test "each class has exactly these characters" {
-  stops = "、。，．､｡,.！？：；!?:;‼⁇⁈⁉"
+  stops = "、。，．､｡,.！？：；!?:;‼⁇⁈⁉︐︑︒︓︔︕︖﹐﹑﹒﹔﹕﹖﹗\u{37e}\u{2024}"
   closers = "」』）］\u{ff5d}】〕〉》〗〙〛｠\u{301e}\u{301f}’”»｣)]}"
-  expect members(:closing) == Set.of((stops + closers).char_list())
+  listed_closers = all_where(c => unicode.category(c).label is "Pe" | "Pf")
+  expect members(:closing) == Set.of((stops + closers).char_list()).union(listed_closers)
 
   small_kana =
     "ぁぃぅぇぉっゃゅょゎゕゖァィゥェォッャュョヮヵヶｧｨｩｪｫｬｭｮｯㇰㇱㇲㇳㇴㇵㇶㇷㇸㇹㇺㇻㇼㇽㇾㇿ"
-  followers = "ーｰ々〻ゝゞヽヾ゛゜・･…‥‐–゠〜～%％‰°℃′\u{2033}"
+  followers = "ーｰ々〻ゝゞヽヾ゛゜ﾞﾟ・･…‥‐\u{2011}–︲゠〜～%％﹪‰°℃′\u{2033}"
   expect members(:non_starter) == Set.of((small_kana + followers).char_list())
 
   openers = "「『（［\u{ff5b}【〔〈《〖〘〚｟\u{301d}‘“«｢([\{"
-  prefixes = "¥￥$＄£€#＃№〒±−※"
-  expect members(:non_ender) == Set.of((openers + prefixes).char_list())
+  prefixes = "¥￥$＄﹩£￡€#＃﹟№〒〶※±−⁻₋"
+  listed_openers = all_where(c => unicode.category(c).label is "Ps" | "Pi")
+  expect members(:non_ender) == Set.of((openers + prefixes).char_list()).union(listed_openers)
 }
