@@ -95,6 +95,14 @@ test "warnings are in reverse video on a terminal, or on request" with scenarios
   })
 }
 
+test "an indent is dropped for a first word that begins with punctuation too" with scenarios {
+  with_tool(() => {
+    expect run_command("-w 8 -H 3 -m 0", input: "      .5mm").stdout == ".5mm\n\n  1/1\n"
+    expect run_command("-w 8 -H 3 -m 0", input: "      ……あ").stdout == "……あ\n\n  1/1\n"
+    expect run_command("-w 8 -H 3 -m 0", input: "      \{.5}。").stdout == ".5。\n\n  1/1\n"
+  })
+}
+
 test "a list item's lines start under its text" with scenarios {
   with_tool(() => {
     expect run_command("-w 11 -H 6", input: "1. 油圧を見る\n  - 朝と夕方。\n2.").stdout
