@@ -107,11 +107,11 @@ fn model_line_size(indent: Str, tokens: [Token], room: Int, display: Display) ->
       if size == 0 and indent.is_empty() { continue }
 
       next = tokens.get(size) else return size
-      last = tokens.get(size - 1)
+      last = tokens.get(size - 1) else return 0  // Dropping the indent breaks no rule.
       broken = [
         next.role is :closes | :leads,
-        next.role == :follows or last?.role == :opens,
-        last is some(token) and model_joins(token, next),
+        next.role == :follows or last.role == :opens,
+        model_joins(last, next),
       ]
       if not broken[..rules_kept].has(true) { return size }
     }

@@ -81,6 +81,13 @@ pub fn break_lines(pieces: [Piece], room: Room) -> List<Line> {
     }
   }
 
+  // An indent can always be dropped, so it never causes a break that isn't permitted.
+  claim if succeeds {
+    every line in result {
+      if pieces[line.start].text.is_empty() { fault_at(pieces, line.end) == :no_fault }
+    }
+  }
+
   // It gives up just when a piece doesn't fit on a line of its own, and names that piece.
   claim fails == any piece in pieces { is_too_wide(piece, room) }
   claim if fails too_wide {
