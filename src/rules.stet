@@ -56,12 +56,14 @@ spec fn lead_of(body: Body, line: Line) -> [u8] {
   if line.start == 0 { body.label } else { repeated_byte(' ', body.indent) }
 }
 
-// If the row for lines[at] is seen to start with closing punctuation, no break could avoid that.
+// If the row for lines[at] is seen to start with closing punctuation, no break could avoid that,
+// unless it's the first row after a dropped indent.
 spec fn starts_well(row: Row, body: Body, lines: [Line], at: Int) -> Bool {
   is_closing = visible(row.text).first() is some(c) and kinsoku.class_of(c) == :closing
   if not (0 < at < lines.size and is_closing) { return true }
 
-  wrap.must_strand_closing(body.pieces, lines[at - 1].start, body.room)
+  only_holds_indent(body, lines[at - 1])
+    or wrap.must_strand_closing(body.pieces, lines[at - 1].start, body.room)
 }
 
 // A character or a part number is wider than one of the paragraph's lines.

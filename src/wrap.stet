@@ -45,8 +45,11 @@ pub spec fn is_best(pieces: [Piece], start: Int, end: Int, room: Room) -> Bool {
   }
 }
 
+// A break before pieces[at] would part closing punctuation from the text before it.
 pub spec fn is_closing_at(pieces: [Piece], at: Int) -> Bool {
-  0 <= at < pieces.size and kinsoku.class_of(pieces[at].first) == :closing
+  0 < at < pieces.size
+    and not pieces[at - 1].text.is_empty()
+    and kinsoku.class_of(pieces[at].first) == :closing
 }
 
 // Every piece is on exactly one line, in order.
@@ -150,6 +153,8 @@ pub fn fault_at(pieces: [Piece], end: Int) -> Fault {
   claim (result == :strands_closing) == is_closing_at(pieces, end)
 
   next = pieces.get(end) else return :no_fault
+  if pieces[end - 1].text.is_empty() { return :no_fault }  // This only drops an indent.
+
   kinsoku.fault_between(pieces[end - 1].last, next.first, next.is_spaced)
 }
 
