@@ -38,6 +38,25 @@ spec fn has_text(paragraph: Paragraph) -> Bool {
     or any span in paragraph.spans { not visible(span.text).is_empty() }
 }
 
+// Each warning begins and ends with text.
+pub spec fn has_no_blank_ends(paragraphs: [Paragraph]) -> Bool {
+  every at in 0..paragraphs.size {
+    not is_blank_start(paragraphs, at) and not is_blank_end(paragraphs, at)
+  }
+}
+
+spec fn is_blank_start(paragraphs: [Paragraph], at: Int) -> Bool {
+  warns_at(paragraphs, at) and not has_text(paragraphs[at]) and not warns_at(paragraphs, at - 1)
+}
+
+spec fn is_blank_end(paragraphs: [Paragraph], at: Int) -> Bool {
+  warns_at(paragraphs, at) and not has_text(paragraphs[at]) and not warns_at(paragraphs, at + 1)
+}
+
+spec fn warns_at(paragraphs: [Paragraph], at: Int) -> Bool {
+  0 <= at < paragraphs.size and paragraphs[at].is_warning
+}
+
 // The only change is that some paragraphs at the ends of warnings have left them.
 spec fn only_trims(before: [Paragraph], after: [Paragraph]) -> Bool {
   before.size == after.size

@@ -37,6 +37,7 @@ table mark_of(c: Char) -> Mark? {
 
 pub fn parse(source: [u8]) -> List<Paragraph> {
   claim if succeeds { is_reading_of(source, result) }
+  claim if succeeds { has_no_blank_ends(result) }
 
   spec var lines: [List<Char>] = []
   var paragraphs = List<Paragraph>()
@@ -67,13 +68,19 @@ pub fn parse(source: [u8]) -> List<Paragraph> {
 // Blank lines at either end of a warning mustn't make it too long for a screen.
 fn trim_warnings(edit paragraphs: [Paragraph]) {
   claim only_trims(old paragraphs, paragraphs)
+  claim has_no_blank_ends(paragraphs)
 
   for at in 0..paragraphs.size {
+    invariant every done in 0..at { not is_blank_start(paragraphs, done) }
+
     is_first = at == 0 or not paragraphs[at - 1].is_warning
     if is_first and paragraphs[at].is_blank() { paragraphs[at].is_warning = false }
   }
 
   for at in reverse 0..paragraphs.size {
+    invariant every other in 0..paragraphs.size { not is_blank_start(paragraphs, other) }
+    invariant every done in at..paragraphs.size { not is_blank_end(paragraphs, done) }
+
     is_last = at == paragraphs.size - 1 or not paragraphs[at + 1].is_warning
     if is_last and paragraphs[at].is_blank() { paragraphs[at].is_warning = false }
   }
