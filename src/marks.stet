@@ -14,6 +14,13 @@ spec fn decodes_to(bytes: [u8], line: [Char]) -> Bool {
   decode(bytes) returns decoded and decoded == line
 }
 
+// The visible characters and their combining marks, apart from the emoji selector.
+spec fn writing_in(chars: [Char]) -> [Char] {
+  chars.filter(
+    c => c != '\u{fe0f}' and not c.is_space() and (has_ink(c) or unicode.category(c) != :format)
+  )
+}
+
 // Only marked lines are warnings, and a run of them is one from its first text to its last.
 spec fn holds_lines(paragraphs: [Paragraph], lines: [List<Char>]) -> Bool {
   paragraphs.size == lines.size

@@ -103,13 +103,23 @@ fn decode(line: [u8]) -> List<Char> {
     every c in result { not c.is_unsafe_to_print() and c != '\u{fe0f}' }
   }
 
-  text = line.utf8() else fail Problem.not_utf8
-  chars = text.trim_suffix("\r").replace("\t", " ").char_list()
-  if chars.any(c => c.is_unsafe_to_print() or has_unknown_width(c)) {
-    fail Problem.control_character
+  claim if succeeds {
+    line.utf8() is some(text) and writing_in(result) == writing_in(chars_of(text))
   }
 
-  chars.filter(c => not is_ignored(c) and c != emoji_selector)
+  text = line.utf8() else fail Problem.not_utf8
+  typed = text.char_list()
+  var chars = List<Char>()
+  for at, c in typed {
+    invariant writing_in(chars) == writing_in(typed[..at])
+
+    if c == '\r' and at == typed.size - 1 { continue }
+    shown = if c == '\t' { ' ' } else { c }
+    if shown.is_unsafe_to_print() or has_unknown_width(shown) { fail Problem.control_character }
+    if not is_ignored(shown) and shown != emoji_selector { chars.push(shown) }
+  }
+
+  chars
 }
 
 // These measure nothing, but a terminal may draw them, if only as a box.
