@@ -169,6 +169,13 @@ fn cut_up(paragraph: Paragraph, display: Display) -> Body {
   claim visible(result.label) + visible_in(result.pieces) == visible_in_paragraph(paragraph)
   claim result.label
     == if visible_in_spans(paragraph.spans).is_empty() { "" } else { paragraph.label }
+  claim pieces.text_in(result.pieces).is_prefix_of(
+    if visible_in_spans(paragraph.spans).is_empty() {
+      paragraph.label.bytes
+    } else {
+      pieces.text_in_spans(paragraph.spans)
+    }
+  )
   claim pieces.keeps_part_numbers(paragraph.spans, result.pieces)
   claim every at, piece in result.pieces {
     if visible(piece.text).is_empty() {

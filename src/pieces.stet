@@ -28,6 +28,13 @@ pub spec fn visible_in_spans(spans: [Span]) -> [Char] { spans.flat_map(span => v
 
 pub spec fn visible_in(pieces: [Piece]) -> [Char] { pieces.flat_map(piece => visible(piece.text)) }
 
+// These include spaces and combining marks.
+pub spec fn text_in_spans(spans: [Span]) -> [u8] { spans.flat_map(span => span.text.bytes) }
+
+pub spec fn text_in(pieces: [Piece]) -> [u8] {
+  pieces.flat_map(piece => piece.gap.bytes + piece.text.bytes)
+}
+
 // One piece holds all of spans[at], and has the same text before it.
 pub spec fn is_kept_whole(spans: [Span], at: Int, pieces: [Piece]) -> Bool {
   0 <= at < spans.size and any place, piece in pieces {
@@ -48,6 +55,9 @@ pub fn split(spans: [Span], keeps_indent: Bool = true) -> List<Piece> {
   claim visible_in(result) == visible_in_spans(spans)
   claim keeps_part_numbers(spans, result)
 
+  // Nothing is added, and only what's blank at the end is left out.
+  claim text_in(result).is_prefix_of(text_in_spans(spans))
+
   // Only an indent's piece shows nothing, so nothing can hide the character that starts a line.
   claim every at, piece in result {
     if visible(piece.text).is_empty() {
@@ -59,6 +69,7 @@ pub fn split(spans: [Span], keeps_indent: Bool = true) -> List<Piece> {
   for at, span in spans {
     invariant visible(gap).is_empty()
     invariant visible_in(pieces) == visible_in_spans(spans[..at])
+    invariant text_in(pieces) + gap == text_in_spans(spans[..at])
     invariant every piece in pieces { not visible(piece.text).is_empty() }
     invariant every done in 0..at {
       if spans[done].is_part_number and not visible(spans[done].text).is_empty() {
@@ -100,6 +111,7 @@ fn add_characters(edit pieces: List<Piece>, edit gap: Text, text: Str) {
   claim visible(gap).is_empty()
   claim every piece in pieces { not visible(piece.text).is_empty() }
   claim visible_in(pieces) == visible_in(old pieces) + visible(text)
+  claim text_in(pieces) + gap == text_in(old pieces) + old gap + text
   claim grew(old pieces, pieces)
 
   var rest = text
@@ -107,6 +119,7 @@ fn add_characters(edit pieces: List<Piece>, edit gap: Text, text: Str) {
     invariant visible(gap).is_empty()
     invariant every piece in pieces { not visible(piece.text).is_empty() }
     invariant visible_in(pieces) + visible(rest) == visible_in(old pieces) + visible(text)
+    invariant text_in(pieces) + gap + rest == text_in(old pieces) + old gap + text
 
     grapheme = unicode.first_graphemes(rest, 1)
     prove rest == grapheme + rest[grapheme.size..]
@@ -121,6 +134,7 @@ fn add(edit pieces: List<Piece>, edit gap: Text, text: Str, is_part_number: Bool
   claim visible(gap).is_empty()
   claim every piece in pieces { not visible(piece.text).is_empty() }
   claim visible_in(pieces) == visible_in(old pieces) + visible(text)
+  claim text_in(pieces) + gap == text_in(old pieces) + old gap + text
   claim grew(old pieces, pieces)
   claim if not visible(text).is_empty() {
     pieces.size == (old pieces).size + 1 and pieces[pieces.size - 1].text == text
