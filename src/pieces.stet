@@ -35,10 +35,11 @@ pub spec fn text_in(pieces: [Piece]) -> [u8] {
   pieces.flat_map(piece => piece.gap.bytes + piece.text.bytes)
 }
 
-// One piece holds all of spans[at], and has the same text before it.
+// One piece holds all of spans[at], stays out of the margin, and has the same text before it.
 pub spec fn is_kept_whole(spans: [Span], at: Int, pieces: [Piece]) -> Bool {
   0 <= at < spans.size and any place, piece in pieces {
     spans[at].text.bytes.is_prefix_of(piece.text)
+      and not piece.may_hang
       and visible_in(pieces[..place]) == visible_in_spans(spans[..at])
   }
 }
@@ -101,7 +102,9 @@ pub fn split(spans: [Span], keeps_indent: Bool = true) -> List<Piece> {
 // Each of the pieces is still there, though something invisible may have joined it.
 spec fn grew(before: [Piece], after: [Piece]) -> Bool {
   before.size <= after.size and every at, piece in before {
-    piece.text.bytes.is_prefix_of(after[at].text) and visible(piece.text) == visible(after[at].text)
+    piece.text.bytes.is_prefix_of(after[at].text)
+      and visible(piece.text) == visible(after[at].text)
+      and piece.may_hang == after[at].may_hang
   }
 }
 
@@ -137,7 +140,10 @@ fn add(edit pieces: List<Piece>, edit gap: Text, text: Str, is_part_number: Bool
   claim text_in(pieces) + gap == text_in(old pieces) + old gap + text
   claim grew(old pieces, pieces)
   claim if not visible(text).is_empty() {
-    pieces.size == (old pieces).size + 1 and pieces[pieces.size - 1].text == text
+    pieces.size == (old pieces).size + 1
+      and pieces[pieces.size - 1].text == text
+      and pieces[pieces.size - 1].may_hang
+        == (not is_part_number and kinsoku.class_of(visible(text)[0]) == :closing)
   }
 
   // Something invisible can't be a piece, or a line could start with it and then a full stop.
