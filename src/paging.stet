@@ -26,6 +26,15 @@ pub spec fn divides_short_warning(rows: [Row], at: Int, capacity: Int) -> Bool {
   }
 }
 
+// A screen only ends inside a warning's paragraph if that paragraph overfills the screen by itself.
+pub spec fn spares_paragraphs(rows: [Row], page: Page, capacity: Int) -> Bool {
+  line = rows.get(page.end)?.warning_line else return true
+  if rows.get(page.end - 1)?.warning_line != line { return true }
+
+  page.start + capacity < rows.size
+    and every at in page.start..=page.start + capacity { rows[at].warning_line == line }
+}
+
 // Every row with text is on exactly one screen, in order, and no screen starts with a blank row.
 pub spec fn covers(rows: [Row], pages: [Page], capacity: Int) -> Bool {
   (every page in pages {
@@ -47,7 +56,9 @@ pub spec fn is_filled(rows: [Row], page: Page, capacity: Int) -> Bool {
 
 pub spec fn is_paging(rows: [Row], pages: [Page], capacity: Int) -> Bool {
   covers(rows, pages, capacity) and every page in pages {
-    is_filled(rows, page, capacity) and not divides_short_warning(rows, page.end, capacity)
+    is_filled(rows, page, capacity)
+      and not divides_short_warning(rows, page.end, capacity)
+      and spares_paragraphs(rows, page, capacity)
   }
 }
 
@@ -75,6 +86,7 @@ fn page_end(rows: [Row], start: Size, capacity: Size) -> Size {
   require start < rows.size and capacity >= 1
   claim start < result <= min(start + capacity, rows.size)
   claim not divides_short_warning(rows, result, capacity)
+  claim spares_paragraphs(rows, Page { start, end: result }, capacity)
   claim is_filled(rows, Page { start, end: result }, capacity)
 
   if rows.size - start <= capacity { return rows.size }
@@ -84,6 +96,10 @@ fn page_end(rows: [Row], start: Size, capacity: Size) -> Size {
     // So if every place divides a warning, that warning has more rows than a screen.
     invariant if divided_at(rows, best) != :nothing {
       every at in end - 1..=start + capacity { rows[at].is_warning() }
+    }
+
+    invariant if divided_at(rows, best) == :warning_paragraph {
+      every at in end - 1..=start + capacity { rows[at].warning_line == rows[best].warning_line }
     }
 
     if Int(divided_at(rows, end)) < Int(divided_at(rows, best)) { best = end }
