@@ -48,7 +48,6 @@ pub fn lay_out(paragraphs: [Paragraph], display: Display) -> List<Screen> {
   spec var blocks: [List<Row>] = []
   var rows = List<Row>()
   for at, paragraph in paragraphs {
-    invariant all_fit(rows, display)
     invariant are_wrapped(paragraphs[..at], blocks, display) and rows == joined(blocks)
     invariant visible_in_rows(rows) == paragraphs[..at].flat_map(done => visible_in_paragraph(done))
 

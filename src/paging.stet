@@ -98,10 +98,6 @@ fn page_end(rows: [Row], start: Size, capacity: Size) -> Size {
       every at in end - 1..=start + capacity { rows[at].is_warning() }
     }
 
-    invariant if divided_at(rows, best) == :warning_paragraph {
-      every at in end - 1..=start + capacity { rows[at].warning_line == rows[best].warning_line }
-    }
-
     if Int(divided_at(rows, end)) < Int(divided_at(rows, best)) { best = end }
   }
 

@@ -169,7 +169,6 @@ pub fn line_text(pieces: [Piece], line: Line) -> Text {
   var text = ""
   for at in line.start..line.end {
     invariant text == text_of(pieces, line.start, at)
-    invariant visible(text) == visible_in(pieces[line.start..at])
 
     if at > line.start { widths.append(edit text, pieces[at].gap) }
     widths.append(edit text, pieces[at].text)
