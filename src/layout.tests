@@ -296,10 +296,10 @@ test "a jumble is refused for its first mistake, and only if it has one" (picks:
   expect markup.parse(source) succeeds
 }
 
-test "zero-width spaces and joiners change nothing, wherever they are" (seed: u64) {
+test "invisible format characters change nothing, wherever they are" (seed: u64) {
   var rng = random.new(seed), pasted = ""
   source = draw_notice(edit rng).map(written => written.source()).join("\n")
-  hidden = "\u{200b}\u{200c}\u{200d}\u{2060}\u{2063}\u{feff}".char_list()
+  hidden = "\u{ad}\u{200b}\u{200c}\u{200d}\u{2060}\u{2063}\u{feff}".char_list()
   for c in source.chars {
     while rng.below(4) == 0 { pasted.push_char(hidden[rng.below(hidden.size)]) }
     pasted.push_char(c)

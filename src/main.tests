@@ -76,7 +76,7 @@ test "a warning moves to the next screen whole, and its mark takes no columns" w
 
 test "an invisible character doesn't hide a warning's mark" with scenarios {
   with_tool(() => {
-    for hidden in ["\u{200b}", " \u{feff}", "\u{feff}\u{feff}", "\u{e0100}"] {
+    for hidden in ["\u{200b}", " \u{feff}", "\u{feff}\u{feff}", "\u{e0100}", "\u{ad}"] {
       expect run_command("-w 10 -H 3", input: "連絡\n! 高温\n{hidden}! 注意").stdout
         == "連絡\n\n   1/2\n高温\n注意\n   2/2\n"
     }
