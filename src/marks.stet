@@ -16,9 +16,7 @@ spec fn decodes_to(bytes: [u8], line: [Char]) -> Bool {
 
 // The visible characters and their combining marks, apart from the emoji selector.
 spec fn writing_in(chars: [Char]) -> [Char] {
-  chars.filter(
-    c => c != '\u{fe0f}' and not c.is_space() and (has_ink(c) or unicode.category(c) != :format)
-  )
+  chars.filter(c => not c.is_space() and unicode.category(c) != :format and c != '\u{fe0f}')
 }
 
 // Only marked lines are warnings, and a run of them is one from its first text to its last.

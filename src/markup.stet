@@ -129,10 +129,10 @@ fn has_unknown_width(c: Char) -> Bool {
     and not unicode.is_default_ignorable(c)
 }
 
-// Byte order marks, zero-width spaces and the like come with text that's pasted or joined. Its
-// author can't see them, so they mustn't change how it's read.
+// Byte order marks, zero-width spaces, soft hyphens and the like come with text that's pasted or
+// joined. Its author can't see them, so they mustn't change how it's read.
 fn is_ignored(c: Char) -> Bool {
-  unicode.char_width(c) == 0 and unicode.category(c) == :format and unicode.is_default_ignorable(c)
+  unicode.category(c) == :format and unicode.is_default_ignorable(c)
 }
 
 fn parse_line(line: [Char], line_number: Int) -> Paragraph {
