@@ -2,10 +2,15 @@
 
 ## Open questions about the spec
 - **Which marks take up no columns?** Both kinds: an author's markup, and combining marks such as a separate dakuten. A list's bullet or number is printed, so it counts as text.
-- **What if a part number is wider than a line?** It can't both stay together and fit, so the notice is refused, with the line at fault, and nothing is printed.
+- **What if a part number is wider than a line?** It can't both stay together and fit, so the notice is refused, with the line at fault, and nothing is printed. That includes one that would fit if it could use the margin or a list's indent.
 - **What is "one screen" for a warning?** The terminal's height, less the row that holds the screen's number.
 - **Who chooses between hanging and pushing down?** The command does, at each line's end. The user only sets the size of the margin, which is part of the terminal's width.
-- **Which encoding do the terminals use?** Input and output are UTF-8. Others need a converter such as `iconv`.
+- **Which encoding do the terminals use?** Input and output are UTF-8. Others need a converter such as `iconv`, which cuts a screen short at a character that it can't convert. The command could instead take the encoding, and refuse such a notice.
+- **Are `"`, `＞` and `≫` closing punctuation?** No, since each has another use, so the last character of `＜注意＞` may start a line. Adding them to the table would stop that.
+- **Where does one warning end and the next begin?** At a line with no `!`. The mark has to come first, so `- ! 高温` is an ordinary list item, and `! - 高温` is a warning.
+- **May spaces before closing punctuation be shortened?** No. If a run of them pushes `：` past the margin, it starts the next line.
+- **Is a backslash before a mark ever a yen sign?** No, so `\-500` prints `-500`. An author can write `\\-500` or `￥-500`.
+- **Do the terminals wrap as soon as their last column is written?** They're taken not to. One that does needs a `--width` that's one less.
 
 ## Rules that must always hold
 1. No line is wider than the terminal.
