@@ -30,7 +30,7 @@
 - A warning that's longer than a screen starts a new one, and is divided between its paragraphs where it can be.
 - One space after a warning's mark belongs to the mark. A blank `!` line is only part of a warning if it's inside it. A line of only spaces and zero-width characters is blank.
 - Blank lines are kept, except at the top of a screen. A blank notice prints nothing.
-- Byte order marks, zero-width spaces, joiners and soft hyphens are dropped wherever they are. Nothing invisible can hide a warning's mark, and a part number that shows nothing is empty.
+- Byte order marks, zero-width spaces, joiners and soft hyphens are dropped wherever they are. No space or stray combining mark can hide a warning's mark, and a part number that shows nothing is empty.
 - A tab is one space. Any other control character, a format character that a terminal might draw (such as U+0600), a brace with no partner, or an empty or nested part number refuses the notice.
 - A backslash that isn't before a mark is printed, since Japanese terminals draw it as the yen sign.
 - The emoji selector (U+FE0F) is dropped, because some terminals widen the character before it. So ⚠ is printed as a plain sign.

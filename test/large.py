@@ -50,7 +50,7 @@ def unicode_widths_are_followed():
     characters = [
         character
         for character in map(chr, range(0x21, 0x10000))
-        if data.category(character)[0] in "LNPS" and character not in "!{}！｛｝"
+        if data.category(character)[0] in "LNPS" and character not in "!{}！｛｝\N{SOFT HYPHEN}"
     ]
     for ambiguous, wide, narrow in [("wide", "W F A", "H"), ("narrow", "W F", "H Na A")]:
         # After 39 columns, a character takes a second row just if it's wide.
