@@ -74,6 +74,34 @@ test "a warning moves to the next screen whole, and its mark takes no columns" w
   })
 }
 
+test "a step that's marked as a warning moves to the next screen whole" with scenarios {
+  with_tool(() => {
+    input = "1. 電源を切る。\n2. 扉を開ける。\n3. ! 炉内は高温です。素手で触れないこと。\n"
+    first = "1. 電源を切る。\n2. 扉を開ける。\n\n          1/2\n"
+    second = "3. 炉内は高温です。素\n   手で触れないこと。\n\n          2/2\n"
+    expect run_command("-w 24 -H 4", input) == CommandResult { stdout: first + second }
+  })
+}
+
+test "neighboring lines are one warning, wherever their marks stand" with scenarios {
+  with_tool(() => {
+    input =
+      "連絡\n点検済み\n! 【警告】\n  - ! 高温\n②！！\u{3000}手袋を着用\n! 3. ! 換気する\n以上\n"
+    rows = ["【警告】", "  ・高温", "②手袋を着用", "3. 換気する"]
+    warning = rows.map(row => "\u{1b}[7m{row}\u{1b}[0m\n").join("")
+    stdout = "連絡\n点検済み\n\n\n\n          1/2\n{warning}以上\n          2/2\n"
+    expect run_command("-w 24 -H 6 --highlight on", input) == CommandResult { stdout }
+  })
+}
+
+test "an item's exclamation mark is text if it's escaped or comes later" with scenarios {
+  with_tool(() => {
+    input = "1. \\! は警告の印\n- 止まれ! 確認\n・！油漏れ\n"
+    stdout = "1. ! は警告の印\n・止まれ! 確認\n\u{1b}[7m・油漏れ\u{1b}[0m\n          1/1\n"
+    expect run_command("-w 24 -H 4 --highlight on", input) == CommandResult { stdout }
+  })
+}
+
 test "an invisible character doesn't hide a warning's mark" with scenarios {
   with_tool(() => {
     for hidden in ["\u{200b}", " \u{feff}", "\u{feff}\u{feff}", "\u{e0100}", "\u{ad}"] {
