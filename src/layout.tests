@@ -48,10 +48,13 @@ table Lead    | source: Str | label: Str  | indent: Str {
 
 const warning_marks: List<Text> = ["! ", "！\u{3000}", " !! ", "!"]
 
-data Written { mark: Text, lead: Lead, tokens: List<Token> }
+// These follow a bullet or a number, and take all their spaces with them.
+const item_marks: List<Text> = ["!", "! ", "！\u{3000}", "!！! \t\u{3000}", "\u{e0100} ! "]
+
+data Written { mark: Text, lead: Lead, item_mark: Text, tokens: List<Token> }
 
 fn Written.source(self) -> Text {
-  var text = copy @lead.source
+  var text = @lead.source + @item_mark
   for at, token in @tokens {
     text.add(if at == 0 { token.source } else { token.gap + token.source })
   }
@@ -63,6 +66,8 @@ fn Written.source(self) -> Text {
     @mark + text
   }
 }
+
+fn Written.has_mark(self) -> Bool { not @mark.is_empty() or not @item_mark.is_empty() }
 
 fn Written.is_blank(self) -> Bool { @tokens.is_empty() and @lead.label.is_empty() }
 
@@ -143,8 +148,8 @@ fn model_lines(written: Written, line_number: Int, display: Display) -> List<Tex
 // A marked line is in a warning if the marked lines around it have text both ways.
 fn model_is_warning(notice: [Written], at: Int) -> Bool {
   [notice[..at + 1].reversed(), copy notice[at..]].all(lines => {
-    nearest = lines.first_where(written => written.mark.is_empty() or not written.is_blank())
-    nearest is some(written) and not written.mark.is_empty()
+    nearest = lines.first_where(written => not written.has_mark() or not written.is_blank())
+    nearest is some(written) and written.has_mark()
   })
 }
 
@@ -193,12 +198,19 @@ fn model(notice: [Written], display: Display) -> List<Screen> {
   screens
 }
 
-fn draw_notice(edit rng: random.Rng) -> List<Written> {
-  List.filled_by(rng.below(12), _ => Written {
+fn draw_line(edit rng: random.Rng) -> Written {
+  lead: Lead = if rng.below(3) == 0 { :nothing } else { Lead.all[rng.below(Lead.all.size)] }
+  has_item_mark = not lead.label.is_empty() and rng.below(3) == 0
+  Written {
     mark: if rng.below(3) == 0 { "" } else { warning_marks[rng.below(warning_marks.size)] },
-    lead: if rng.below(3) == 0 { :nothing } else { Lead.all[rng.below(Lead.all.size)] },
+    lead,
+    item_mark: if has_item_mark { item_marks[rng.below(item_marks.size)] } else { "" },
     tokens: List.filled_by(rng.below(5) * rng.below(9), _ => Token.all[rng.below(Token.all.size)]),
-  })
+  }
+}
+
+fn draw_notice(edit rng: random.Rng) -> List<Written> {
+  List.filled_by(rng.below(12), _ => draw_line(edit rng))
 }
 
 // There's always room for a label by itself, but not always for the text after it.
@@ -230,6 +242,8 @@ const scraps: List<Text> = [
   "\n!",
   "\n- ",
   "\n1.",
+  "\n1.!",
+  "!",
   "・",
   "①",
   " ",

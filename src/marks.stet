@@ -82,16 +82,44 @@ spec fn only_trims(before: [Paragraph], after: [Paragraph]) -> Bool {
 
 // The paragraph shows all of the line but its marks.
 pub spec fn holds_line(paragraph: Paragraph, line: [Char]) -> Bool {
-  text = if is_marked(line) { after_warning_mark(line) } else { line }
+  text = if begins_with_mark(line) { after_warning_mark(line) } else { line }
   any size in 0..=text.size {
     is_label_for(chars_of(paragraph.label), text[..size])
-      and holds_text(paragraph.spans, text[size..])
+      and if is_marked_item(text) {
+        begins_with_mark(text[size..])
+          and holds_text(paragraph.spans, after_spaces(after_warning_mark(text[size..])))
+      } else {
+        holds_text(paragraph.spans, text[size..])
+      }
   }
 }
 
+// A warning's mark comes first on its line, or first after a bullet or a number.
+pub spec fn is_marked(line: [Char]) -> Bool { begins_with_mark(line) or is_marked_item(line) }
+
+spec fn is_marked_item(line: [Char]) -> Bool {
+  item = after_spaces(line)
+  any size in 0..=item.size {
+    is_bullet_or_number(item[..size]) and begins_with_mark(item[size..])
+  }
+}
+
+spec fn is_bullet_or_number(chars: [Char]) -> Bool {
+  match chars {
+    ['・' | '①'..='⑳'] => true
+    ['-', next] => next.is_space()
+    [_, .., '.' | '．'] => every c in chars[..chars.size - 1] { unicode.is_digit(c) }
+    else => false
+  }
+}
+
+spec fn after_spaces(chars: [Char]) -> [Char] {
+  chars[chars.find_where(c => not c.is_space()) else chars.size..]
+}
+
 // The first character that its author can see is an exclamation mark.
-pub spec fn is_marked(line: [Char]) -> Bool {
-  line.first_where(c => has_ink(c)) is some('!' | '！')
+spec fn begins_with_mark(chars: [Char]) -> Bool {
+  chars.first_where(c => has_ink(c)) is some('!' | '！')
 }
 
 // A warning's mark is anything invisible, any number of exclamation marks, and then one space if
