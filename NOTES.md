@@ -7,7 +7,6 @@
 - **Who chooses between hanging and pushing down?** The command does, at each line's end. The user only sets the size of the margin, which is part of the terminal's width.
 - **Which encoding do the terminals use?** Input and output are UTF-8. Others need a converter such as `iconv`, which cuts a screen short at a character that it can't convert. The command could instead take the encoding, and refuse such a notice.
 - **Are `"`, `＞` and `≫` closing punctuation?** No, since each has another use, so the last character of `＜注意＞` may start a line. Adding them to the table would stop that.
-- **Where does one warning end and the next begin?** At a line with no `!`. The mark has to come first, so `- ! 高温` is an ordinary list item, and `! - 高温` is a warning.
 - **May spaces before closing punctuation be shortened?** No. If a run of them pushes `：` past the margin, it starts the next line.
 - **Is a backslash before a mark ever a yen sign?** No, so `\-500` prints `-500`. An author can write `\\-500` or `￥-500`.
 - **Do the terminals wrap as soon as their last column is written?** They're taken not to. One that does needs a `--width` that's one less.
@@ -16,7 +15,7 @@
 1. No line is wider than the terminal.
 2. Marks take up no columns.
 3. Closing punctuation never starts a line when a permitted break exists.
-4. A warning that fits on one screen is never divided between two.
+4. A warning that fits on one screen is never divided between two, whether its mark stands before or after a bullet or number.
 5. A part number is never divided between two lines.
 6. Nothing that the author wrote is lost, repeated or moved, apart from marks and blank space.
 7. Every screen has its number, and is no taller than the terminal.
@@ -28,9 +27,11 @@
 - Spaces before a paragraph indent its first line only, and are dropped if its first word wouldn't fit after them.
 - A list item's lines start under its text. A part number has to fit between that indent and the margin.
 - A warning that's longer than a screen starts a new one, and is divided between its paragraphs where it can be.
-- One space after a warning's mark belongs to the mark. A blank `!` line is only part of a warning if it's inside it. A line of only spaces and zero-width characters is blank.
+- A list item whose text begins with `!` or `！`, once or repeated, is a warning. That mark and all the spaces after it are taken out, and a line with a mark in both places prints neither. An escaped `!`, or one later in the text, is punctuation.
+- A warning ends at a line with no mark in either place.
+- One space after a mark at the start of a line belongs to the mark. A blank `!` line is only part of a warning if it's inside it. A line of only spaces and zero-width characters is blank.
 - Blank lines are kept, except at the top of a screen. A blank notice prints nothing.
-- Byte order marks, zero-width spaces, joiners and soft hyphens are dropped wherever they are. No space or stray combining mark can hide a warning's mark, and a part number that shows nothing is empty.
+- Byte order marks, zero-width spaces, joiners and soft hyphens are dropped wherever they are. No space or stray combining mark just before a warning's mark can hide it, and a part number that shows nothing is empty.
 - A tab is one space. Any other control character, a format character that a terminal might draw (such as U+0600), a brace with no partner, or an empty or nested part number refuses the notice.
 - A backslash that isn't before a mark is printed, since Japanese terminals draw it as the yen sign.
 - The emoji selector (U+FE0F) is dropped, because some terminals widen the character before it. So ⚠ is printed as a plain sign.

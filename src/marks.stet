@@ -100,14 +100,17 @@ pub spec fn is_marked(line: [Char]) -> Bool { begins_with_mark(line) or is_marke
 spec fn is_marked_item(line: [Char]) -> Bool {
   item = after_spaces(line)
   any size in 0..=item.size {
-    is_bullet_or_number(item[..size]) and begins_with_mark(item[size..])
+    (is_bullet(item[..size]) or is_item_number(item[..size])) and begins_with_mark(item[size..])
   }
 }
 
-spec fn is_bullet_or_number(chars: [Char]) -> Bool {
+spec fn is_bullet(chars: [Char]) -> Bool {
+  chars is ['・'] or (chars is ['-', next] and next.is_space())
+}
+
+spec fn is_item_number(chars: [Char]) -> Bool {
   match chars {
-    ['・' | '①'..='⑳'] => true
-    ['-', next] => next.is_space()
+    ['①'..='⑳'] => true
     [_, .., '.' | '．'] => every c in chars[..chars.size - 1] { unicode.is_digit(c) }
     else => false
   }

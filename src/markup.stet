@@ -144,13 +144,17 @@ fn parse_line(line: [Char], line_number: Int) -> Paragraph {
 
   warning = warning_text(line)
   (label, text) = split_label(warning else line)
-  spans = parse_spans(text)
-  Paragraph { line_number, is_warning: warning is not none, label, spans }
+  if not label.is_empty() and warning_text(text) is some(rest) {
+    (_, unspaced) = split_spaces(rest)
+    return Paragraph { line_number, is_warning: true, label, spans: parse_spans(unspaced) }
+  }
+
+  Paragraph { line_number, is_warning: warning is not none, label, spans: parse_spans(text) }
 }
 
 // What follows the warning mark and one optional space, or none if the line has no such mark.
 fn warning_text(line: [Char]) -> [Char]? {
-  claim (result is not none) == is_marked(line)
+  claim (result is not none) == begins_with_mark(line)
   claim if result is some(text) { text == after_warning_mark(line) }
 
   (_, unindented) = split_run(line, c => not pieces.is_visible(c))
@@ -164,15 +168,20 @@ fn warning_text(line: [Char]) -> [Char]? {
 fn split_label(line: [Char]) -> (Text, [Char]) {
   claim result.1.size <= line.size and result.1 == line[line.size - result.1.size..]
   claim is_label_for(chars_of(result.0), line[..line.size - result.1.size])
+  claim is_marked_item(line) == (not result.0.is_empty() and begins_with_mark(result.1))
 
   (indent, item) = split_spaces(line)
   if has_bullet(item) {
+    proof spaces_hide_no_mark(item[1..])
+    prove is_marked_item(line) == begins_with_mark(item[1..])
     var label = widths.from_chars(indent)
     widths.push(edit label, '・')
     return (label, split_spaces(item[1..]).1)
   }
 
   rest = after_number(item) else return ("", line)
+  proof spaces_hide_no_mark(rest)
+  prove is_marked_item(line) == begins_with_mark(rest)
   (_, text) = split_spaces(rest)
   (widths.from_chars(line[..line.size - text.size]), text)
 }
@@ -191,6 +200,15 @@ fn after_number(item: [Char]) -> [Char]? {
     rest.size <= item.size
       and rest == item[item.size - rest.size..]
       and every c in item[..item.size - rest.size] { is_in_number(c) }
+      and is_item_number(item[..item.size - rest.size])
+  }
+
+  claim every size in 0..=item.size {
+    if is_item_number(item[..size]) and begins_with_mark(item[size..]) {
+      result is some(rest) and rest == item[size..]
+    }
+  } by {
+    number_is_no_mark(item[size..])
   }
 
   (circled, after_circled) = split_run(item, c => c is '①'..='⑳')

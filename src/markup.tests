@@ -89,6 +89,24 @@ test "a measurement isn't a list item, and nor is an escaped hyphen" {
   expect label_and_text(`\- 5`) == "|- 5"
 }
 
+test "a mark after a bullet or a number is read as if it had come first" {
+  label = each("- ", "  -\u{3000} ", "・", "1.", " 10.  ", "２．", "①", "⑳ ")
+  mark = each("!", "！ ", "!！! \t\u{3000}", "\u{200b}!", "\u{e0100} ! ")
+  text = each("高温！", `{A-1}`, `\!`, "")
+  expect parse(each("", "! ") + label + mark + text) == parse("! {label}{text}")
+}
+
+test "an exclamation mark is text unless it begins a line or an item" {
+  source = each("-! 甲", "・・! 甲", "①②! 甲", "1.5! 甲", "1 ! 甲", "- 1. ! 甲", `1. {!}`)
+  expect not parse(source)[0].is_warning and label_and_text(source).has('!')
+}
+
+test "what follows a mark isn't read as another mark, or as a second label" {
+  expect label_and_text("! ! 甲") == "|! 甲"
+  expect label_and_text("1. ! ! 甲") == "1. |! 甲"
+  expect label_and_text("1. ! - 甲") == "1. |- 甲"
+}
+
 test "a byte order mark from a joined file doesn't hide a warning" {
   expect parse("\u{feff}甲\r\n\u{feff}!乙\r\n")[1].is_warning
 }

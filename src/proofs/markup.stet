@@ -17,3 +17,14 @@ proof fn reads_one_symbol(chars: [Char], at: Int) {
       }
   }
 }
+
+proof fn spaces_hide_no_mark(chars: [Char]) {
+  claim begins_with_mark(after_spaces(chars)) == begins_with_mark(chars)
+  claim if chars.first() is some(c) and c.is_space() {
+    begins_with_mark(chars[1..]) == begins_with_mark(chars)
+  }
+}
+
+proof fn number_is_no_mark(chars: [Char]) {
+  claim if chars.first() is some(c) and is_in_number(c) { not begins_with_mark(chars) }
+}
