@@ -26,6 +26,30 @@ test "the margin decides between hanging and pushing down" with scenarios {
   })
 }
 
+test "a closing angle bracket hangs in the margin" with scenarios {
+  with_tool(() => {
+    expect run_command("-w 24 -H 3", input: "乾燥炉の扉は＜高温注意＞です。\n")
+      == CommandResult { stdout: "乾燥炉の扉は＜高温注意＞\nです。\n          1/1\n" }
+  })
+}
+
+test "an opening angle bracket doesn't end a line" with scenarios {
+  with_tool(() => {
+    input = "乾燥炉の扉は＜高温注意＞です。\n乾燥炉の扉は≪高温注意≫です。\n"
+    first = "乾燥炉の扉は\n＜高温注意＞で\nす。\n乾燥炉の扉は\n      1/2\n"
+    second = "≪高温注意≫で\nす。\n\n\n      2/2\n"
+    expect run_command("-w 16 -H 5", input) == CommandResult { stdout: first + second }
+  })
+}
+
+test "with no margin, ≫ and ＞ push text down, even where ＞ means greater" with scenarios {
+  with_tool(() => {
+    input = "乾燥炉の扉は≪高温注意≫です。\n乾燥炉の出口の表面温度＞60℃\n"
+    stdout = "乾燥炉の扉は≪高温注\n意≫です。\n乾燥炉の出口の表面温\n度＞60℃\n         1/1\n"
+    expect run_command("-w 22 -H 5 -m 0", input) == CommandResult { stdout }
+  })
+}
+
 test "ambiguous characters are wide unless the user says otherwise" with scenarios {
   with_tool(() => {
     expect run_command("-w 6 -H 3", input: "○→×").stdout == "○→\n×\n 1/1\n"
