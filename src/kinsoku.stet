@@ -40,6 +40,9 @@ pub table class_of(c: Char) -> Class {
   else                                         => class_of_category(unicode.category(c))
 }
 
+// So all that's proved of closing punctuation holds for these, even where they mean greater.
+claim class_of('＞') == :closing and class_of('≫') == :closing
+
 // Unicode lists the rarer brackets and quotation marks.
 table class_of_category(category: unicode.Category) -> Class {
   :close_punctuation or :final_punctuation  => :closing

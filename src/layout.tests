@@ -25,6 +25,7 @@ table Token    | gap: Str   | source: Str             | shown: Str   | role: Rol
   small_kana   | ""         | "っ"                    | "っ"         | :follows
   celsius      | ""         | "℃"                     | "℃"          | :follows
   bracket      | ""         | "「"                    | "「"         | :opens
+  end_bracket  | ""         | "」"                    | "」"         | :closes
   open_brace   | ""         | `\{`                    | `{`          | :opens
   close_brace  | ""         | `\}`                    | `}`          | :closes
   exclamation  | ""         | "\\！"                  | "！"         | :closes
@@ -235,6 +236,31 @@ test "whole notices match the model, and are refused just when it refuses them" 
   }
 
   expect lay_out(paragraphs, display) == expected
+}
+
+// The pairs in JIS X 0208 that authors put around a phrase, whatever Unicode calls them. Braces are
+// left out, as they're marks.
+const bracket_pairs = "‘’“”（）〔〕［］〈〉《》『』【】＜＞≪≫"
+
+fn rows_for(source: Str, display: Display) -> List<Text>? {
+  paragraphs = markup.parse(source)
+  screens = lay_out(paragraphs, display) catch _ { return none }
+  screens.flat_map(screen => screen.map(row => row.text))
+}
+
+fn with_brackets(text: Str, pair: [Char]) -> Text {
+  text.replace("「", "{pair[0]}").replace("」", "{pair[1]}")
+}
+
+test "a notice is laid out the same way, whichever brackets its author chose" (seed: u64) {
+  var rng = random.new(seed)
+  source = draw_notice(edit rng).map(written => written.source()).join("\n")
+  display = Display { ..draw_display(edit rng), ambiguous: :wide }
+  usual = rows_for(source, display)
+  for pair in bracket_pairs.char_list().chunks(2) {
+    expect rows_for(with_brackets(source, pair), display)
+      == usual.map(rows => rows.map(row => with_brackets(row, pair)))
+  }
 }
 
 const scraps: List<Text> = [
