@@ -6,7 +6,6 @@
 - **What is "one screen" for a warning?** The terminal's height, less the row that holds the screen's number.
 - **Who chooses between hanging and pushing down?** The command does, at each line's end. The user only sets the size of the margin, which is part of the terminal's width.
 - **Which encoding do the terminals use?** Input and output are UTF-8. Others need a converter such as `iconv`, which cuts a screen short at a character that it can't convert. The command could instead take the encoding, and refuse such a notice.
-- **Are `"`, `＞` and `≫` closing punctuation?** No, since each has another use, so the last character of `＜注意＞` may start a line. Adding them to the table would stop that.
 - **May spaces before closing punctuation be shortened?** No. If a run of them pushes `：` past the margin, it starts the next line.
 - **Is a backslash before a mark ever a yen sign?** No, so `\-500` prints `-500`. An author can write `\\-500` or `￥-500`.
 - **Do the terminals wrap as soon as their last column is written?** They're taken not to. One that does needs a `--width` that's one less.
@@ -14,7 +13,7 @@
 ## Rules that must always hold
 1. No line is wider than the terminal.
 2. Marks take up no columns.
-3. Closing punctuation never starts a line when a permitted break exists.
+3. Closing punctuation, including ＞ and ≫, never starts a line when a permitted break exists.
 4. A warning that fits on one screen is never divided between two, whether its mark stands before or after a bullet or number.
 5. A part number is never divided between two lines.
 6. Nothing that the author wrote is lost, repeated or moved, apart from marks and blank space.
@@ -22,6 +21,7 @@
 
 ## Other rules
 - Latin words and numbers aren't divided, and the spaces at a break are dropped. A no-break space joins two words into one.
+- ＜ and ≪ are opening brackets like 「, and ＞ and ≫ are closing punctuation like 」, even where they mean less or greater. The ASCII `<`, `>` and `"` are neither.
 - If a line has no permitted break, the rules give way in this order: a word is divided; a small kana or the like starts a line, or an opening bracket ends one; closing punctuation starts a line.
 - A paragraph that its author begins with closing punctuation is printed that way.
 - Spaces before a paragraph indent its first line only, and are dropped if its first word wouldn't fit after them.

@@ -14,6 +14,7 @@ pub table class_of(c: Char) -> Class {
   '︐'..='︖' or '﹐'..='﹒' or '﹔'..='﹗' or '\u{37e}' or '\u{2024}' => :closing
   '」' or '』' or '）' or '］' or '\u{ff5d}' or '】' or '〕' or '〉' or '》' => :closing
   '〗' or '〙' or '〛' or '｠' or '\u{301e}' or '\u{301f}' or '’' or '”' or '»' => :closing
+  '＞' or '≫'                                  => :closing
   '｣' or ')' or ']' or '}'                     => :closing
 
   // Small kana.
@@ -32,6 +33,7 @@ pub table class_of(c: Char) -> Class {
   // Opening brackets, and the signs that come before a number.
   '「' or '『' or '（' or '［' or '\u{ff5b}' or '【' or '〔' or '〈' or '《' => :non_ender
   '〖' or '〘' or '〚' or '｟' or '\u{301d}' or '‘' or '“' or '«' => :non_ender
+  '＜' or '≪'                                  => :non_ender
   '｢' or '(' or '[' or '{'                     => :non_ender
   '¥' or '￥' or '$' or '＄' or '﹩' or '£' or '￡' or '€' => :non_ender
   '#' or '＃' or '﹟' or '№' or '〒' or '〶' or '※' => :non_ender

@@ -74,7 +74,7 @@ fn members(class: Class) -> Set<Char> { all_where(c => class_of(c) == class) }
 // The proofs take the table as given, so they wouldn't notice a character that left or joined it.
 test "each class has exactly these characters" {
   stops = "、。，．､｡,.！？：；!?:;‼⁇⁈⁉︐︑︒︓︔︕︖﹐﹑﹒﹔﹕﹖﹗\u{37e}\u{2024}"
-  closers = "」』）］\u{ff5d}】〕〉》〗〙〛｠\u{301e}\u{301f}’”»｣)]}"
+  closers = "」』）］\u{ff5d}】〕〉》〗〙〛｠\u{301e}\u{301f}’”»＞≫｣)]}"
   listed_closers = all_where(c => unicode.category(c).label is "Pe" | "Pf")
   expect members(:closing) == Set.of((stops + closers).char_list()).union(listed_closers)
 
@@ -83,7 +83,7 @@ test "each class has exactly these characters" {
   followers = "ーｰ々〻ゝゞヽヾ゛゜ﾞﾟ・･…‥‐\u{2011}–︲゠〜～%％﹪‰°℃′\u{2033}"
   expect members(:non_starter) == Set.of((small_kana + followers).char_list())
 
-  openers = "「『（［\u{ff5b}【〔〈《〖〘〚｟\u{301d}‘“«｢([\{"
+  openers = "「『（［\u{ff5b}【〔〈《〖〘〚｟\u{301d}‘“«＜≪｢([\{"
   prefixes = "¥￥$＄﹩£￡€#＃﹟№〒〶※±−⁻₋"
   listed_openers = all_where(c => unicode.category(c).label is "Ps" | "Pi")
   expect members(:non_ender) == Set.of((openers + prefixes).char_list()).union(listed_openers)
