@@ -43,8 +43,39 @@ def a_warning_is_sent_only_if_it_converts():
     expect_nothing()
 
 
+def nothing_is_sent_wherever_conversion_stops():
+    for lacking in ["⚠", "か\u3099", "葛\U000e0100", "é", "𠮷"]:
+        for at in range(23):
+            write_notice(*["連絡"] * at, lacking, *["! 高温"] * (22 - at))
+            expect_nothing()
+
+
+def the_command_fails_whenever_the_program_does():
+    # A mistake, a part number that's too wide, and a notice with no first screen.
+    for line in ["! {A", "! {" + "A" * 80 + "}", ""]:
+        write_notice(line)
+        expect_nothing()
+
+    NOTICE.unlink()
+    expect_nothing()
+
+
+def every_byte_passes_through_the_shell():
+    # A shell could misread these, and the second bytes of some kanji, such as 表's backslash.
+    ascii_row = r"""  100%s  \c \n $HOME `true` * 'A' "B" ﾎﾞﾙﾄ"""
+    codes = [bytes([first, 0x9F]) for first in [*range(0x82, 0x85), *range(0x88, 0xA0)]]
+    codes += [bytes([0x95, second]) for second in range(0x40, 0xFD) if second != 0x7F]
+    text = b"".join(codes).decode("cp932")
+    rows = [ascii_row, *(text[at : at + 30] + "。" for at in range(0, len(text), 30))]
+    write_notice(*rows)
+    expect_screen(*rows)
+
+
 PROGRAM.parent.mkdir()
 PROGRAM.symlink_to(os.environ["PROGRAM"])
 NOTICE.parent.mkdir()
 
 a_warning_is_sent_only_if_it_converts()
+nothing_is_sent_wherever_conversion_stops()
+the_command_fails_whenever_the_program_does()
+every_byte_passes_through_the_shell()
