@@ -5,7 +5,6 @@
 - **What if a part number is wider than a line?** It can't both stay together and fit, so the notice is refused, with the line at fault, and nothing is printed. That includes one that would fit if it could use the margin or a list's indent.
 - **What is "one screen" for a warning?** The terminal's height, less the row that holds the screen's number.
 - **Who chooses between hanging and pushing down?** The command does, at each line's end. The user only sets the size of the margin, which is part of the terminal's width.
-- **Which encoding do the terminals use?** Input and output are UTF-8. Others need a converter such as `iconv`, which cuts a screen short at a character that it can't convert. The command could instead take the encoding, and refuse such a notice.
 - **May spaces before closing punctuation be shortened?** No. If a run of them pushes `：` past the margin, it starts the next line.
 - **Is a backslash before a mark ever a yen sign?** No, so `\-500` prints `-500`. An author can write `\\-500` or `￥-500`.
 - **Do the terminals wrap as soon as their last column is written?** They're taken not to. One that does needs a `--width` that's one less.
@@ -35,4 +34,5 @@
 - A tab is one space. Any other control character, a format character that a terminal might draw (such as U+0600), a brace with no partner, or an empty or nested part number refuses the notice.
 - A backslash that isn't before a mark is printed, since Japanese terminals draw it as the yen sign.
 - The emoji selector (U+FE0F) is dropped, because some terminals widen the character before it. So ⚠ is printed as a plain sign.
+- Input and output are UTF-8. README.md's command for a Shift JIS terminal sends the whole screen, or else nothing and a failing exit code.
 - A terminal has at most 65,535 columns and rows. If it's too narrow for a screen's number, the notice is refused.

@@ -58,11 +58,13 @@ The first full stop hangs in the margin, and the warning moves to the second scr
 
 For a Shift JIS terminal:
 
-    tmp/notices examples/night-shift.txt -s 1 --highlight on | iconv -f UTF-8 -t CP932
+    screen=$(tmp/notices examples/night-shift.txt -s 1 --highlight on) &&
+      converted=$(printf %s "$screen" | iconv -f UTF-8 -t CP932) &&
+      printf %s "$converted"
 
-`iconv` stops at the first character that Shift JIS lacks, such as ⚠ or a separate dakuten, so check its exit code too.
+That sends the whole screen, or else nothing and a failing exit code. It fails if `notices` does, or if the screen has a character that Shift JIS lacks, such as ⚠ or a separate dakuten. Don't let `iconv` write straight to the terminal: it stops at such a character, which can cut off a warning.
 
-It exits with 1 if the notice has a mistake or can't fit, and then prints only the reason. It exits with 2 for a wrong option or a file that can't be read, and with 3 if output was lost.
+`notices` exits with 1 if the notice has a mistake or can't fit, and then prints only the reason. It exits with 2 for a wrong option or a file that can't be read, and with 3 if output was lost.
 
 ## Marks
 
@@ -94,4 +96,4 @@ Proved, for every notice and terminal, of a run that doesn't panic or run out of
 | A line is marked just if `!` is its first visible character, or the first after its bullet or number. Only marked lines are warnings, and a run of them is one warning from its first text to its last, and no further. Each of its rows is flagged, and no other is. If they fit on one screen, one screen shows them together. A screen is only cut short before or inside a warning that runs past its end. A longer warning is never divided inside a paragraph that fits on a screen. | That a longer warning starts a new screen, and fills each as far as it can, is only tested. |
 | The layout refuses a notice just when a character or a part number is wider than its line, and then gives that line's number, or when a screen's number is wider than the terminal. | Where one character ends and the next begins is only tested. So are the refusals for bad markup and control characters, the messages and the exit codes. |
 
-Generated notices, with every kind of mark, are compared row for row with a slow model, which also says which ones are refused. Random jumbles may only be refused for a reason that a separate reader finds. test/large.py checks the built command on large notices, and its widths against Shift JIS and Python's Unicode tables.
+Generated notices, with every kind of mark, are compared row for row with a slow model, which also says which ones are refused. Random jumbles may only be refused for a reason that a separate reader finds. test/large.py checks the built command on large notices, and its widths against Shift JIS and Python's Unicode tables. test/shift_jis.py runs the Shift JIS command as it's given above.
