@@ -1,17 +1,11 @@
 # Notes
 
 ## Open questions about the spec
-- **Which marks take up no columns?** Both kinds: an author's markup, and combining marks such as a separate dakuten. A list's bullet or number is printed, so it counts as text.
-- **What if a part number is wider than a line?** It can't both stay together and fit, so the notice is refused, with the line at fault, and nothing is printed. That includes one that would fit if it could use the margin or a list's indent.
-- **What is "one screen" for a warning?** The terminal's height, less the row that holds the screen's number.
-- **Who chooses between hanging and pushing down?** The command does, at each line's end. The user only sets the size of the margin, which is part of the terminal's width.
-- **May spaces before closing punctuation be shortened?** No. If a run of them pushes `：` past the margin, it starts the next line.
-- **Is a backslash before a mark ever a yen sign?** No, so `\-500` prints `-500`. An author can write `\\-500` or `￥-500`.
-- **Do the terminals wrap as soon as their last column is written?** They're taken not to. One that does needs a `--width` that's one less.
+None.
 
 ## Rules that must always hold
 1. No line is wider than the terminal.
-2. Marks take up no columns.
+2. Marks take up no columns: neither an author's markup, nor combining marks such as a separate dakuten. A list's bullet or number is printed, so it counts as text.
 3. Closing punctuation, including ＞ and ≫, never starts a line when a permitted break exists.
 4. A warning that fits on one screen is never divided between two, whether its mark stands before or after a bullet or number.
 5. A part number is never divided between two lines.
@@ -19,12 +13,16 @@
 7. Every screen has its number, and is no taller than the terminal.
 
 ## Other rules
-- Latin words and numbers aren't divided, and the spaces at a break are dropped. A no-break space joins two words into one.
+- The command chooses between hanging and pushing down, at each line's end. The user only sets the margin, which is part of the terminal's width.
+- Latin words and numbers aren't divided, and the spaces at a break are dropped. A no-break space is blank space that joins two words into one.
+- Spaces before closing punctuation aren't shortened. If a run of them pushes `：` past the margin, it starts the next line.
 - ＜ and ≪ are opening brackets like 「, and ＞ and ≫ are closing punctuation like 」, even where they mean less or greater. The ASCII `<`, `>` and `"` are neither.
 - If a line has no permitted break, the rules give way in this order: a word is divided; a small kana or the like starts a line, or an opening bracket ends one; closing punctuation starts a line.
 - A paragraph that its author begins with closing punctuation is printed that way.
 - Spaces before a paragraph indent its first line only, and are dropped if its first word wouldn't fit after them.
-- A list item's lines start under its text. A part number has to fit between that indent and the margin.
+- A list item's lines start under its text.
+- A part number that's wider than its line refuses the notice, even if the margin or a list's indent would have made room.
+- A screen holds the terminal's height, less the row for its number.
 - A warning that's longer than a screen starts a new one, and is divided between its paragraphs where it can be.
 - A list item whose text begins with `!` or `！`, once or repeated, is a warning. That mark and all the spaces after it are taken out, and a line with a mark in both places prints neither. An escaped `!`, or one later in the text, is punctuation.
 - A warning ends at a line with no mark in either place.
@@ -32,7 +30,8 @@
 - Blank lines are kept, except at the top of a screen. A blank notice prints nothing.
 - Byte order marks, zero-width spaces, joiners and soft hyphens are dropped wherever they are. No space or stray combining mark just before a warning's mark can hide it, and a part number that shows nothing is empty.
 - A tab is one space. Any other control character, a format character that a terminal might draw (such as U+0600), a brace with no partner, or an empty or nested part number refuses the notice.
-- A backslash that isn't before a mark is printed, since Japanese terminals draw it as the yen sign.
+- A backslash before a mark is always an escape, so `\-500` prints `-500`. Any other is printed, since Japanese terminals draw it as the yen sign.
 - The emoji selector (U+FE0F) is dropped, because some terminals widen the character before it. So ⚠ is printed as a plain sign.
 - Input and output are UTF-8. README.md's command for a Shift JIS terminal sends the whole screen, or else nothing and a failing exit code.
+- Terminals are taken not to wrap as soon as their last column is written.
 - A terminal has at most 65,535 columns and rows. If it's too narrow for a screen's number, the notice is refused.

@@ -56,6 +56,8 @@ The first full stop hangs in the margin, and the warning moves to the second scr
 | `--highlight NAME` | `auto` | Warnings in reverse video: `on`, `off`, or `auto` for only on a terminal. |
 | `-s`, `--screen N` | all | Prints only that screen, with no final newline, so that the terminal doesn't scroll. |
 
+A terminal that wraps as soon as its last column is written needs a `--width` that's one less.
+
 For a Shift JIS terminal:
 
     screen=$(tmp/notices examples/night-shift.txt -s 1 --highlight on) &&
@@ -78,6 +80,8 @@ Each line is a paragraph. `!`, the braces, and a number with its dot may also be
 | `3. ! text` or `- ! text` | An item that's a warning, just like `! 3. text` or `! - text`. |
 | `{AB-12 X}` | A part number, or anything else that must stay on one line. |
 | `\{`, `\}`, `\!`, `\-`, `\\` | That character itself. |
+
+A backslash before a mark is always an escape, even where it looks like a yen sign, so `\-500` prints `-500`. For that amount in yen, write `￥-500`.
 
 ## What's proved, and what's only tested
 

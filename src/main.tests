@@ -147,6 +147,19 @@ test "warnings are in reverse video on a terminal, or on request" with scenarios
   })
 }
 
+test "a sign that Shift JIS lacks is printed in UTF-8" with scenarios {
+  with_tool(() => {
+    expect run_command("-w 24 -H 3 --highlight on", input: "連絡\n! ⚠ 高温注意\n")
+      == CommandResult { stdout: "連絡\n\u{1b}[7m⚠ 高温注意\u{1b}[0m\n          1/1\n" }
+  })
+}
+
+test "a full-width yen sign is kept before a hyphen, where a backslash isn't" with scenarios {
+  with_tool(() => {
+    expect run_command("-w 9 -H 3", input: "￥-500\n\\-500").stdout == "￥-500\n-500\n   1/1\n"
+  })
+}
+
 test "an indent is dropped for a first word that begins with punctuation too" with scenarios {
   with_tool(() => {
     expect run_command("-w 8 -H 3 -m 0", input: "      .5mm").stdout == ".5mm\n\n  1/1\n"
