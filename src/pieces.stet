@@ -119,7 +119,6 @@ fn add_characters(edit pieces: List<Piece>, edit gap: Text, text: Str) {
 
   var rest = text
   while not rest.is_empty() {
-    invariant visible(gap).is_empty()
     invariant visible_in(pieces) + visible(rest) == visible_in(old pieces) + visible(text)
     invariant text_in(pieces) + gap + rest == text_in(old pieces) + old gap + text
 

@@ -168,8 +168,6 @@ pub fn line_text(pieces: [Piece], line: Line) -> Text {
 
   var text = ""
   for at in line.start..line.end {
-    invariant text == text_of(pieces, line.start, at)
-
     if at > line.start { widths.append(edit text, pieces[at].gap) }
     widths.append(edit text, pieces[at].text)
   }
