@@ -94,7 +94,7 @@ Proved, for every notice and terminal, of a run that doesn't panic or run out of
 | Apart from the help, standard output only gets the notice's screens, or the one that was asked for, row for row. A warning's rows may have the two reverse video codes around them. | That it does print, which file it reads, and `--highlight auto` are only tested. |
 | Every screen has exactly the terminal's height and ends with its own number and the total. No row is wider than the terminal. Decoding a line lets through no control character or emoji selector, which could undo that. | The table of character widths is only tested, and so is centering the number. |
 | Marks take up no columns: a warning's mark (before or after a bullet or number), braces and escaping backslashes are taken out, and nothing is put in their place. A character that the Unicode library calls zero-width gets no column. | That the library says so of every combining mark is tested. |
-| Every other visible character is shown once, in order. A list's hyphen becomes `・`. | Tabs, line endings, dropping invisible characters, spotting a list item whose text has no warning's mark, and which of its spaces and combining marks reach the screen are only tested. |
+| Every other visible character is shown once, in order. A list's hyphen becomes `・`. | Tabs, line endings, dropping invisible characters, spotting a list item whose text has no warning's mark, and which of a line's spaces and combining marks reach the screen are only tested. |
 | What's visible between a pair of braces is all on one row, clear of the margin. | The spaces in a part number are only tested. |
 | A wrapped row starts with closing punctuation, which includes ＞ and ≫, only if it would have wherever the row above had ended. Each row ends at the best break that fits, and only closing punctuation, with any mark on it, enters the margin. | The rest of the table of punctuation, the ranking of the other breaks, which marks are on a character, and that punctuation is allowed to hang are only tested. |
 | A line is marked just if `!` is its first visible character, or the first after its bullet or number. Only marked lines are warnings, and a run of them is one warning from its first text to its last, and no further. Each of its rows is flagged, and no other is. If they fit on one screen, one screen shows them together. A screen is only cut short before or inside a warning that runs past its end. A longer warning is never divided inside a paragraph that fits on a screen. | That a longer warning starts a new screen, and fills each as far as it can, is only tested. |
