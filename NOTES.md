@@ -1,7 +1,7 @@
 # Notes
 
 ## Open questions about the spec
-None.
+- When a warning leaves no room to repeat a heading, may the table's next ordinary row use what's left of that screen? The ticket says that the screen "goes without", but also that a row has its heading unless that would divide a warning. The second is kept, so the row starts the next screen, under its heading.
 
 ## Rules that must always hold
 1. No line is wider than the terminal.
@@ -9,8 +9,10 @@ None.
 3. Closing punctuation, including ＞ and ≫, never starts a line when a permitted break exists.
 4. A warning that fits on one screen is never divided between two, whether its mark stands before or after a bullet or number.
 5. A part number is never divided between two lines.
-6. Nothing that the author wrote is lost, repeated or moved, apart from marks and blank space.
+6. Nothing that the author wrote is lost, repeated or moved, apart from marks and blank space. A table's heading is repeated and gains a line of hyphens, and its cells are read down their columns.
 7. Every screen has its number, and is no taller than the terminal.
+8. All of a cell's text is shown, in order, within its own column and row, and a column is in the same place on every line of every screen.
+9. A table's row is never divided between screens, and has its heading above it on its screen unless that would divide a warning that fits on one.
 
 ## Other rules
 - The command chooses between hanging and pushing down, at each line's end. The user only sets the margin, which is part of the terminal's width.
@@ -23,14 +25,21 @@ None.
 - A list item's lines start under its text.
 - A part number that's wider than its line refuses the notice, even if the margin or a list's indent would have made room.
 - A screen holds the terminal's height, less the row for its number.
-- A warning that's longer than a screen starts a new one, and is divided between its paragraphs where it can be.
+- A warning that's longer than a screen starts a new one, below any heading that moves with it or is repeated, and is divided between its paragraphs or table rows where it can be.
 - A list item whose text begins with `!` or `！`, once or repeated, is a warning. That mark and all the spaces after it are taken out, and a line with a mark in both places prints neither. An escaped `!`, or one later in the text, is punctuation.
 - A warning ends at a line with no mark in either place.
 - One space after a mark at the start of a line belongs to the mark. A blank `!` line is only part of a warning if it's inside it. A line of only spaces and zero-width characters is blank.
 - Blank lines are kept, except at the top of a screen. A blank notice prints nothing.
 - Byte order marks, zero-width spaces, joiners and soft hyphens are dropped wherever they are. No space or stray combining mark just before a warning's mark can hide it, and a part number that shows nothing is empty.
 - A tab is one space. Any other control character, a format character that a terminal might draw (such as U+0600), a brace with no partner, or an empty or nested part number refuses the notice.
-- A backslash before a mark is always an escape, so `\-500` prints `-500`. Any other is printed, since Japanese terminals draw it as the yen sign.
+- A backslash before a mark or either bar is always an escape, so `\-500` prints `-500`. Any other is printed, since Japanese terminals draw it as the yen sign.
+- A line is a table's row if only spaces and a warning's mark come before its first bar. After a bullet, a number or a stray combining mark, a bar is text. Any line that isn't a row ends the table, even a blank one.
+- A cell of only spaces and zero-width characters is empty. After a row's last bar, those aren't a cell at all, so an empty last cell needs its closing bar.
+- A table may be just a heading. Markdown's `|---|---|` is a row like any other.
+- A heading's line of hyphens is one of its lines, so it counts toward its height, and is highlighted if the heading is a warning.
+- Whether a warning fits on a screen goes by its own lines, without any repeated heading. But a row that doesn't fit under its heading is refused even if it's a warning.
+- A warning that ends with a heading moves to the next screen with the row below, if they'd fit there together. If it begins in an earlier table, that table's heading has the first claim on the room.
+- A notice with several faults is refused for its first mistake in markup, which includes a row with no text or the wrong number of cells. With none, it's refused for the first thing that doesn't fit.
 - The emoji selector (U+FE0F) is dropped, because some terminals widen the character before it. So ⚠ is printed as a plain sign.
 - Input and output are UTF-8. README.md's command for a Shift JIS terminal sends the whole screen, or else nothing and a failing exit code.
 - Terminals are taken not to wrap as soon as their last column is written.
