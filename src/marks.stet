@@ -166,7 +166,7 @@ spec fn symbols_of(chars: [Char]) -> [Symbol] {
 }
 
 spec fn is_escapable(c: Char) -> Bool {
-  c is '{' | '\u{ff5b}' | '}' | '\u{ff5d}' | '!' | '！' | '-' | '\\'
+  c is '{' | '\u{ff5b}' | '}' | '\u{ff5d}' | '!' | '！' | '|' | '｜' | '-' | '\\'
 }
 
 spec fn inked(symbols: [Symbol]) -> [Symbol] {

@@ -24,13 +24,14 @@ pub table Problem   | message: Str {
   empty_part        | "a part number is empty"
 }
 
-type Mark = warning | open_part | close_part | escape
+type Mark = warning | open_part | close_part | bar | escape
 
 // A Japanese keyboard types the full-width forms, so they're marks too.
 table mark_of(c: Char) -> Mark? {
   '!' or '！'       => :warning
   '{' or '\u{ff5b}' => :open_part
   '}' or '\u{ff5d}' => :close_part
+  '|' or '｜'       => :bar
   '\\'              => :escape
   else              => none
 }

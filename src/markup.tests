@@ -11,6 +11,10 @@ test "a backslash escapes a mark, and is otherwise text" {
     == [plain(`{a} \500 \`), part_number(`b}`), plain(`\`)]
 }
 
+test "a backslash escapes either bar, which is text in a paragraph anyway" {
+  expect parse(`\|甲\｜乙|丙｜{A\|B}`)[0].spans == [plain("|甲｜乙|丙｜"), part_number("A|B")]
+}
+
 test "a file from Windows is read, and a tab is a space" {
   expect parse("\u{feff}甲\t乙\r\n\r\n丙")
       .map(paragraph => paragraph.spans.map(span => span.text).join(""))
