@@ -1,8 +1,10 @@
 // Lays out a whole notice for one terminal.
+import ./cells
 import ./kinsoku
 import ./markup { Paragraph }
 import ./paging { Page, Row }
 import ./pieces { Piece, visible_in, visible_in_spans }
+import ./sizing { Column }
 import ./widths { Ambiguous, columns, visible }
 import ./wrap { Line, Room }
 
@@ -17,7 +19,10 @@ pub data Display { width: Width, height: Height, margin: u16, ambiguous: Ambiguo
 
 pub type Screen = List<Row>
 
-pub type Misfit = text(line_number: Int, text: Text, room: Int) | screen_number(Text)
+pub type Misfit =
+  | text(line_number: Int, text: Text, room: Int)
+  | wide_table(line_number: Int, needed: Int, room: Int)
+  | screen_number(Text)
 
 pub fn lay_out(paragraphs: [Paragraph], display: Display) -> List<Screen> {
   claim if succeeds {
@@ -46,12 +51,18 @@ pub fn lay_out(paragraphs: [Paragraph], display: Display) -> List<Screen> {
   }
 
   spec var blocks: [List<Row>] = []
-  var rows = List<Row>()
+  var rows = List<Row>(), grid = List<Column>()
   for at, paragraph in paragraphs {
     invariant are_wrapped(paragraphs[..at], blocks, display) and rows == joined(blocks)
     invariant visible_in_rows(rows) == paragraphs[..at].flat_map(done => visible_in_paragraph(done))
 
-    block = paragraph_rows(paragraph, display)
+    if starts_table(paragraphs, at) { grid = table_grid(paragraphs[at..], display) }
+    block = if paragraph.is_table_row() {
+      table_rows(paragraph, grid, starts_table(paragraphs, at), display)
+    } else {
+      paragraph_rows(paragraph, display)
+    }
+
     spec blocks += [block]
     rows.append(block)
   }
@@ -109,6 +120,10 @@ fn footer(number: Int, total: Int, display: Display) -> Row {
   Row { text: centered }
 }
 
+fn warning_line_of(paragraph: Paragraph) -> Int? {
+  if paragraph.is_warning { paragraph.line_number } else { none }
+}
+
 fn paragraph_rows(paragraph: Paragraph, display: Display) -> List<Row> {
   claim if succeeds {
     all_fit(result, display) and is_wrapped(paragraph, result, display)
@@ -119,7 +134,7 @@ fn paragraph_rows(paragraph: Paragraph, display: Display) -> List<Row> {
     misfit is :text(line_number, _, _) and line_number == paragraph.line_number
   }
 
-  warning_line = if paragraph.is_warning { some(paragraph.line_number) } else { none }
+  warning_line = warning_line_of(paragraph)
   body = cut_up(paragraph, display)
   if body.pieces.is_empty() { return [Row { text: "", warning_line }] }
 
@@ -213,4 +228,31 @@ fn row_text(body: Body, line: Line) -> Text {
   var text = if line.start == 0 { copy body.label } else { widths.spaces(body.indent) }
   widths.append(edit text, wrap.line_text(body.pieces, line))
   text
+}
+
+fn starts_table(paragraphs: [Paragraph], at: Size) -> Bool {
+  paragraphs[at].is_table_row() and (at == 0 or not paragraphs[at - 1].is_table_row())
+}
+
+// The columns of the table that the paragraphs begin with.
+fn table_grid(paragraphs: [Paragraph], display: Display) -> List<Column> {
+  size = paragraphs.find_where(paragraph => not paragraph.is_table_row()) else paragraphs.size
+  room = display.width - display.margin
+  sizing.choose_columns(paragraphs[..size], room, display.ambiguous) catch too_wide {
+    fail Misfit.wide_table(paragraphs[0].line_number, too_wide.needed, room)
+  }
+}
+
+// The screen's rows for one row of a table.
+fn table_rows(
+  paragraph: Paragraph,
+  grid: [Column],
+  is_heading: Bool,
+  display: Display,
+) -> List<Row> {
+  texts = paragraph.cells.map(cell => cells.cell_text(cell))
+  var lines: List<Text> = [cells.side_by_side(texts, grid, display.ambiguous)]
+  if is_heading { lines.push(cells.underline(grid)) }
+
+  lines.map(text => Row { text, warning_line: warning_line_of(paragraph) })
 }

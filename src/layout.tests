@@ -388,6 +388,7 @@ test "a jumble fits with all its text, unless something in it is too wide" (
           and text.starts_with(unit)
       }
       :screen_number(number) => expect misfit is none and number.size > display.width
+      else => panic("a jumble has no table")
     }
 
     return

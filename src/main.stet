@@ -50,6 +50,8 @@ fn explain(misfit: Misfit, ambiguous: Ambiguous) -> Text {
       needed = widths.text_width(text, ambiguous).with_noun("column", "columns")
       "line {line_number}: \"{text}\" needs {needed}, but a line has room for {room}"
     }
+    :wide_table(line_number, needed, room) =>
+      "line {line_number}: the table needs {needed} columns, but a line has room for {room}"
     :screen_number(text) => "the screen number {text} is wider than the terminal"
   }
 }

@@ -188,6 +188,28 @@ test "an invisible character doesn't part a bullet from its text" with scenarios
   })
 }
 
+test "a table's columns line up under its heading, with no spaces at the end" with scenarios {
+  with_tool(() => {
+    expect run_command("-w 20 -H 5", input: "| 品番 || 備考 |\n|\{AB-1234}||至急\n|C|||").stdout
+      == "品番        備考\n-------  -  ----\nAB-1234     至急\nC\n        1/1\n"
+  })
+}
+
+test "a row with a cell missing is refused" with scenarios {
+  with_tool(() => {
+    input = "生産計画\n|品番|数量|納期|\n|A-1|80個|1/9|\n|B-2|1/10|\n"
+    expect run_command("-w 40 -H 8", input)
+      == refusal("line 4: the row has fewer cells than its heading")
+  })
+}
+
+test "a table that's too wide is refused at its heading" with scenarios {
+  with_tool(() => {
+    expect run_command("-w 19 -H 8", input: "生産計画\n|品番|数量|\n|\{BRG-6204 ZZ}|1,200|\n")
+      == refusal("line 2: the table needs 18 columns, but a line has room for 17")
+  })
+}
+
 test "a notice that's refused prints nothing" with scenarios {
   with_tool(() => {
     expect run_command("", input: "甲\n\{A")

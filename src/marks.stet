@@ -40,6 +40,7 @@ spec fn holds_lines(paragraphs: [Paragraph], lines: [List<Char>]) -> Bool {
 
 spec fn has_text(paragraph: Paragraph) -> Bool {
   not paragraph.label.is_empty()
+    or paragraph.is_table_row()
     or any span in paragraph.spans { not visible(span.text).is_empty() }
 }
 

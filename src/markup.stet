@@ -5,13 +5,19 @@ import ./widths { Ambiguous, chars_of, columns, has_ink, visible }
 
 part marks, proofs/markup
 
-// One line of the source. A warning is a run of paragraphs with `is_warning`.
+// One line of the source. A warning is a run of paragraphs with `is_warning`, and a table is a run
+// of those with cells.
 pub data Paragraph {
   line_number: Int,
   is_warning: Bool,
   label: Text = "",  // A list item's bullet or number, with the spaces around it.
   spans: List<Span>,
+  cells: List<Cell> = [],  // A table's row has these in place of a label and spans.
 }
+
+pub type Cell = List<Span>
+
+pub fn Paragraph.is_table_row(self) -> Bool { not @cells.is_empty() }
 
 pub data Mistake { line_number: Int, problem: Problem }
 
@@ -22,6 +28,9 @@ pub table Problem   | message: Str {
   unopened_part     | "a closing brace has no part number before it"
   nested_part       | "a part number begins inside another"
   empty_part        | "a part number is empty"
+  empty_row         | "the row has no text"
+  too_many_cells    | "the row has more cells than its heading"
+  too_few_cells     | "the row has fewer cells than its heading"
 }
 
 type Mark = warning | open_part | close_part | bar | escape
@@ -57,6 +66,11 @@ pub fn parse(source: [u8]) -> List<Paragraph> {
       fail Mistake { line_number, problem }
     }
 
+    // The row above has as many cells as the heading.
+    if paragraphs.last() is some(above) and cell_count_problem(above, paragraph) is some(problem) {
+      fail Mistake { line_number, problem }
+    }
+
     spec lines += [decode(line)]
     paragraphs.push(paragraph)
   }
@@ -64,6 +78,14 @@ pub fn parse(source: [u8]) -> List<Paragraph> {
   trim_warnings(edit paragraphs)
   prove holds_lines(paragraphs, lines)
   paragraphs
+}
+
+fn cell_count_problem(above: Paragraph, row: Paragraph) -> Problem? {
+  if not (above.is_table_row() and row.is_table_row()) { return none }
+  if row.cells.size > above.cells.size { return :too_many_cells }
+  if row.cells.size < above.cells.size { return :too_few_cells }
+
+  none
 }
 
 // Blank lines at either end of a warning mustn't make it too long for a screen.
@@ -90,7 +112,11 @@ fn trim_warnings(edit paragraphs: [Paragraph]) {
 fn Paragraph.is_blank(self) -> Bool {
   claim result == not has_text(self)
 
-  @label.is_empty() and not @spans.any(span => span.text.chars.any(pieces.is_visible))
+  @label.is_empty() and not @is_table_row() and not shows_text(@spans)
+}
+
+pub fn shows_text(spans: [Span]) -> Bool {
+  spans.any(span => span.text.chars.any(pieces.is_visible))
 }
 
 // Asks for the sign before it to be drawn as a picture, which only some terminals make wide.
@@ -144,6 +170,11 @@ fn parse_line(line: [Char], line_number: Int) -> Paragraph {
   }
 
   warning = warning_text(line)
+  if after_first_bar(warning else line) is some(row) {
+    cells = parse_cells(row)
+    return Paragraph { line_number, is_warning: warning is not none, spans: [], cells }
+  }
+
   (label, text) = split_label(warning else line)
   if not label.is_empty() and warning_text(text) is some(rest) {
     (_, unspaced) = split_spaces(rest)
@@ -163,6 +194,45 @@ fn warning_text(line: [Char]) -> [Char]? {
   if marks.is_empty() { return none }
 
   if rest is [' ' | '\u{3000}', ..] { rest[1..] } else { rest }
+}
+
+// This is none unless the line is a table's row.
+fn after_first_bar(line: [Char]) -> [Char]? {
+  (_, row) = split_spaces(line)
+  if mark_of(try row.first()) is some(:bar) { row[1..] } else { none }
+}
+
+fn parse_cells(row: [Char]) -> List<Cell> {
+  var cells = List<Cell>(), rest = row
+  while rest.any(pieces.is_visible) {
+    size = cell_size(rest)
+    cells.push(parse_spans(split_spaces(rest[..size]).1))
+
+    // The closing bar is optional.
+    rest = if size < rest.size { rest[size + 1..] } else { rest[size..] }
+  }
+
+  if not cells.any(cell => shows_text(cell)) { fail Problem.empty_row }
+
+  cells
+}
+
+// A cell ends at the first bar that's neither escaped nor inside braces.
+fn cell_size(chars: [Char]) -> Size {
+  var at = 0, is_in_braces = false
+  while at < chars.size {
+    match mark_of(chars[at]) {
+      some(:bar) if not is_in_braces => return at
+      some(:open_part) => is_in_braces = true
+      some(:close_part) => is_in_braces = false
+      some(:escape) if chars.get(at + 1) is some(next) and can_escape(next) => at += 1
+      else => {}
+    }
+
+    at += 1
+  }
+
+  at
 }
 
 // The label is empty unless the line is a list item.

@@ -128,3 +128,48 @@ test "a part number that shows nothing is empty" {
 test "a sign loses the selector that might widen it, but a kanji keeps its variant" {
   expect parse("⚠\u{fe0f}葛\u{e0100}")[0].spans == [plain("⚠葛\u{e0100}")]
 }
+
+fn cell_texts(source: Str) -> List<Text> {
+  parse(source)[0].cells.map(cell => widths.trim(cell.map(span => span.text).join("")))
+}
+
+test "bars of either width separate a row's cells, and the closing one is optional" {
+  source =
+    each("|甲|乙|", "｜甲｜乙", " \u{3000}| 甲 |\t乙 | ", "|甲|乙|\u{e0100}", "\u{feff}|甲|乙|\r")
+  expect cell_texts(source) == ["甲", "乙"] and not parse(source)[0].is_warning
+}
+
+test "a row may have a warning's mark before it" {
+  source = each("!", "! ", " ！！\u{3000}  ") + "|甲|"
+  expect cell_texts(source) == ["甲"] and parse(source)[0].is_warning
+}
+
+test "a cell may be empty" { expect cell_texts("||甲| ||") == ["", "甲", "", ""] }
+
+test "part numbers and escapes work in a cell, and a bar in either is text" {
+  expect parse(`|{A|B}|\|C\\|\{|{\}|}`)[0].cells
+    == [[part_number("A|B")], [plain(`|C\`)], [plain(`{`)], [part_number(`}|`)]]
+  expect parse(`|{A|B|`) fails Mistake { line_number: 1, problem: :unclosed_part }
+}
+
+test "a warning's mark, a bullet and an item's number are text in a cell" {
+  source = "|! 甲|- 乙|1. ! 丙|"
+  expect cell_texts(source) == ["! 甲", "- 乙", "1. ! 丙"] and not parse(source)[0].is_warning
+}
+
+test "a line isn't a row if anything else comes before its bar" {
+  source = each("甲", `\`, "- ", "1. ", "- ! ", "! ! ", "\u{e0100}") + "|乙"
+  expect not parse(source)[0].is_table_row() and parse(source)[0].spans[0].text.ends_with("|乙")
+}
+
+test "a row needs some text" {
+  row = each("|", "||", "| |\u{3000}|", "! |\u{e0100}| |")
+  expect parse(row) fails Mistake { line_number: 1, problem: :empty_row }
+  expect parse("|甲|乙|\n{row}") fails Mistake { line_number: 2, problem: :empty_row }
+}
+
+test "a row needs as many cells as its own table's heading" {
+  expect parse("|A|B|\n|C|D|\n|E|\n}") fails Mistake { line_number: 3, problem: :too_few_cells }
+  expect parse("|A|B|\n!|C|D||") fails Mistake { line_number: 2, problem: :too_many_cells }
+  expect parse("|A|B|\n" + each("", "!", "甲") + "\n|C|") succeeds
+}
