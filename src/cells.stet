@@ -1,34 +1,42 @@
-// Sets the cells of a table's row side by side.
+// Wraps the cells of a table's row, and sets them side by side.
 import ./markup { Cell }
 import ./pieces
 import ./sizing { Column }
 import ./widths { Ambiguous, text_width }
-import ./wrap { Line }
+import ./wrap { Room }
 
-pub fn cell_text(cell: Cell) -> Text {
+// An empty cell has no lines.
+pub fn wrap_cell(cell: Cell, column: Column, ambiguous: Ambiguous) -> List<Text> {
   cut = pieces.split(cell, keeps_indent: false)
-  if cut.is_empty() { "" } else { wrap.line_text(cut, Line { start: 0, end: cut.size }) }
-}
-
-pub fn side_by_side(texts: [Text], grid: [Column], ambiguous: Ambiguous) -> Text {
-  var line = "", used = 0
-  for at, column in grid {
-    if texts[at].is_empty() { continue }
-    widths.append(edit line, widths.spaces(column.start - used))
-    widths.append(edit line, texts[at])
-    used = column.start + text_width(texts[at], ambiguous)
+  lines = wrap.break_lines(cut, Room { text: column.width, margin: 0, ambiguous }) catch _ {
+    panic("a column is as wide as anything in it that can't be divided")
   }
 
-  line
+  lines.map(line => wrap.line_text(cut, line))
+}
+
+pub fn tallest(wrapped: [List<Text>]) -> Size { wrapped.map(texts => texts.size).max() else 0 }
+
+// Spaces are only added before a cell's text, so no line ends with any.
+pub fn side_by_side(wrapped: [List<Text>], grid: [Column], ambiguous: Ambiguous) -> List<Text> {
+  var drafts = List.filled(tallest(wrapped), Draft {})
+  for at, column in grid {
+    for depth, text in wrapped[at] { drafts[depth].add_at(column.start, text, ambiguous) }
+  }
+
+  drafts.map(draft => draft.text)
 }
 
 // The line that ends a heading.
-pub fn underline(grid: [Column]) -> Text {
-  var line = ""
-  for column in grid {
-    widths.append(edit line, widths.spaces(column.start - line.size))
-    widths.append(edit line, "-".repeat(column.width))
-  }
+pub fn underline(grid: [Column], ambiguous: Ambiguous) -> List<Text> {
+  side_by_side(grid.map(column => List.filled(1, "-".repeat(column.width))), grid, ambiguous)
+}
 
-  line
+// A line that's being filled from the left.
+data Draft { text: Text = "", width: Int = 0 }
+
+fn Draft.add_at(edit self, start: Int, text: Str, ambiguous: Ambiguous) {
+  widths.append(edit @text, widths.spaces(start - @width))
+  widths.append(edit @text, text)
+  @width = start + text_width(text, ambiguous)
 }

@@ -250,9 +250,11 @@ fn table_rows(
   is_heading: Bool,
   display: Display,
 ) -> List<Row> {
-  texts = paragraph.cells.map(cell => cells.cell_text(cell))
-  var lines: List<Text> = [cells.side_by_side(texts, grid, display.ambiguous)]
-  if is_heading { lines.push(cells.underline(grid)) }
+  ambiguous = display.ambiguous
+  wrapped =
+    List.filled_by(grid.size, at => cells.wrap_cell(paragraph.cells[at], grid[at], ambiguous))
+  var lines = cells.side_by_side(wrapped, grid, ambiguous)
+  if is_heading { lines.append(cells.underline(grid, ambiguous)) }
 
   lines.map(text => Row { text, warning_line: warning_line_of(paragraph) })
 }

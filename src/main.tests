@@ -195,6 +195,30 @@ test "a table's columns line up under its heading, with no spaces at the end" wi
   })
 }
 
+test "a wide table's columns are narrowed, and its cells wrap with nothing hanging" with scenarios {
+  with_tool(() => {
+    input = """
+      |品番|作業|確認|
+      |\{AB-12 X}|油を補給する。|圧力は3.5MPaです。|
+      |\{C-7}|「停止」を押す|済|
+
+      """
+    stdout = """
+      品番     作業      確認
+      -------  --------  -------
+      AB-12 X  油を補給  圧力は
+               する。    3.5MPa
+                         です。
+      C-7      「停止」  済
+               を押す
+
+                  1/1
+
+      """
+    expect run_command("-w 28 -H 9", input) == CommandResult { stdout }
+  })
+}
+
 test "a row with a cell missing is refused" with scenarios {
   with_tool(() => {
     input = "生産計画\n|品番|数量|納期|\n|A-1|80個|1/9|\n|B-2|1/10|\n"

@@ -2,6 +2,7 @@
 import ./markup { Paragraph }
 import ./pieces { Piece }
 import ./widths { Ambiguous, text_width }
+import ./wrap
 
 // It starts this many columns from the terminal's left edge.
 pub data Column { start: Size, width: Size }
@@ -13,12 +14,13 @@ const spaces_between = 2
 // The first row is the heading.
 pub fn choose_columns(rows: [Paragraph], room: Int, ambiguous: Ambiguous) -> List<Column> {
   count = rows[0].cells.size
-  chosen = List.filled_by(count, at => widest_cell(rows, at, ambiguous))
-  needed = chosen.sum() + spaces_between * (count - 1)
+  extents = List.filled_by(count, at => column_extent(rows, at, ambiguous))
+  spaces = spaces_between * (count - 1)
+  needed = extents.sum(extent => extent.least) + spaces
   if needed > room { fail TableTooWide { needed } }
 
   var grid = List<Column>(), start = 0
-  for width in chosen {
+  for width in narrow(extents, room - spaces) {
     grid.push(Column { start, width })
     start += width + spaces_between
   }
@@ -26,22 +28,66 @@ pub fn choose_columns(rows: [Paragraph], room: Int, ambiguous: Ambiguous) -> Lis
   grid
 }
 
-fn widest_cell(rows: [Paragraph], column: Size, ambiguous: Ambiguous) -> Int {
-  var widest = 1
+// How narrow a column may be made, and how wide it starts.
+data Extent { least: Int, most: Int }
+
+fn column_extent(rows: [Paragraph], column: Size, ambiguous: Ambiguous) -> Extent {
+  var least = 1, most = 1
   for row in rows {
     cut = pieces.split(row.cells[column], keeps_indent: false)
-    widest = max(widest, unbroken_width(cut, ambiguous))
+    least = max(least, widest_stretch(cut, ambiguous))
+    most = max(most, unbroken_width(cut, 0, cut.size, ambiguous))
+  }
+
+  Extent { least, most }
+}
+
+// A stretch runs from one permitted break to the next.
+fn widest_stretch(cut: [Piece], ambiguous: Ambiguous) -> Int {
+  var widest = 0, start = 0
+  for end in 1..cut.size + 1 {
+    if wrap.fault_at(cut, end) != :no_fault { continue }
+    widest = max(widest, unbroken_width(cut, start, end, ambiguous))
+    start = end
   }
 
   widest
 }
 
-fn unbroken_width(cut: [Piece], ambiguous: Ambiguous) -> Int {
+fn unbroken_width(cut: [Piece], start: Size, end: Size, ambiguous: Ambiguous) -> Int {
   var width = 0
-  for at, piece in cut {
-    if at > 0 { width += text_width(piece.gap, ambiguous) }
-    width += text_width(piece.text, ambiguous)
+  for at in start..end {
+    if at > start { width += text_width(cut[at].gap, ambiguous) }
+    width += text_width(cut[at].text, ambiguous)
   }
 
   width
 }
+
+// Narrowing the widest column again and again would level the columns down to one cap, apart from
+// some on the left that keep one more. Searching for that cap is quick however long a cell is.
+fn narrow(extents: [Extent], room: Int) -> List<Int> {
+  cap = highest_cap(extents, room)
+  var chosen = List<Int>(), spare = room - capped_total(extents, cap)
+  for extent in extents {
+    width = extent.capped(if spare > 0 { cap + 1 } else { cap })
+    spare -= width - extent.capped(cap)
+    chosen.push(width)
+  }
+
+  chosen
+}
+
+fn highest_cap(extents: [Extent], room: Int) -> Int {
+  var cap = 0, too_high = room + 1
+  while too_high - cap > 1 {
+    middle = (cap + too_high) / 2
+    if capped_total(extents, middle) <= room { cap = middle } else { too_high = middle }
+  }
+
+  cap
+}
+
+fn capped_total(extents: [Extent], cap: Int) -> Int { extents.sum(extent => extent.capped(cap)) }
+
+fn Extent.capped(self, cap: Int) -> Int { max(@least, min(@most, cap)) }
