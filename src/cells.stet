@@ -21,7 +21,7 @@ pub fn tallest(wrapped: [List<Text>]) -> Size { wrapped.map(texts => texts.size)
 pub fn side_by_side(wrapped: [List<Text>], grid: [Column], ambiguous: Ambiguous) -> List<Text> {
   var drafts = List.filled(tallest(wrapped), Draft {})
   for at, column in grid {
-    for depth, text in wrapped[at] { drafts[depth].add_at(column.start, text, ambiguous) }
+    for depth, text in wrapped[at] { drafts[depth].add(text, column, ambiguous) }
   }
 
   drafts.map(draft => draft.text)
@@ -35,8 +35,10 @@ pub fn underline(grid: [Column], ambiguous: Ambiguous) -> List<Text> {
 // A line that's being filled from the left.
 data Draft { text: Text = "", width: Int = 0 }
 
-fn Draft.add_at(edit self, start: Int, text: Str, ambiguous: Ambiguous) {
+fn Draft.add(edit self, text: Str, column: Column, ambiguous: Ambiguous) {
+  width = text_width(text, ambiguous)
+  start = if column.is_right_aligned { column.start + column.width - width } else { column.start }
   widths.append(edit @text, widths.spaces(start - @width))
   widths.append(edit @text, text)
-  @width = start + text_width(text, ambiguous)
+  @width = start + width
 }

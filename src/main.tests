@@ -195,6 +195,35 @@ test "a table's columns line up under its heading, with no spaces at the end" wi
   })
 }
 
+test "a column of quantities is aligned right, and one of part numbers isn't" with scenarios {
+  with_tool(() => {
+    input = """
+      | 品番 | 数量 | 備考 |
+      | \{AB-1234} | 1,200個 | 午前中に出荷 |
+        ｜\{6204|Z}｜８０個｜｜
+      |\{608 ZZ}|未定|- A\\|B
+
+      """
+    stdout = """
+      品番        数量  備考
+      -------  -------  ------------
+      AB-1234  1,200個  午前中に出荷
+      6204|Z    ８０個
+      608 ZZ      未定  - A|B
+                        1/1
+
+      """
+    expect run_command("-w 40 -H 6", input) == CommandResult { stdout }
+  })
+}
+
+test "every line of a wrapped cell is aligned right with its column" with scenarios {
+  with_tool(() => {
+    expect run_command("-w 8 -H 6", input: "|出荷数量|\n|1,200個|").stdout
+      == "出荷数\n    量\n------\n 1,200\n    個\n  1/1\n"
+  })
+}
+
 test "a wide table's columns are narrowed, and its cells wrap with nothing hanging" with scenarios {
   with_tool(() => {
     input = """

@@ -1,11 +1,11 @@
 // Chooses where a table's columns go.
-import ./markup { Paragraph }
+import ./markup { Cell, Paragraph }
 import ./pieces { Piece }
 import ./widths { Ambiguous, text_width }
 import ./wrap
 
 // It starts this many columns from the terminal's left edge.
-pub data Column { start: Size, width: Size }
+pub data Column { start: Size, width: Size, is_right_aligned: Bool }
 
 pub data TableTooWide { needed: Int }
 
@@ -20,12 +20,26 @@ pub fn choose_columns(rows: [Paragraph], room: Int, ambiguous: Ambiguous) -> Lis
   if needed > room { fail TableTooWide { needed } }
 
   var grid = List<Column>(), start = 0
-  for width in narrow(extents, room - spaces) {
-    grid.push(Column { start, width })
+  for at, width in narrow(extents, room - spaces) {
+    grid.push(Column { start, width, is_right_aligned: holds_numbers(rows[1..], at) })
     start += width + spaces_between
   }
 
   grid
+}
+
+fn holds_numbers(rows: [Paragraph], column: Size) -> Bool {
+  numbers = rows.count(row => begins_with_digit(row.cells[column]))
+  2 * numbers > rows.count(row => markup.shows_text(row.cells[column]))
+}
+
+fn begins_with_digit(cell: Cell) -> Bool {
+  for span in cell {
+    first = span.text.chars.first_where(pieces.is_visible) else continue
+    return not span.is_part_number and first is '0'..='9' | '０'..='９'
+  }
+
+  false
 }
 
 // How narrow a column may be made, and how wide it starts.

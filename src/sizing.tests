@@ -41,3 +41,14 @@ test "narrowing matches taking off one column at a time" (drawn: List<(u8, u8)>,
 
   expect narrow(extents, room) == expected
 }
+
+// The first cell is the heading's.
+fn is_right_aligned(column: Str) -> Bool {
+  source = column.split('/').map(cell => "|{cell}|甲|").join("\n")
+  choose_columns(markup.parse(source), 80, :wide)[0].is_right_aligned
+}
+
+test "a column is aligned right if more than half of its non-empty cells begin with a digit" {
+  expect is_right_aligned(each("数/0", "数/ ９個", "数/9/０/未定", "数/1// /\u{e0100}", `数/1{A}`))
+  expect not is_right_aligned(each("1", "1/", "1/2/未定", `数/{6204}`, "数/-5", "数/①", "数/٣"))
+}
