@@ -5,8 +5,14 @@ import ./sizing { Column }
 import ./widths { Ambiguous, text_width }
 import ./wrap { Room }
 
+pub fn wrap_row(row: [Cell], grid: [Column], ambiguous: Ambiguous) -> List<List<Text>> {
+  require row.size == grid.size
+
+  List.filled_by(row.size, at => wrap_cell(row[at], grid[at], ambiguous))
+}
+
 // An empty cell has no lines.
-pub fn wrap_cell(cell: Cell, column: Column, ambiguous: Ambiguous) -> List<Text> {
+fn wrap_cell(cell: Cell, column: Column, ambiguous: Ambiguous) -> List<Text> {
   cut = pieces.split(cell, keeps_indent: false)
   lines = wrap.break_lines(cut, Room { text: column.width, margin: 0, ambiguous }) catch _ {
     panic("a column is as wide as anything in it that can't be divided")

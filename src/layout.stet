@@ -2,7 +2,7 @@
 import ./cells
 import ./kinsoku
 import ./markup { Paragraph }
-import ./paging { Page, Row }
+import ./paging { Page, Place, Row, Run }
 import ./pieces { Piece, visible_in, visible_in_spans }
 import ./sizing { Column }
 import ./widths { Ambiguous, columns, visible }
@@ -22,6 +22,8 @@ pub type Screen = List<Row>
 pub type Misfit =
   | text(line_number: Int, text: Text, room: Int)
   | wide_table(line_number: Int, needed: Int, room: Int)
+  | tall_heading(line_number: Int, needed: Int, room: Int)
+  | tall_row(line_number: Int, needed: Int, room: Int)
   | screen_number(Text)
 
 pub fn lay_out(paragraphs: [Paragraph], display: Display) -> List<Screen> {
@@ -58,7 +60,7 @@ pub fn lay_out(paragraphs: [Paragraph], display: Display) -> List<Screen> {
 
     if starts_table(paragraphs, at) { grid = table_grid(paragraphs[at..], display) }
     block = if paragraph.is_table_row() {
-      table_rows(paragraph, grid, starts_table(paragraphs, at), display)
+      table_rows(paragraph, grid, rows.last()?.place?.heading, rows.size, display)
     } else {
       paragraph_rows(paragraph, display)
     }
@@ -243,18 +245,30 @@ fn table_grid(paragraphs: [Paragraph], display: Display) -> List<Column> {
   }
 }
 
-// The screen's rows for one row of a table.
+// One row of a table, which will follow the notice's first `start` rows. If there's no heading
+// above it, it's the heading.
 fn table_rows(
   paragraph: Paragraph,
   grid: [Column],
-  is_heading: Bool,
+  heading: Run?,
+  start: Size,
   display: Display,
 ) -> List<Row> {
-  ambiguous = display.ambiguous
-  wrapped =
-    List.filled_by(grid.size, at => cells.wrap_cell(paragraph.cells[at], grid[at], ambiguous))
-  var lines = cells.side_by_side(wrapped, grid, ambiguous)
-  if is_heading { lines.append(cells.underline(grid, ambiguous)) }
+  wrapped = cells.wrap_row(paragraph.cells, grid, display.ambiguous)
+  needed = cells.tallest(wrapped) + if heading is none { 1 } else { 0 }
+  room = display.height - 1 - (heading?.size() else 0)
+  if needed > room {
+    if heading is none {
+      fail Misfit.tall_heading(paragraph.line_number, needed, room)
+    }
 
-  lines.map(text => Row { text, warning_line: warning_line_of(paragraph) })
+    fail Misfit.tall_row(paragraph.line_number, needed, room)
+  }
+
+  var lines = cells.side_by_side(wrapped, grid, display.ambiguous)
+  if heading is none { lines.append(cells.underline(grid, display.ambiguous)) }
+
+  table_row = Run { start, end: start + lines.size }
+  place = Place { heading: heading else table_row, table_row }
+  lines.map(text => Row { text, warning_line: warning_line_of(paragraph), place })
 }

@@ -52,6 +52,12 @@ fn explain(misfit: Misfit, ambiguous: Ambiguous) -> Text {
     }
     :wide_table(line_number, needed, room) =>
       "line {line_number}: the table needs {needed} columns, but a line has room for {room}"
+    :tall_heading(line_number, needed, room) =>
+      "line {line_number}: the heading needs {needed} lines, but a screen has room for {room}"
+    :tall_row(line_number, needed, room) => {
+      lines = needed.with_noun("line", "lines")
+      "line {line_number}: the row needs {lines}, but there's room for {room} under its heading"
+    }
     :screen_number(text) => "the screen number {text} is wider than the terminal"
   }
 }

@@ -248,6 +248,26 @@ test "a wide table's columns are narrowed, and its cells wrap with nothing hangi
   })
 }
 
+test "a heading moves to the next screen whole" with scenarios {
+  with_tool(() => {
+    expect run_command("-w 6 -H 4", input: "連絡\n|出荷数|").stdout
+      == "連絡\n\n\n 1/2\n出荷\n数\n----\n 2/2\n"
+  })
+}
+
+test "the first heading or row that's too tall is refused, even in a warning" with scenarios {
+  with_tool(() => {
+    input = "連絡\n|出荷数|\n|済|\n!|検査待ち|\n|検査のあとで|"
+    expect run_command("-w 6 -H 3", input)
+      == refusal("line 2: the heading needs 3 lines, but a screen has room for 2")
+    expect run_command("-w 6 -H 4", input)
+      == refusal("line 3: the row needs 1 line, but there's room for 0 under its heading")
+    expect run_command("-w 6 -H 5", input)
+      == refusal("line 4: the row needs 2 lines, but there's room for 1 under its heading")
+    expect run_command("-w 6 -H 7", input).exit_code == 0
+  })
+}
+
 test "a row with a cell missing is refused" with scenarios {
   with_tool(() => {
     input = "生産計画\n|品番|数量|納期|\n|A-1|80個|1/9|\n|B-2|1/10|\n"

@@ -3,7 +3,16 @@
 pub data Row {
   text: Text,                 // Empty if the row is blank.
   warning_line: Int? = none,  // The line of the source that it's from, if that's in a warning.
+  place: Place? = none,       // This is none unless it's in a table.
 }
+
+// Which of the notice's rows show a table's heading, and which show this row of that table.
+pub data Place { heading: Run, table_row: Run }
+
+// This stands for rows[start..end].
+pub data Run { start: Size, end: Size }
+
+pub fn Run.size(self) -> Int { @end - @start }
 
 pub fn Row.is_warning(self) -> Bool { @warning_line is not none }
 
@@ -105,11 +114,12 @@ fn page_end(rows: [Row], start: Size, capacity: Size) -> Size {
 }
 
 // What the end of a screen divides, from the least serious to the most.
-type Divided = nothing | warning | warning_paragraph
+type Divided = nothing | warning | warning_paragraph | table_row
 
 fn divided_at(rows: [Row], end: Int) -> Divided {
   require 0 < end < rows.size
 
+  if rows[end].place is some(place) and place.table_row.start < end { return :table_row }
   if not (rows[end - 1].is_warning() and rows[end].is_warning()) { return :nothing }
   if rows[end - 1].warning_line == rows[end].warning_line { :warning_paragraph } else { :warning }
 }
