@@ -96,7 +96,8 @@ fn fill_screens(rows: [Row], display: Display) -> List<Screen> {
       every screen in screens { all_fit(screen, display) }
     }
 
-    var screen = copy rows[page.start..page.end]
+    var screen = copy rows[page.heading.start..page.heading.end]
+    screen.extend(rows[page.start..page.end])
     screen.grow_to(capacity, Row { text: "" })
     screen.push(footer(at + 1, pages.size, display))
     screens.push(screen)

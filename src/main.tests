@@ -255,6 +255,52 @@ test "a heading moves to the next screen whole" with scenarios {
   })
 }
 
+test "a heading moves with the row below it, and is repeated on later screens" with scenarios {
+  with_tool(() => {
+    plan = "|品番|備考|\n|A-1|至急|\n|B-2|通常|\n|C-3|検査のあとで出荷|\n|D-4|保留|\n"
+    heading = "品番  備考\n----  ------------\n"
+    stdout = "夜勤へ\n点検済み\n生産計画\n\n\n        1/4\n"
+      + "{heading}A-1   至急\nB-2   通常\n\n        2/4\n"
+      + "{heading}C-3   検査のあとで\n      出荷\nD-4   保留\n        3/4\n"
+      + "以上\n\n\n\n\n        4/4\n"
+    expect run_command("-w 20 -H 6", input: "夜勤へ\n点検済み\n生産計画\n{plan}以上\n")
+      == CommandResult { stdout }
+  })
+}
+
+fn highlighted(rows: [Str]) -> Text { rows.map(row => "\u{1b}[7m{row}\u{1b}[0m\n").join("") }
+
+test "a marked row joins the warning after its table" with scenarios {
+  with_tool(() => {
+    input = "|設備|温度|\n|洗浄機|40℃|\n|冷却槽|5℃|\n! |乾燥炉|200℃|\n! 触れないこと。\n以上\n"
+    heading = "設備     温度\n------  -----\n"
+    warning = highlighted(["乾燥炉  200℃", "触れないこと。"])
+    stdout = "{heading}洗浄機   40℃\n冷却槽    5℃\n\n        1/2\n"
+      + "{heading}{warning}以上\n        2/2\n"
+    expect run_command("-w 20 -H 6 --highlight on", input) == CommandResult { stdout }
+  })
+}
+
+test "a warning that's longer than a screen starts one, below its heading" with scenarios {
+  with_tool(() => {
+    input = "連絡\n|炉|状態|\n!|A|高温|\n!|B|高温|\n!|C|高温|\n!|D|高温|\n!|E|高温|\n以上\n"
+    heading = "炉  状態\n--  ----\n"
+    stdout = "連絡\n\n\n\n        1/4\n"
+      + "{heading}{highlighted(["A   高温", "B   高温"])}        2/4\n"
+      + "{heading}{highlighted(["C   高温", "D   高温"])}        3/4\n"
+      + "{heading}{highlighted(["E   高温"])}以上\n        4/4\n"
+    expect run_command("-w 20 -H 5 --highlight on", input) == CommandResult { stdout }
+  })
+}
+
+test "a marked heading is highlighted with its hyphens, wherever it's repeated" with scenarios {
+  with_tool(() => {
+    heading = highlighted(["炉", "--"])
+    expect run_command("-w 5 -H 4 --highlight on", input: "!|炉|\n|A|\n|B|").stdout
+      == "{heading}A\n 1/2\n{heading}B\n 2/2\n"
+  })
+}
+
 test "the first heading or row that's too tall is refused, even in a warning" with scenarios {
   with_tool(() => {
     input = "連絡\n|出荷数|\n|済|\n!|検査待ち|\n|検査のあとで|"

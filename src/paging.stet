@@ -12,12 +12,14 @@ pub data Place { heading: Run, table_row: Run }
 // This stands for rows[start..end].
 pub data Run { start: Size, end: Size }
 
+const no_rows = Run { start: 0, end: 0 }
+
 pub fn Run.size(self) -> Int { @end - @start }
 
 pub fn Row.is_warning(self) -> Bool { @warning_line is not none }
 
-// A screen shows rows[start..end].
-pub data Page { start: Size, end: Size }
+// A screen repeats the heading's rows, if it has any, and then shows rows[start..end].
+pub data Page { heading: Run = no_rows, start: Size, end: Size }
 
 pub spec fn is_whole_warning(rows: [Row], start: Int, end: Int) -> Bool {
   0 <= start < end <= rows.size
@@ -81,13 +83,24 @@ pub fn paginate(rows: [Row], capacity: Size) -> List<Page> {
     if rows[start].text.is_empty() {
       start += 1
     } else {
-      end = page_end(rows, start, capacity)
-      pages.push(Page { start, end })
-      start = end
+      page = page_from(rows, start, capacity)
+      pages.push(page)
+      start = page.end
     }
   }
 
   pages
+}
+
+fn page_from(rows: [Row], start: Size, capacity: Size) -> Page {
+  heading = heading_above(rows, start) else no_rows
+  Page { heading, start, end: page_end(rows, start, capacity - heading.size()) }
+}
+
+// This is none unless rows[at] is in a table, below its heading.
+fn heading_above(rows: [Row], at: Int) -> Run? {
+  place = try rows.get(at)?.place
+  if at >= place.heading.end { place.heading } else { none }
 }
 
 // Ends the screen as late as it can among the places that divide least.
@@ -114,12 +127,13 @@ fn page_end(rows: [Row], start: Size, capacity: Size) -> Size {
 }
 
 // What the end of a screen divides, from the least serious to the most.
-type Divided = nothing | warning | warning_paragraph | table_row
+type Divided = nothing | warning | warning_paragraph | heading_and_row | table_row
 
 fn divided_at(rows: [Row], end: Int) -> Divided {
   require 0 < end < rows.size
 
   if rows[end].place is some(place) and place.table_row.start < end { return :table_row }
+  if heading_above(rows, end)?.end == end { return :heading_and_row }
   if not (rows[end - 1].is_warning() and rows[end].is_warning()) { return :nothing }
   if rows[end - 1].warning_line == rows[end].warning_line { :warning_paragraph } else { :warning }
 }
