@@ -281,6 +281,18 @@ test "a marked row joins the warning after its table" with scenarios {
   })
 }
 
+test "a screen goes without the heading rather than divide a warning" with scenarios {
+  with_tool(() => {
+    input = "|炉|状態|\n|A|停止|\n!|B|高温|\n!|C|高温|\n!|D|高温|\n!|E|高温|\n|F|停止|\n"
+    heading = "炉  状態\n--  ----\n"
+    warning = highlighted(["B   高温", "C   高温", "D   高温", "E   高温"])
+    stdout = "{heading}A   停止\n\n        1/3\n"
+      + "{warning}        2/3\n"
+      + "{heading}F   停止\n\n        3/3\n"
+    expect run_command("-w 20 -H 5 --highlight on", input) == CommandResult { stdout }
+  })
+}
+
 test "a warning that's longer than a screen starts one, below its heading" with scenarios {
   with_tool(() => {
     input = "連絡\n|炉|状態|\n!|A|高温|\n!|B|高温|\n!|C|高温|\n!|D|高温|\n!|E|高温|\n以上\n"

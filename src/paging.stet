@@ -93,14 +93,58 @@ pub fn paginate(rows: [Row], capacity: Size) -> List<Page> {
 }
 
 fn page_from(rows: [Row], start: Size, capacity: Size) -> Page {
-  heading = heading_above(rows, start) else no_rows
-  Page { heading, start, end: page_end(rows, start, capacity - heading.size()) }
+  // Only the warning may go without the heading, so the table's next row waits for another screen.
+  if crowding_warning(rows, start, capacity) is some(warning)
+      and heading_above(rows, warning.end) == heading_above(rows, start) {
+    return Page { start, end: warning.end }
+  }
+
+  heading = repeated_heading(rows, start, capacity)
+  Page { heading, start, end: page_end(rows, start, capacity) }
+}
+
+// The heading that a screen gets if it starts with rows[start].
+fn repeated_heading(rows: [Row], start: Size, capacity: Size) -> Run {
+  if crowding_warning(rows, start, capacity) is not none { return no_rows }
+
+  heading_above(rows, start) else no_rows
+}
+
+// Where that screen ends if it's full.
+fn full_end(rows: [Row], start: Size, capacity: Size) -> Int {
+  start + capacity - repeated_heading(rows, start, capacity).size()
 }
 
 // This is none unless rows[at] is in a table, below its heading.
 fn heading_above(rows: [Row], at: Int) -> Run? {
   place = try rows.get(at)?.place
   if at >= place.heading.end { place.heading } else { none }
+}
+
+// The warning that rows[at] is in, if it fits on a screen, but not under that row's heading.
+fn crowding_warning(rows: [Row], at: Size, capacity: Size) -> Run? {
+  heading = try heading_above(rows, at)
+  warning = try short_warning(rows, at, capacity)
+  if heading.size() + warning.size() > capacity { warning } else { none }
+}
+
+// The warning that rows[at] is in, if it fits on a screen. This looks no further than it has to,
+// since it's asked on every screen of a long one.
+fn short_warning(rows: [Row], at: Size, capacity: Size) -> Run? {
+  if not rows[at].is_warning() { return none }
+
+  var start = at, end = at + 1
+  while end - start <= capacity {
+    if start > 0 and rows[start - 1].is_warning() {
+      start -= 1
+    } else if end < rows.size and rows[end].is_warning() {
+      end += 1
+    } else {
+      return Run { start, end }
+    }
+  }
+
+  none
 }
 
 // Ends the screen as late as it can among the places that divide least.
@@ -111,16 +155,16 @@ fn page_end(rows: [Row], start: Size, capacity: Size) -> Size {
   claim spares_paragraphs(rows, Page { start, end: result }, capacity)
   claim is_filled(rows, Page { start, end: result }, capacity)
 
-  if rows.size - start <= capacity { return rows.size }
+  full = full_end(rows, start, capacity)
+  if rows.size <= full { return rows.size }
 
-  var best = start + capacity
-  for end in reverse start + 1..start + capacity {
-    // So if every place divides a warning, that warning has more rows than a screen.
-    invariant if divided_at(rows, best) != :nothing {
-      every at in end - 1..=start + capacity { rows[at].is_warning() }
+  var best = full, least = divided_at(rows, full, capacity)
+  for end in reverse start + 1..full {
+    divided = divided_at(rows, end, capacity)
+    if Int(divided) < Int(least) {
+      best = end
+      least = divided
     }
-
-    if Int(divided_at(rows, end)) < Int(divided_at(rows, best)) { best = end }
   }
 
   best
@@ -129,11 +173,25 @@ fn page_end(rows: [Row], start: Size, capacity: Size) -> Size {
 // What the end of a screen divides, from the least serious to the most.
 type Divided = nothing | warning | warning_paragraph | heading_and_row | table_row
 
-fn divided_at(rows: [Row], end: Int) -> Divided {
+fn divided_at(rows: [Row], end: Int, capacity: Size) -> Divided {
   require 0 < end < rows.size
 
   if rows[end].place is some(place) and place.table_row.start < end { return :table_row }
-  if heading_above(rows, end)?.end == end { return :heading_and_row }
+  if heading_above(rows, end)?.end == end and not must_part_heading(rows, end, capacity) {
+    return :heading_and_row
+  }
+
   if not (rows[end - 1].is_warning() and rows[end].is_warning()) { return :nothing }
   if rows[end - 1].warning_line == rows[end].warning_line { :warning_paragraph } else { :warning }
+}
+
+// Whether a warning that has to stay whole keeps a heading from the row below it, at rows[at].
+// That warning either begins with the row or ends with the heading.
+fn must_part_heading(rows: [Row], at: Size, capacity: Size) -> Bool {
+  if rows[at].is_warning() {
+    return not rows[at - 1].is_warning() and crowding_warning(rows, at, capacity) is not none
+  }
+
+  warning = short_warning(rows, at - 1, capacity) else return false
+  rows[at].place is some(place) and place.table_row.end > full_end(rows, warning.start, capacity)
 }

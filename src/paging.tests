@@ -1,3 +1,6 @@
+import ./layout { Display }
+import ./markup
+
 // Each character is a row. A digit is from that line of a warning, and _ is blank.
 fn paged(sketch: Str, capacity: Size) -> List<Text> {
   rows = sketch.char_list().map(c => Row {
@@ -29,4 +32,37 @@ test "a warning that fits on a screen moves to the next one whole" {
 test "a longer warning starts a screen, and is divided between its paragraphs if it can be" {
   expect paged("a1122b", 3) == ["a", "11", "22b"]
   expect paged("a1111b", 3) == ["a", "111", "1b"]
+}
+
+// Each word is a line of a notice. Each screen's rows are run together.
+fn screens_for(notice: Str, capacity: Int) -> List<Text> {
+  display = Display { width: 3, height: capacity + 1, margin: 0, ambiguous: :wide }
+  screens = layout.lay_out(markup.parse(notice.replace(" ", "\n")), display)
+  screens.map(screen => screen[..capacity].map(row => row.text).join(""))
+}
+
+test "a heading only moves with a warning that fits under it" {
+  expect screens_for("x |H !|A !|B", 4) == ["x", "H-AB"]
+  expect screens_for("x |H !|A !|B !C y", 4) == ["xH-", "ABCy"]
+  expect screens_for("x y z |H !|A !|B !|C", 4) == ["xyz", "H-", "ABC"]
+}
+
+test "an ordinary row doesn't join a warning that went without their heading" {
+  expect screens_for("|H |a !|A !|B !|C |b", 4) == ["H-a", "ABC", "H-b"]
+}
+
+test "a warning that ends with a heading only moves if the row below fits too" {
+  expect screens_for("x !A !|H |甲", 4) == ["x", "AH--甲"]
+  expect screens_for("x !A !|H |甲乙", 4) == ["xAH---", "H---甲乙"]
+}
+
+test "a heading leaves a longer warning to stay with its row" {
+  expect screens_for("x !A !B !C !D !E !F !|H |a", 4) == ["x", "ABCD", "EF", "H-a"]
+}
+
+test "a warning that joins two tables keeps the first one's heading if it can" {
+  notice = "|H |a !|A !B !|J |b"
+  expect screens_for(notice, 7) == ["H-a", "H-ABJ-b"]
+  expect screens_for(notice, 6) == ["H-a", "H-ABJ-", "J-b"]
+  expect screens_for(notice, 5) == ["H-a", "ABJ-b"]
 }
