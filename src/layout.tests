@@ -31,7 +31,17 @@ table Token    | gap: Str   | source: Str             | shown: Str   | role: Rol
   exclamation  | ""         | "\\！"                  | "！"         | :closes
   hyphen       | ""         | `\-`                    | "-"          | :free
   backslash    | ""         | `\\`                    | `\`          | :free
+  bar          | ""         | `\|`                    | "|"          | :free
+  wide_bar     | ""         | `\｜`                   | "｜"         | :free
+  barred_part  | ""         | `{6|Z}`                 | "6|Z"        | :free
+  digit        | ""         | "7"                     | "7"          | :free
+  wide_digit   | ""         | "７"                    | "７"         | :free
 }
+
+fn Token.is_digit(self) -> Bool { self is :digit | :wide_digit }
+
+// Only cells have digits, since one after an item's number would make it a measurement.
+const prose_tokens = Token.all.filter(token => not token.is_digit())
 
 // What comes before a paragraph's text. A list's label indents every line, and spaces only one.
 table Lead    | source: Str | label: Str  | indent: Str {
@@ -52,13 +62,30 @@ const warning_marks: List<Text> = ["! ", "！\u{3000}", " !! ", "!"]
 // These follow a bullet or a number, and take all their spaces with them.
 const item_marks: List<Text> = ["!", "! ", "！\u{3000}", "!！! \t\u{3000}", "\u{e0100} ! "]
 
-data Written { mark: Text, lead: Lead, item_mark: Text, tokens: List<Token> }
+data Written {
+  mark: Text,
+  lead: Lead,
+  item_mark: Text,
+  tokens: List<Token>,
+  cells: List<WrittenCell> = [],
+  closing_bar: Text = "",
+}
+
+data WrittenCell { bar: Text, tokens: List<Token> }
+
+const bars: List<Text> = ["|", "｜", " | ", "\u{3000}｜\t"]
 
 fn Written.source(self) -> Text {
   var text = @lead.source + @item_mark
   for at, token in @tokens {
     text.add(if at == 0 { token.source } else { token.gap + token.source })
   }
+
+  for cell in @cells {
+    text.add(cell.bar + cell.tokens.map(token => token.gap + token.source).join(""))
+  }
+
+  text.add(@closing_bar)
 
   // A mark with no space of its own would take the first one of an indent.
   if @mark == "!" and unicode.trim(@lead.source) != @lead.source {
@@ -70,7 +97,9 @@ fn Written.source(self) -> Text {
 
 fn Written.has_mark(self) -> Bool { not @mark.is_empty() or not @item_mark.is_empty() }
 
-fn Written.is_blank(self) -> Bool { @tokens.is_empty() and @lead.label.is_empty() }
+fn Written.is_blank(self) -> Bool {
+  @tokens.is_empty() and @lead.label.is_empty() and @cells.is_empty()
+}
 
 fn model_width(text: Str, display: Display) -> Int {
   text.char_list().sum(c => match c {
@@ -97,7 +126,18 @@ fn model_fits(indent: Str, line: [Token], room: Int, display: Display) -> Bool {
 }
 
 fn model_joins(last: Token, next: Token) -> Bool {
-  next.gap.is_empty() and last.shown.last_bytes(1).size == 1 and next.shown.first_bytes(1).size == 1
+  next.gap.is_empty()
+    and (last.is_digit() or last.shown.last_bytes(1).size == 1)
+    and (next.is_digit() or next.shown.first_bytes(1).size == 1)
+}
+
+// Whether a break between two tokens goes against each rule, from the most serious to the least.
+fn broken_rules(last: Token, next: Token) -> [Bool; 3] {
+  [
+    next.role is :closes | :leads,
+    next.role == :follows or last.role == :opens,
+    model_joins(last, next),
+  ]
 }
 
 // Tries every length with all three rules, and then gives them up one at a time. A size of 0 drops
@@ -114,12 +154,7 @@ fn model_line_size(indent: Str, tokens: [Token], room: Int, display: Display) ->
 
       next = tokens.get(size) else return size
       last = tokens.get(size - 1) else return 0  // Dropping the indent breaks no rule.
-      broken = [
-        next.role is :closes | :leads,
-        next.role == :follows or last.role == :opens,
-        model_joins(last, next),
-      ]
-      if not broken[..rules_kept].has(true) { return size }
+      if not broken_rules(last, next)[..rules_kept].has(true) { return size }
     }
   }
 
@@ -146,6 +181,84 @@ fn model_lines(written: Written, line_number: Int, display: Display) -> List<Tex
   lines
 }
 
+// The widest part of a cell that has no permitted break.
+fn model_stretch(tokens: [Token], display: Display) -> Int {
+  var widest = 0, start = 0
+  for at in 0..tokens.size {
+    if at > 0 and not broken_rules(tokens[at - 1], tokens[at]).has(true) { start = at }
+    widest = max(widest, model_width(model_text("", tokens[start..at + 1]), display))
+  }
+
+  widest
+}
+
+data ModelColumn { width: Int = 1, least: Int = 1, numbers: Int = 0, others: Int = 0 }
+
+fn model_columns(rows: [Written], line_number: Int, display: Display) -> List<ModelColumn> {
+  var grid = List.filled(rows[0].cells.size, ModelColumn {})
+  for depth, row in rows {
+    for at, edit column in grid {
+      tokens = row.cells[at].tokens
+      column.width = max(column.width, model_width(model_text("", tokens), display))
+      column.least = max(column.least, model_stretch(tokens, display))
+      if depth == 0 or tokens.is_empty() { continue }
+      if tokens[0].is_digit() { column.numbers += 1 } else { column.others += 1 }
+    }
+  }
+
+  room = display.width - display.margin
+  loop {
+    needed = grid.sum(column => column.width + 2) - 2
+    if needed <= room { return grid }
+
+    open = List.filled_by(grid.size, at => at).filter(at => grid[at].width > grid[at].least)
+    widest =
+      open.max_by(at => (grid[at].width, at)) else fail Misfit.wide_table(line_number, needed, room)
+    grid[widest].width -= 1
+  }
+}
+
+fn model_row(row: Written, grid: [ModelColumn], display: Display) -> List<Text> {
+  var rests = row.cells.map(cell => cell.tokens), lines = List<Text>()
+  while rests.any(rest => not rest.is_empty()) {
+    var line = ""
+    for at, column in grid {
+      size = model_line_size("", rests[at], column.width, Display { ..display, margin: 0 })
+        else if rests[at].is_empty() { 0 } else { panic("the column is too narrow") }
+      text = model_text("", rests[at][..size])
+      rests[at].remove_range(0, size)
+      padding = " ".repeat(column.width - model_width(text, display))
+      line.add(
+        if column.numbers > column.others { "{padding}{text}  " } else { "{text}{padding}  " }
+      )
+    }
+
+    lines.push(line.trim_end())
+  }
+
+  lines
+}
+
+// The lines for each of a table's rows.
+fn model_table(rows: [Written], line_number: Int, display: Display) -> List<List<Text>> {
+  grid = model_columns(rows, line_number, display)
+  var blocks = rows.map(row => model_row(row, grid, display))
+  blocks[0].push(grid.map(column => "-".repeat(column.width)).join("  "))
+
+  room = display.height - 1 - blocks[0].size
+  if room < 0 {
+    fail Misfit.tall_heading(line_number, blocks[0].size, display.height - 1)
+  }
+
+  for at in 1..blocks.size {
+    if blocks[at].size > room {
+      fail Misfit.tall_row(line_number + at, blocks[at].size, room)
+    }
+  }
+
+  blocks
+}
+
 // A marked line is in a warning if the marked lines around it have text both ways.
 fn model_is_warning(notice: [Written], at: Int) -> Bool {
   [notice[..at + 1].reversed(), copy notice[at..]].all(lines => {
@@ -166,26 +279,101 @@ fn place(edit screens: List<Screen>, rows: [Row], capacity: Int) {
   }
 }
 
-fn model(notice: [Written], display: Display) -> List<Screen> {
-  var paragraphs = List<List<Row>>()
-  for at, written in notice {
-    warning_line = if model_is_warning(notice, at) { some(at + 1) } else { none }
-    paragraphs.push(model_lines(written, at + 1, display).map(text => Row { text, warning_line }))
+// Rows that are placed together. `table_line` and `heading` are for those that begin below a
+// heading.
+data Group {
+  rows: List<Row>,
+  table_line: Int? = none,
+  heading: List<Row> = [],
+  is_prose: Bool = false,
+  ends_with_heading: Bool = false,
+  starts_screen: Bool = false,
+}
+
+// There's a group for each line of the notice.
+fn model_blocks(notice: [Written], display: Display) -> List<Group> {
+  var blocks = List<Group>()
+  for run in notice.chunks_by(written => written.cells.is_empty()) {
+    first = blocks.size
+    is_prose = run[0].cells.is_empty()
+    texts = if is_prose { [] } else { model_table(run, first + 1, display) }
+    for at in first..first + run.size {
+      lines = if is_prose { model_lines(notice[at], at + 1, display) } else { texts[at - first] }
+      warning_line = if model_is_warning(notice, at) { some(at + 1) } else { none }
+      rows = lines.map(text => Row { text, warning_line })
+      if is_prose or at == first {
+        blocks.push(Group { rows, is_prose, ends_with_heading: not is_prose })
+      } else {
+        blocks.push(Group { rows, table_line: first + 1, heading: blocks[first].rows })
+      }
+    }
   }
 
+  blocks
+}
+
+// A warning that fits on a screen is one group, and a longer one starts a screen.
+fn group_warnings(blocks: [Group], capacity: Int) -> List<Group> {
+  var groups = List<Group>()
+  for run in blocks.chunks_by(block => block.rows[0].is_warning()) {
+    rows = run.flat_map(block => block.rows)
+    if rows[0].is_warning() and rows.size <= capacity {
+      groups.push(Group {
+        rows,
+        table_line: run[0].table_line,
+        heading: if run[0].heading.size + rows.size <= capacity { run[0].heading } else { [] },
+        ends_with_heading: run[run.size - 1].ends_with_heading,
+      })
+    } else {
+      groups.push(Group { ..run[0], starts_screen: rows[0].is_warning() })
+      groups.extend(run[1..])
+    }
+  }
+
+  groups
+}
+
+// A heading's group takes in the one below it, if a screen has room for both.
+fn group_headings(loose: [Group], capacity: Int) -> List<Group> {
+  var groups = List<Group>()
+  for group in loose {
+    if edit groups.last() is some(above)
+        and above.ends_with_heading
+        and group.table_line is not none
+        and above.heading.size + above.rows.size + group.rows.size <= capacity {
+      above.rows.extend(group.rows)
+      above.ends_with_heading = group.ends_with_heading
+      above.starts_screen = above.starts_screen or group.starts_screen
+    } else {
+      groups.push(group)
+    }
+  }
+
+  groups
+}
+
+fn model(notice: [Written], display: Display) -> List<Screen> {
   capacity = display.height - 1
-  var screens = List<Screen>()
-  for run in paragraphs.chunks_by(rows => rows[0].warning_line is none) {
-    if run[0][0].warning_line is none {
-      for row in run.flat_map(rows => copy rows) { place(edit screens, [row], capacity) }
+  var screens = List<Screen>(), without_heading: Int? = none
+  for group in group_headings(group_warnings(model_blocks(notice, display), capacity), capacity) {
+    if group.is_prose and not group.rows[0].is_warning() {
+      for row in group.rows { place(edit screens, [row], capacity) }
       continue
     }
 
-    if edit screens.last() is some(screen) and screen.size + run.sum(rows => rows.size) > capacity {
+    needs_screen = group.starts_screen
+      or (screens.last()?.size else capacity) + group.rows.size > capacity
+      or (group.table_line is not none and group.table_line == without_heading)
+    if needs_screen and edit screens.last() is some(screen) {
       screen.grow_to(capacity, Row { text: "" })
     }
 
-    for rows in run { place(edit screens, rows, capacity) }
+    place(
+      edit screens,
+      if needs_screen { group.heading + group.rows } else { group.rows },
+      capacity,
+    )
+    without_heading = if group.heading.is_empty() { group.table_line } else { none }
   }
 
   total = screens.size
@@ -206,7 +394,10 @@ fn draw_line(edit rng: random.Rng) -> Written {
     mark: if rng.below(3) == 0 { "" } else { warning_marks[rng.below(warning_marks.size)] },
     lead,
     item_mark: if has_item_mark { item_marks[rng.below(item_marks.size)] } else { "" },
-    tokens: List.filled_by(rng.below(5) * rng.below(9), _ => Token.all[rng.below(Token.all.size)]),
+    tokens: List.filled_by(
+      rng.below(5) * rng.below(9),
+      _ => prose_tokens[rng.below(prose_tokens.size)],
+    ),
   }
 }
 
@@ -225,17 +416,80 @@ fn draw_display(edit rng: random.Rng) -> Display {
   }
 }
 
-test "whole notices match the model, and are refused just when it refuses them" (seed: u64) {
-  var rng = random.new(seed)
-  notice = draw_notice(edit rng)
-  display = draw_display(edit rng)
+fn compare_with_model(notice: [Written], display: Display) {
   paragraphs = markup.parse(notice.map(written => written.source()).join("\n"))
   expected = model(notice, display) catch misfit {
     expect lay_out(paragraphs, display) fails refusal and refusal == misfit
     return
   }
 
-  expect lay_out(paragraphs, display) == expected
+  screens = lay_out(paragraphs, display)
+  expect screens.map(screen => screen.map(row => Row { ..row, place: none })) == expected
+}
+
+test "whole notices match the model, and are refused just when it refuses them" (seed: u64) {
+  var rng = random.new(seed)
+  notice = draw_notice(edit rng)
+  compare_with_model(notice, draw_display(edit rng))
+}
+
+fn draw_cell(edit rng: random.Rng, size: Int) -> WrittenCell {
+  tokens = List.filled_by(size, at => {
+    choices = Token.all.filter(token => token.is_digit() or at > 0 or rng.below(9) == 0)
+    choices[rng.below(choices.size)]
+  })
+
+  WrittenCell { bar: bars[rng.below(bars.size)], tokens }
+}
+
+// At least one of its cells has text.
+fn draw_row(edit rng: random.Rng, count: Int, longest: Int) -> Written {
+  filled = rng.below(count)
+  row = List.filled_by(count, at => {
+    size = if at == filled { 1 + rng.below(longest) } else { rng.below(longest + 1) }
+    draw_cell(edit rng, size)
+  })
+
+  is_closed = row[count - 1].tokens.is_empty() or rng.below(2) == 0
+  closing_bar = if is_closed { bars[rng.below(bars.size)] } else { "" }
+  Written { mark: "", lead: :nothing, item_mark: "", tokens: [], cells: row, closing_bar }
+}
+
+// Marks come in runs, and tables are close together, so that warnings often reach across them.
+fn draw_tables(edit rng: random.Rng, longest: Int) -> List<Written> {
+  var notice = List<Written>()
+  for _ in 0..1 + rng.below(4) {
+    count = 1 + rng.below(3)
+    for _ in 0..rng.below(7) { notice.push(draw_row(edit rng, count, longest)) }
+
+    var between = draw_line(edit rng)
+    between.tokens.truncate(longest * longest)
+    notice.push(between)
+  }
+
+  var is_marked = rng.below(2) == 0
+  for edit written in notice {
+    if rng.below(3) == 0 { is_marked = not is_marked }
+    written.mark = if is_marked { warning_marks[rng.below(warning_marks.size)] } else { "" }
+  }
+
+  notice.truncate(notice.size - rng.below(2))
+  notice
+}
+
+test "notices with tables match the model too" (seed: u64) {
+  var rng = random.new(seed)
+
+  // Short cells mostly try the rules for screens, and long ones those for columns.
+  for longest in [1, 1, 1, 1, 2, 3, 5, 9] {
+    notice = draw_tables(edit rng, longest)
+    small = draw_display(edit rng)
+    compare_with_model(notice, Display {
+      ..small,
+      width: small.width + 8,
+      height: small.height + longest - 1,
+    })
+  }
 }
 
 // The pairs in JIS X 0208 that authors put around a phrase, whatever Unicode calls them. Braces are
@@ -399,4 +653,35 @@ test "a jumble fits with all its text, unless something in it is too wide" (
   lines = screens.flat_map(screen => screen[..3].map(row => row.text))
   expect lines.all(line => unicode.display_width(line) <= display.width)
   expect without_marks_or_space(lines.join("")) == without_marks_or_space(source)
+}
+
+// So the table fits on one screen, and no heading is repeated.
+type FewPicks = List<u8> where it.size <= 1000
+
+test "a jumble in a table fits with all its text, unless the table is too wide" (
+  picks: FewPicks,
+  columns_drawn: u8,
+) {
+  texts = jumble(picks)
+    .split('\n')
+    .filter(line => { model_problem(line) is none and line.chars.any(is_drawn) })
+
+  source = List.filled_by(texts.size, at => "|{texts[at]} ||{texts[at / 2]}").join("\n")
+  display = Display {
+    width: 9 + columns_drawn % 32,
+    height: 3 + source.size,
+    margin: 2,
+    ambiguous: :narrow,
+  }
+
+  screens = lay_out(markup.parse(source), display) catch Misfit(refusal) {
+    expect refusal is :wide_table(1, needed, _) and needed > display.width - 2
+    return
+  }
+
+  lines = screens.flat_map(screen => screen[..screen.size - 1].map(row => row.text))
+  expect lines.all(line => unicode.display_width(line) <= display.width - 2)
+  expect not lines.any(line => line.char_list().last() is some(c) and c.is_space())
+  expect without_marks_or_space(lines.join("")).sorted()
+    == without_marks_or_space(source.replace("|", "")).sorted()
 }
