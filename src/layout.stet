@@ -96,7 +96,9 @@ fn fill_screens(rows: [Row], display: Display) -> List<Screen> {
       every screen in screens { all_fit(screen, display) }
     }
 
-    var screen = copy rows[page.heading.start..page.heading.end]
+    var screen = List<Row>()
+    screen.reserve(display.height)
+    screen.extend(rows[page.heading.start..page.heading.end])
     screen.extend(rows[page.start..page.end])
     screen.grow_to(capacity, Row { text: "" })
     screen.push(footer(at + 1, pages.size, display))
@@ -270,6 +272,6 @@ fn table_rows(
   if heading is none { lines.append(cells.underline(grid, display.ambiguous)) }
 
   table_row = Run { start, end: start + lines.size }
-  place = Place { heading: heading else table_row, table_row }
+  place = Frozen.of(Place { heading: heading else table_row, table_row })
   lines.map(text => Row { text, warning_line: warning_line_of(paragraph), place })
 }

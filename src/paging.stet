@@ -1,9 +1,9 @@
 // Chooses where screens end.
 
 pub data Row {
-  text: Text,                 // Empty if the row is blank.
-  warning_line: Int? = none,  // The line of the source that it's from, if that's in a warning.
-  place: Place? = none,       // This is none unless it's in a table.
+  text: Text,                    // Empty if the row is blank.
+  warning_line: Int? = none,     // The line of the source that it's from, if that's in a warning.
+  place: Frozen<Place>? = none,  // This is none unless it's in a table.
 }
 
 // Which of the notice's rows show a table's heading, and which show this row of that table.
