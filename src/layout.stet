@@ -75,6 +75,7 @@ pub fn lay_out(paragraphs: [Paragraph], display: Display) -> List<Screen> {
 }
 
 fn fill_screens(rows: [Row], display: Display) -> List<Screen> {
+  proved require paging.are_placed(rows, display.height - 1)
   claim if succeeds and all_fit(rows, display) {
     every screen in result { screen.size == display.height and all_fit(screen, display) }
   }

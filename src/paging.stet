@@ -1,4 +1,5 @@
 // Chooses where screens end.
+part pages, proofs/paging
 
 pub data Row {
   text: Text,                    // Empty if the row is blank.
@@ -21,65 +22,16 @@ pub fn Row.is_warning(self) -> Bool { @warning_line is not none }
 // A screen repeats the heading's rows, if it has any, and then shows rows[start..end].
 pub data Page { heading: Run = no_rows, start: Size, end: Size }
 
-pub spec fn is_whole_warning(rows: [Row], start: Int, end: Int) -> Bool {
-  0 <= start < end <= rows.size
-    and (every at in start..end { rows[at].is_warning() })
-    and (start == 0 or not rows[start - 1].is_warning())
-    and (end == rows.size or not rows[end].is_warning())
-}
-
-// Whether ending a screen before rows[at] would divide a warning that fits on one.
-pub spec fn divides_short_warning(rows: [Row], at: Int, capacity: Int) -> Bool {
-  any start in 0..at {
-    any end in at + 1..=rows.size {
-      is_whole_warning(rows, start, end) and end - start <= capacity
-    }
-  }
-}
-
-// A screen only ends inside a warning's paragraph if that paragraph overfills the screen by itself.
-pub spec fn spares_paragraphs(rows: [Row], page: Page, capacity: Int) -> Bool {
-  line = rows.get(page.end)?.warning_line else return true
-  if rows.get(page.end - 1)?.warning_line != line { return true }
-
-  page.start + capacity < rows.size
-    and every at in page.start..=page.start + capacity { rows[at].warning_line == line }
-}
-
-// Every row with text is on exactly one screen, in order, and no screen starts with a blank row.
-pub spec fn covers(rows: [Row], pages: [Page], capacity: Int) -> Bool {
-  (every page in pages {
-    page.start < page.end <= min(page.start + capacity, rows.size)
-      and not rows[page.start].text.is_empty()
-  })
-    and (every at in 1..pages.size { pages[at - 1].end <= pages[at].start })
-    and every at, row in rows {
-      row.text.is_empty() or any page in pages { page.start <= at < page.end }
-    }
-}
-
-// A screen is full, unless the notice ends there or what follows is a warning that wouldn't fit.
-pub spec fn is_filled(rows: [Row], page: Page, capacity: Int) -> Bool {
-  full = page.start + capacity
-  page.end == min(full, rows.size)
-    or (full < rows.size and every at in page.end..=full { rows[at].is_warning() })
-}
-
-pub spec fn is_paging(rows: [Row], pages: [Page], capacity: Int) -> Bool {
-  covers(rows, pages, capacity) and every page in pages {
-    is_filled(rows, page, capacity)
-      and not divides_short_warning(rows, page.end, capacity)
-      and spares_paragraphs(rows, page, capacity)
-  }
-}
-
 pub fn paginate(rows: [Row], capacity: Size) -> List<Page> {
   require capacity >= 1
+  proved require are_placed(rows, capacity)
   claim terminates
   claim is_paging(rows, result, capacity)
 
   var pages = List<Page>(), start = 0
   while start < rows.size {
+    invariant start == rows.size or may_start_screen(rows, start, capacity)
+
     if rows[start].text.is_empty() {
       start += 1
     } else {
@@ -93,6 +45,15 @@ pub fn paginate(rows: [Row], capacity: Size) -> List<Page> {
 }
 
 fn page_from(rows: [Row], start: Size, capacity: Size) -> Page {
+  proved require capacity >= 1
+    and are_placed(rows, capacity)
+    and may_start_screen(rows, start, capacity)
+  claim result.start == start and result.heading.start <= result.heading.end <= start
+  claim start < result.end <= min(start + capacity - result.heading.size(), rows.size)
+  claim keeps_rules(rows, result, capacity)
+
+  proof short_by_size(rows, start, capacity)
+
   // Only the warning may go without the heading, so the table's next row waits for another screen.
   if crowding_warning(rows, start, capacity) is some(warning)
       and heading_above(rows, warning.end) == heading_above(rows, start) {
@@ -112,6 +73,8 @@ fn repeated_heading(rows: [Row], start: Size, capacity: Size) -> Run {
 
 // Where that screen ends if it's full.
 fn full_end(rows: [Row], start: Size, capacity: Size) -> Int {
+  claim result == furthest_end(rows, start, capacity)
+
   start + capacity - repeated_heading(rows, start, capacity).size()
 }
 
@@ -123,6 +86,9 @@ fn heading_above(rows: [Row], at: Int) -> Run? {
 
 // The warning that rows[at] is in, if it fits on a screen, but not under that row's heading.
 fn crowding_warning(rows: [Row], at: Size, capacity: Size) -> Run? {
+  claim (result is not none) == crowds_out_heading(rows, at, capacity)
+  claim if result is some(warning) { warning.end == warning_end(rows, at) }
+
   heading = try heading_above(rows, at)
   warning = try short_warning(rows, at, capacity)
   if heading.size() + warning.size() > capacity { warning } else { none }
@@ -131,10 +97,18 @@ fn crowding_warning(rows: [Row], at: Size, capacity: Size) -> Run? {
 // The warning that rows[at] is in, if it fits on a screen. This looks no further than it has to,
 // since it's asked on every screen of a long one.
 fn short_warning(rows: [Row], at: Size, capacity: Size) -> Run? {
+  claim terminates
+  claim (result is not none) == (rows[at].is_warning() and warning_size(rows, at) <= capacity)
+  claim if result is some(warning) {
+    warning.start == warning_start(rows, at) and warning.end == warning_end(rows, at)
+  }
+
   if not rows[at].is_warning() { return none }
 
   var start = at, end = at + 1
   while end - start <= capacity {
+    invariant warning_start(rows, at) <= start <= at < end <= warning_end(rows, at)
+
     if start > 0 and rows[start - 1].is_warning() {
       start -= 1
     } else if end < rows.size and rows[end].is_warning() {
@@ -150,21 +124,55 @@ fn short_warning(rows: [Row], at: Size, capacity: Size) -> Run? {
 // Ends the screen as late as it can among the places that divide least.
 fn page_end(rows: [Row], start: Size, capacity: Size) -> Size {
   require start < rows.size and capacity >= 1
-  claim start < result <= min(start + capacity, rows.size)
+  proved require are_placed(rows, capacity) and may_start_screen(rows, start, capacity)
+  claim start < result <= min(furthest_end(rows, start, capacity), rows.size)
+  claim spares_tables(rows, result, capacity)
   claim not divides_short_warning(rows, result, capacity)
   claim spares_paragraphs(rows, Page { start, end: result }, capacity)
-  claim is_filled(rows, Page { start, end: result }, capacity)
+  claim result == rows.size
+    or (furthest_end(rows, start, capacity) < rows.size
+      and every at in result + 1..=furthest_end(rows, start, capacity) {
+        not divides_nothing(rows, at, capacity)
+      })
 
   full = full_end(rows, start, capacity)
   if rows.size <= full { return rows.size }
 
   var best = full, least = divided_at(rows, full, capacity)
   for end in reverse start + 1..full {
+    invariant start < end <= best <= full and is_divided(rows, best, capacity, least)
+    invariant every at in best + 1..=full { not divides_nothing(rows, at, capacity) }
+    invariant every at in end..=full {
+      if divides_nothing(rows, at, capacity) { least == :nothing }
+    }
+
+    invariant every at in end..=full {
+      if spares_tables(rows, at, capacity) { spares_tables(rows, best, capacity) }
+    }
+
+    invariant every at in end..=full {
+      if spares_tables(rows, at, capacity) and least == :warning_paragraph {
+        divides_paragraph(rows, at)
+      }
+    }
+
     divided = divided_at(rows, end, capacity)
     if Int(divided) < Int(least) {
       best = end
       least = divided
     }
+  }
+
+  proof tables_can_be_spared(rows, start, capacity)
+  prove not divides_short_warning(rows, best, capacity) by {
+    short_by_size(rows, best, capacity)
+    if divides_short_warning(rows, best, capacity) {
+      short_warning_can_be_spared(rows, start, best, capacity)
+    }
+  }
+
+  prove spares_paragraphs(rows, Page { start, end: best }, capacity) by {
+    if least == :warning_paragraph { paragraph_fills_screen(rows, start, full, capacity) }
   }
 
   best
@@ -175,19 +183,27 @@ type Divided = nothing | warning | warning_paragraph | heading_and_row | table_r
 
 fn divided_at(rows: [Row], end: Int, capacity: Size) -> Divided {
   require 0 < end < rows.size
+  claim is_divided(rows, end, capacity, result)
 
   if rows[end].place is some(place) and place.table_row.start < end { return :table_row }
   if heading_above(rows, end)?.end == end and not must_part_heading(rows, end, capacity) {
     return :heading_and_row
   }
 
-  if not (rows[end - 1].is_warning() and rows[end].is_warning()) { return :nothing }
-  if rows[end - 1].warning_line == rows[end].warning_line { :warning_paragraph } else { :warning }
+  above = rows[end - 1]
+  below = rows[end]
+  if not (above.is_warning() and below.is_warning()) { return :nothing }
+
+  is_one_paragraph = above.warning_line == below.warning_line and above.place == below.place
+  if is_one_paragraph { :warning_paragraph } else { :warning }
 }
 
 // Whether a warning that has to stay whole keeps a heading from the row below it, at rows[at].
 // That warning either begins with the row or ends with the heading.
 fn must_part_heading(rows: [Row], at: Size, capacity: Size) -> Bool {
+  require 0 < at < rows.size
+  claim result == is_parted_by_warning(rows, at, capacity)
+
   if rows[at].is_warning() {
     return not rows[at - 1].is_warning() and crowding_warning(rows, at, capacity) is not none
   }

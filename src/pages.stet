@@ -1,0 +1,190 @@
+// The terms in which the paging's claims are stated. None of this is compiled.
+part of paging
+
+pub spec fn is_whole_warning(rows: [Row], start: Int, end: Int) -> Bool {
+  0 <= start < end <= rows.size
+    and (every at in start..end { rows[at].is_warning() })
+    and (start == 0 or not rows[start - 1].is_warning())
+    and (end == rows.size or not rows[end].is_warning())
+}
+
+// Whether ending a screen before rows[at] would divide a warning that fits on one.
+pub spec fn divides_short_warning(rows: [Row], at: Int, capacity: Int) -> Bool {
+  any start in 0..at {
+    any end in at + 1..=rows.size {
+      is_whole_warning(rows, start, end) and end - start <= capacity
+    }
+  }
+}
+
+// A screen only ends inside a warning's paragraph if that paragraph overfills the screen by itself.
+pub spec fn spares_paragraphs(rows: [Row], page: Page, capacity: Int) -> Bool {
+  line = rows.get(page.end)?.warning_line else return true
+  if rows.get(page.end - 1)?.warning_line != line { return true }
+  if rows[page.end - 1].place != rows[page.end].place { return true }
+
+  page.start + capacity < rows.size
+    and every at in page.start..=page.start + capacity { rows[at].warning_line == line }
+}
+
+// Every row with text is on exactly one screen, in order, and no screen starts with a blank row.
+pub spec fn covers(rows: [Row], pages: [Page], capacity: Int) -> Bool {
+  (every page in pages {
+    page.heading.start <= page.heading.end <= page.start
+      and page.start < page.end <= min(page.start + capacity - page.heading.size(), rows.size)
+      and not rows[page.start].text.is_empty()
+  })
+    and (every at in 1..pages.size { pages[at - 1].end <= pages[at].start })
+    and every at, row in rows {
+      row.text.is_empty() or any page in pages { page.start <= at < page.end }
+    }
+}
+
+// A screen is full, unless the notice ends there, or what follows belongs together and wouldn't
+// fit, or needs the heading that this screen went without.
+pub spec fn is_filled(rows: [Row], page: Page, capacity: Int) -> Bool {
+  full = page.start + capacity - page.heading.size()
+  page.end == min(full, rows.size)
+    or (full < rows.size and every at in page.end + 1..=full {
+      divides_warning(rows, at) or divides_table_row(rows, at) or parts_heading(rows, at)
+    })
+    or (crowds_out_heading(rows, page.start, capacity)
+      and heading_for(rows, page.end) == heading_for(rows, page.start))
+}
+
+// Each of a table's rows has its heading above it, unless that would divide a warning that fits on
+// a screen. Nothing is repeated but the heading of the table that the screen continues.
+pub spec fn shows_headings(rows: [Row], page: Page, capacity: Int) -> Bool {
+  (page.heading.size() == 0 or heading_for(rows, page.start) == page.heading)
+    and every at in page.start..page.end {
+      if heading_for(rows, at) is some(heading) {
+        page.start <= heading.start
+          or page.heading == heading
+          or crowds_out_heading(rows, at, capacity)
+      }
+    }
+}
+
+pub spec fn is_paging(rows: [Row], pages: [Page], capacity: Int) -> Bool {
+  covers(rows, pages, capacity) and every page in pages { keeps_rules(rows, page, capacity) }
+}
+
+pub spec fn keeps_rules(rows: [Row], page: Page, capacity: Int) -> Bool {
+  is_filled(rows, page, capacity)
+    and not divides_short_warning(rows, page.end, capacity)
+    and spares_paragraphs(rows, page, capacity)
+    and not divides_table_row(rows, page.start)
+    and spares_tables(rows, page.end, capacity)
+    and shows_headings(rows, page, capacity)
+}
+
+// Ending a screen before rows[at] divides no row of a table, and only parts a heading from the row
+// below it for a warning's sake.
+pub spec fn spares_tables(rows: [Row], at: Int, capacity: Int) -> Bool {
+  not divides_table_row(rows, at)
+    and (not parts_heading(rows, at) or is_parted_by_warning(rows, at, capacity))
+}
+
+pub spec fn divides_table_row(rows: [Row], at: Int) -> Bool {
+  0 <= at < rows.size and rows[at].place is some(place) and place.table_row.start < at
+}
+
+spec fn parts_heading(rows: [Row], at: Int) -> Bool {
+  heading_for(rows, at) is some(heading) and heading.end == at
+}
+
+// The heading that rows[at] is read against, if it's in a table and isn't the heading itself.
+pub spec fn heading_for(rows: [Row], at: Int) -> Run? {
+  if 0 <= at < rows.size and rows[at].place is some(place) and place.heading.end <= at {
+    place.heading
+  } else {
+    none
+  }
+}
+
+// A warning that fits on a screen begins with rows[at] and wouldn't fit with the heading, or ends
+// with the heading and wouldn't fit with that row.
+spec fn is_parted_by_warning(rows: [Row], at: Int, capacity: Int) -> Bool {
+  if not (0 < at < rows.size) or divides_warning(rows, at) { return false }
+
+  crowds_out_heading(rows, at, capacity)
+    or (rows[at - 1].is_warning()
+      and warning_size(rows, at - 1) <= capacity
+      and rows[at].place is some(place)
+      and place.table_row.end > furthest_end(rows, warning_start(rows, at - 1), capacity))
+}
+
+// The row is in a warning that fits on a screen, but not together with the row's heading.
+pub spec fn crowds_out_heading(rows: [Row], at: Int, capacity: Int) -> Bool {
+  heading_for(rows, at) is some(heading)
+    and rows[at].is_warning()
+    and warning_size(rows, at) <= capacity < heading.size() + warning_size(rows, at)
+}
+
+spec fn furthest_end(rows: [Row], start: Int, capacity: Int) -> Int {
+  if heading_for(rows, start) is some(heading) and not crowds_out_heading(rows, start, capacity) {
+    start + capacity - heading.size()
+  } else {
+    start + capacity
+  }
+}
+
+spec fn divides_warning(rows: [Row], at: Int) -> Bool {
+  0 < at < rows.size and rows[at - 1].is_warning() and rows[at].is_warning()
+}
+
+// These measure the warning that rows[at] is in.
+spec fn warning_size(rows: [Row], at: Int) -> Int {
+  warning_end(rows, at) - warning_start(rows, at)
+}
+
+spec fn warning_start(rows: [Row], at: Int) -> Int {
+  claim if 0 <= at <= rows.size {
+    0 <= result <= at
+      and (every other in result..at { rows[other].is_warning() })
+      and (result == 0 or not rows[result - 1].is_warning())
+  }
+
+  if 0 < at <= rows.size and rows[at - 1].is_warning() { warning_start(rows, at - 1) } else { at }
+}
+
+spec fn warning_end(rows: [Row], at: Int) -> Int {
+  claim if 0 <= at <= rows.size {
+    at <= result <= rows.size
+      and (every other in at..result { rows[other].is_warning() })
+      and (result == rows.size or not rows[result].is_warning())
+  }
+
+  decreases rows.size - at
+
+  if 0 <= at < rows.size and rows[at].is_warning() { warning_end(rows, at + 1) } else { at }
+}
+
+// The places agree with each other, and each of a table's rows fits on a screen with its heading.
+pub spec fn are_placed(rows: [Row], capacity: Int) -> Bool {
+  every at in 0..rows.size { is_placed(rows, at, capacity) }
+}
+
+pub spec fn is_placed(rows: [Row], at: Int, capacity: Int) -> Bool {
+  if not (0 <= at < rows.size) { return false }
+
+  place = rows[at].place else return true
+  (heading, own) = (place.heading, place.table_row)
+  not rows[at].text.is_empty()
+    and own.start <= at < own.end <= rows.size
+    and 0 < heading.size() <= capacity
+    and (own == heading or (heading.end <= own.start and heading.size() + own.size() <= capacity))
+    and (every other in own.start..own.end {
+      rows[other].place == rows[at].place and rows[other].warning_line == rows[at].warning_line
+    })
+    and every other in heading.start..at {
+      rows[other].place is some(above) and above.heading == heading
+    }
+}
+
+// A screen may start inside a short warning only by leaving out blank rows, which no table has.
+spec fn may_start_screen(rows: [Row], at: Int, capacity: Int) -> Bool {
+  0 <= at < rows.size
+    and not divides_table_row(rows, at)
+    and (heading_for(rows, at) is none or not divides_short_warning(rows, at, capacity))
+}

@@ -1,0 +1,104 @@
+// Lemmas for the paging's claims.
+part of paging
+
+// A screen can always end after its first row, or after the heading and row that it begins with.
+proof fn tables_can_be_spared(rows: [Row], start: Int, capacity: Int) {
+  require capacity >= 1 and are_placed(rows, capacity) and may_start_screen(rows, start, capacity)
+  claim any end in start + 1..=furthest_end(rows, start, capacity) {
+    spares_tables(rows, end, capacity)
+      and (rows[start].place is none or not divides_paragraph(rows, end))
+  }
+
+  prove is_placed(rows, start, capacity)
+
+  end = rows[start].place?.table_row.end else (start + 1)
+  if end < rows.size { prove is_placed(rows, end, capacity) }
+  prove not divides_table_row(rows, end)
+  if parts_heading(rows, end) and rows[end].place is some(below) {
+    prove spares_tables(rows, below.table_row.end, capacity)
+    prove below.table_row.end <= furthest_end(rows, start, capacity)
+  } else {
+    prove spares_tables(rows, end, capacity)
+    prove end <= furthest_end(rows, start, capacity)
+  }
+}
+
+spec fn divides_nothing(rows: [Row], at: Int, capacity: Int) -> Bool {
+  spares_tables(rows, at, capacity) and not divides_warning(rows, at)
+}
+
+// The screen can end before the warning or its heading, or else after the warning or the row below.
+proof fn short_warning_can_be_spared(rows: [Row], start: Int, at: Int, capacity: Int) {
+  require are_placed(rows, capacity) and may_start_screen(rows, start, capacity)
+  require start < at <= furthest_end(rows, start, capacity)
+  require divides_warning(rows, at) and warning_size(rows, at) <= capacity
+  claim any end in start + 1..=furthest_end(rows, start, capacity) {
+    divides_nothing(rows, end, capacity)
+  }
+
+  top = warning_start(rows, at)
+  bottom = warning_end(rows, at)
+  bounds_are_shared(rows, top, bottom)
+  if start < top and spares_tables(rows, top, capacity) {
+    prove divides_nothing(rows, top, capacity)
+  } else if heading_for(rows, top) is some(heading)
+      and heading.end == top
+      and start < heading.start {
+    prove divides_nothing(rows, heading.start, capacity)
+  } else if spares_tables(rows, bottom, capacity) {
+    prove divides_nothing(rows, bottom, capacity)
+    prove bottom <= furthest_end(rows, start, capacity)
+  } else if rows[bottom].place is some(below) {
+    prove divides_nothing(rows, below.table_row.end, capacity)
+    prove below.table_row.end <= furthest_end(rows, start, capacity)
+  }
+}
+
+proof fn bounds_are_shared(rows: [Row], start: Int, end: Int) {
+  require is_whole_warning(rows, start, end)
+  claim every at in start..end {
+    warning_start(rows, at) == start and warning_end(rows, at) == end
+  }
+}
+
+proof fn short_by_size(rows: [Row], at: Int, capacity: Int) {
+  claim divides_short_warning(rows, at, capacity)
+    == (divides_warning(rows, at) and warning_size(rows, at) <= capacity)
+
+  if divides_warning(rows, at) {
+    prove is_whole_warning(rows, warning_start(rows, at), warning_end(rows, at))
+  }
+}
+
+spec fn divides_paragraph(rows: [Row], at: Int) -> Bool {
+  divides_warning(rows, at)
+    and rows[at - 1].warning_line == rows[at].warning_line
+    and rows[at - 1].place == rows[at].place
+}
+
+spec fn is_divided(rows: [Row], at: Int, capacity: Int, divided: Divided) -> Bool {
+  (divided == :nothing) == divides_nothing(rows, at, capacity)
+    and (divided is :heading_and_row | :table_row) == not spares_tables(rows, at, capacity)
+    and (divided == :warning_paragraph)
+      == (spares_tables(rows, at, capacity) and divides_paragraph(rows, at))
+}
+
+proof fn paragraph_fills_screen(rows: [Row], start: Int, full: Int, capacity: Int) {
+  require are_placed(rows, capacity) and 0 <= start <= full < rows.size
+  require rows[start].place is none
+  require every at in start + 1..=full {
+    if spares_tables(rows, at, capacity) { divides_paragraph(rows, at) }
+  }
+
+  claim every at in start..=full {
+    rows[at].place is none and rows[at].warning_line == rows[start].warning_line
+  }
+
+  decreases full - start
+
+  if start < full {
+    paragraph_fills_screen(rows, start, full - 1, capacity)
+    prove is_placed(rows, full, capacity)
+    prove spares_tables(rows, full, capacity)
+  }
+}
