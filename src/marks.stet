@@ -39,9 +39,7 @@ spec fn holds_lines(paragraphs: [Paragraph], lines: [List<Char>]) -> Bool {
 }
 
 spec fn has_text(paragraph: Paragraph) -> Bool {
-  not paragraph.label.is_empty()
-    or paragraph.is_table_row()
-    or any span in paragraph.spans { not visible(span.text).is_empty() }
+  not paragraph.label.is_empty() or paragraph.is_table_row() or is_inked(paragraph.spans)
 }
 
 // Each warning begins and ends with text.
@@ -84,7 +82,13 @@ spec fn only_trims(before: [Paragraph], after: [Paragraph]) -> Bool {
 // The paragraph shows all of the line but its marks.
 pub spec fn holds_line(paragraph: Paragraph, line: [Char]) -> Bool {
   text = if begins_with_mark(line) { after_warning_mark(line) } else { line }
-  any size in 0..=text.size {
+  if begins_with_bar(text) {
+    return paragraph.label.is_empty()
+      and paragraph.spans.is_empty()
+      and holds_cells(paragraph.cells, after_spaces(text)[1..])
+  }
+
+  paragraph.cells.is_empty() and any size in 0..=text.size {
     is_label_for(chars_of(paragraph.label), text[..size])
       and if is_marked_item(text) {
         begins_with_mark(text[size..])
@@ -92,6 +96,53 @@ pub spec fn holds_line(paragraph: Paragraph, line: [Char]) -> Bool {
       } else {
         holds_text(paragraph.spans, text[size..])
       }
+  }
+}
+
+spec fn begins_with_bar(text: [Char]) -> Bool { after_spaces(text).first() is some('|' | '｜') }
+
+// The cells show what's written between the row's bars, and one of them has text.
+spec fn holds_cells(cells: [Cell], row: [Char]) -> Bool {
+  cells.size == cells_of(row).size
+    and (every at, cell in cells { holds_text(cell, after_spaces(cells_of(row)[at])) })
+    and any cell in cells { is_inked(cell) }
+}
+
+pub spec fn is_inked(spans: [Span]) -> Bool {
+  any span in spans { not visible(span.text).is_empty() }
+}
+
+// Divides what follows a row's first bar. Blank space after its last bar isn't a cell.
+spec fn cells_of(row: [Char]) -> [[Char]] {
+  decreases row.size
+
+  if not row.any(c => has_ink(c)) { return [] }
+
+  size = size_before_bar(row, false)
+  [row[..size]] + cells_of(row[min(size + 1, row.size)..])
+}
+
+spec fn size_before_bar(chars: [Char], is_in_braces: Bool) -> Int {
+  claim 0 <= result <= chars.size
+
+  c = chars.first() else return 0
+  if c == '\\' and chars.get(1) is some(next) and is_escapable(next) {
+    return 2 + size_before_bar(chars[2..], is_in_braces)
+  }
+
+  match c {
+    '|' | '｜' if not is_in_braces => 0
+    '{' | '\u{ff5b}' => 1 + size_before_bar(chars[1..], true)
+    '}' | '\u{ff5d}' => 1 + size_before_bar(chars[1..], false)
+    else => 1 + size_before_bar(chars[1..], is_in_braces)
+  }
+}
+
+// Each of a table's rows has as many cells as the one above it.
+pub spec fn has_even_rows(paragraphs: [Paragraph]) -> Bool {
+  every at in 1..paragraphs.size {
+    (above, own) = (paragraphs[at - 1].cells.size, paragraphs[at].cells.size)
+    above == 0 or own == 0 or above == own
   }
 }
 

@@ -48,12 +48,13 @@ table mark_of(c: Char) -> Mark? {
 pub fn parse(source: [u8]) -> List<Paragraph> {
   claim if succeeds { is_reading_of(source, result) }
   claim if succeeds { has_no_blank_ends(result) }
+  claim if succeeds { has_even_rows(result) }
 
   spec var lines: [List<Char>] = []
   var paragraphs = List<Paragraph>()
   for line in source.split('\n') {
     invariant _rest.remaining() == source.parts('\n')[paragraphs.size..]
-    invariant lines.size == paragraphs.size
+    invariant lines.size == paragraphs.size and has_even_rows(paragraphs)
     invariant every at, done in lines { decodes_to(source.parts('\n')[at], done) }
     invariant every at, done in paragraphs {
       done.line_number == at + 1
@@ -116,6 +117,8 @@ fn Paragraph.is_blank(self) -> Bool {
 }
 
 pub fn shows_text(spans: [Span]) -> Bool {
+  claim result == is_inked(spans)
+
   spans.any(span => span.text.chars.any(pieces.is_visible))
 }
 
@@ -198,13 +201,21 @@ fn warning_text(line: [Char]) -> [Char]? {
 
 // This is none unless the line is a table's row.
 fn after_first_bar(line: [Char]) -> [Char]? {
+  claim (result is not none) == begins_with_bar(line)
+  claim if result is some(row) { row == after_spaces(line)[1..] and not is_marked_item(line) }
+
   (_, row) = split_spaces(line)
   if mark_of(try row.first()) is some(:bar) { row[1..] } else { none }
 }
 
 fn parse_cells(row: [Char]) -> List<Cell> {
+  claim if succeeds { holds_cells(result, row) }
+
   var cells = List<Cell>(), rest = row
   while rest.any(pieces.is_visible) {
+    invariant cells.size <= cells_of(row).size and cells_of(rest) == cells_of(row)[cells.size..]
+    invariant every at, cell in cells { holds_text(cell, after_spaces(cells_of(row)[at])) }
+
     size = cell_size(rest)
     cells.push(parse_spans(split_spaces(rest[..size]).1))
 
@@ -219,8 +230,13 @@ fn parse_cells(row: [Char]) -> List<Cell> {
 
 // A cell ends at the first bar that's neither escaped nor inside braces.
 fn cell_size(chars: [Char]) -> Size {
+  claim result == size_before_bar(chars, false)
+
   var at = 0, is_in_braces = false
   while at < chars.size {
+    invariant 0 <= at <= chars.size
+    invariant at + size_before_bar(chars[at..], is_in_braces) == size_before_bar(chars, false)
+
     match mark_of(chars[at]) {
       some(:bar) if not is_in_braces => return at
       some(:open_part) => is_in_braces = true
