@@ -11,16 +11,37 @@ pub data TableTooWide { needed: Int }
 
 const spaces_between = 2
 
+// The columns go from left to right with two spaces between them, and none runs past the room.
+pub spec fn is_grid(grid: [Column], room: Int) -> Bool {
+  every at, column in grid {
+    column.start == (if at == 0 { 0 } else { grid[at - 1].start + grid[at - 1].width + 2 })
+      and column.width >= 1
+      and column.start + column.width <= room
+  }
+}
+
 // The first row is the heading.
 pub fn choose_columns(rows: [Paragraph], room: Int, ambiguous: Ambiguous) -> List<Column> {
+  claim if succeeds {
+    result.size == rows.first()?.cells.size and is_grid(result, room)
+  }
+
+  claim if fails too_wide { too_wide.needed > room }
+
   count = rows[0].cells.size
   extents = List.filled_by(count, at => column_extent(rows, at, ambiguous))
   spaces = spaces_between * (count - 1)
   needed = extents.sum(extent => extent.least) + spaces
   if needed > room { fail TableTooWide { needed } }
 
+  chosen = narrow(extents, room - spaces)
   var grid = List<Column>(), start = 0
-  for at, width in narrow(extents, room - spaces) {
+  for at, width in chosen {
+    invariant grid.size == at and is_grid(grid, room)
+    invariant start == chosen[..at].sum() + 2 * at
+    invariant at == 0 or start == grid[at - 1].start + grid[at - 1].width + 2
+
+    prove chosen[..at + 1].sum() <= chosen.sum()
     grid.push(Column { start, width, is_right_aligned: holds_numbers(rows[1..], at) })
     start += width + spaces_between
   }
@@ -46,6 +67,8 @@ fn begins_with_digit(cell: Cell) -> Bool {
 data Extent { least: Int, most: Int }
 
 fn column_extent(rows: [Paragraph], column: Size, ambiguous: Ambiguous) -> Extent {
+  claim result.least >= 1
+
   var least = 1, most = 1
   for row in rows {
     cut = pieces.split(row.cells[column], keeps_indent: false)
@@ -81,9 +104,20 @@ fn unbroken_width(cut: [Piece], start: Size, end: Size, ambiguous: Ambiguous) ->
 // Narrowing the widest column again and again would level the columns down to one cap, apart from
 // some on the left that keep one more. Searching for that cap is quick however long a cell is.
 fn narrow(extents: [Extent], room: Int) -> List<Int> {
+  proved require every extent in extents { extent.least >= 1 }
+  proved require extents.sum(extent => extent.least) <= room
+  claim result.size == extents.size and result.sum() <= room
+  claim every at, extent in extents { extent.least <= result[at] <= max(extent.least, extent.most) }
+
   cap = highest_cap(extents, room)
   var chosen = List<Int>(), spare = room - capped_total(extents, cap)
-  for extent in extents {
+  for at, extent in extents {
+    invariant chosen.size == at and spare >= 0
+    invariant chosen.sum() + spare + extents[at..].sum(later => later.capped(cap)) == room
+    invariant every done in 0..at {
+      extents[done].least <= chosen[done] <= max(extents[done].least, extents[done].most)
+    }
+
     width = extent.capped(if spare > 0 { cap + 1 } else { cap })
     spare -= width - extent.capped(cap)
     chosen.push(width)
@@ -93,8 +127,12 @@ fn narrow(extents: [Extent], room: Int) -> List<Int> {
 }
 
 fn highest_cap(extents: [Extent], room: Int) -> Int {
+  claim result == 0 or extents.sum(extent => extent.capped(result)) <= room
+
   var cap = 0, too_high = room + 1
   while too_high - cap > 1 {
+    invariant cap == 0 or extents.sum(extent => extent.capped(cap)) <= room
+
     middle = (cap + too_high) / 2
     if capped_total(extents, middle) <= room { cap = middle } else { too_high = middle }
   }
