@@ -33,13 +33,20 @@ pub fn lay_out(paragraphs: [Paragraph], display: Display) -> List<Screen> {
 
   claim if succeeds { is_layout(paragraphs, result, display) }
 
-  // Nothing is lost, repeated or moved.
-  claim if succeeds {
-    visible_on(result) == paragraphs.flat_map(paragraph => visible_in_paragraph(paragraph))
+  // Nothing is lost, repeated or moved. For tables, it's `is_layout` that says so.
+  claim if succeeds { visible_on(result) == visible_in_prose(paragraphs) }
+
+  // A notice is refused if it has a misfit, and otherwise only for a table or a screen's number.
+  claim if paragraphs.any(paragraph => has_misfit(paragraph, display)) {
+    fails misfit and misfit is not :screen_number(_)
   }
 
-  // A notice is refused if it has a misfit, and otherwise only for a screen's number.
-  claim if paragraphs.any(paragraph => has_misfit(paragraph, display)) { fails :text(_, _, _) }
+  claim if fails misfit {
+    misfit is :text(_, _, _) | :screen_number(_) or any at, paragraph in paragraphs {
+      is_table_misfit(misfit, paragraph, heading_of(paragraphs, at) == at)
+    }
+  }
+
   claim if fails :text(line_number, _, _) {
     any paragraph in paragraphs {
       paragraph.line_number == line_number and has_misfit(paragraph, display)
@@ -55,8 +62,17 @@ pub fn lay_out(paragraphs: [Paragraph], display: Display) -> List<Screen> {
   spec var blocks: [List<Row>] = []
   var rows = List<Row>(), grid = List<Column>()
   for at, paragraph in paragraphs {
-    invariant are_wrapped(paragraphs[..at], blocks, display) and rows == joined(blocks)
-    invariant visible_in_rows(rows) == paragraphs[..at].flat_map(done => visible_in_paragraph(done))
+    invariant every block in blocks { block.size <= Size.max_items() }
+    invariant blocks.size == at and rows == joined(blocks)
+    invariant every done in 0..at { is_block(paragraphs, blocks[..done], blocks[done], display) }
+    invariant every done in 0..at { not has_misfit(paragraphs[done], display) }
+    invariant visible_in_rows(rows) == visible_in_prose(paragraphs[..at])
+    invariant all_fit(rows, display) and paging.are_placed(rows, display.height - 1)
+    invariant if at > 0 and paragraphs[at - 1].is_table_row() {
+      is_grid_for(paragraphs[heading_of(paragraphs, at)..], grid, display)
+    }
+
+    proof last_row_gives_heading(paragraphs, blocks, display)
 
     if starts_table(paragraphs, at) { grid = table_grid(paragraphs[at..], display) }
     block = if paragraph.is_table_row() {
@@ -65,10 +81,14 @@ pub fn lay_out(paragraphs: [Paragraph], display: Display) -> List<Screen> {
       paragraph_rows(paragraph, display)
     }
 
+    prove is_block(paragraphs, blocks, block, display)
+    proof block_is_placed(rows, block, display.height - 1)
+    prove every done in 0..=at { (blocks + [block])[..done] == blocks[..done] }
     spec blocks += [block]
     rows.append(block)
   }
 
+  prove are_wrapped(paragraphs, blocks, display)
   screens = fill_screens(rows, display)
   proof warnings_stay_whole(paragraphs, blocks, screens, display)
   screens
@@ -131,6 +151,7 @@ fn warning_line_of(paragraph: Paragraph) -> Int? {
 }
 
 fn paragraph_rows(paragraph: Paragraph, display: Display) -> List<Row> {
+  proved require not paragraph.is_table_row()
   claim if succeeds {
     all_fit(result, display) and is_wrapped(paragraph, result, display)
   }
@@ -151,7 +172,7 @@ fn paragraph_rows(paragraph: Paragraph, display: Display) -> List<Row> {
   var rows = List<Row>()
   for at, line in lines {
     invariant all_fit(rows, display)
-    invariant every row in rows { row.warning_line == warning_line }
+    invariant every row in rows { row.warning_line == warning_line and row.place is none }
     invariant rows.size == at or (rows.size == at - 1 and only_holds_indent(body, lines[0]))
     invariant every done, row in rows { shows_line(row, body, lines[done + at - rows.size]) }
     invariant every done, row in rows { starts_well(row, body, lines, done + at - rows.size) }
@@ -242,6 +263,10 @@ fn starts_table(paragraphs: [Paragraph], at: Size) -> Bool {
 
 // The columns of the table that the paragraphs begin with.
 fn table_grid(paragraphs: [Paragraph], display: Display) -> List<Column> {
+  proved require paragraphs.first() is some(heading) and heading.is_table_row()
+  claim if succeeds { sizing.is_grid(result, display.width - display.margin) }
+  claim if fails misfit { is_table_misfit(misfit, paragraphs[0], true) }
+
   size = paragraphs.find_where(paragraph => not paragraph.is_table_row()) else paragraphs.size
   room = display.width - display.margin
   sizing.choose_columns(paragraphs[..size], room, display.ambiguous) catch too_wide {
@@ -258,6 +283,18 @@ fn table_rows(
   start: Size,
   display: Display,
 ) -> List<Row> {
+  require paragraph.cells.any(cell => markup.shows_text(cell))
+  proved require sizing.is_grid(grid, display.width - display.margin)
+  claim if succeeds {
+    all_fit(result, display) and is_placed_below(result, heading, start, display.height - 1)
+  }
+
+  claim if succeeds {
+    shows_cells(result, paragraph, grid, heading is none, display.ambiguous)
+  }
+
+  claim if fails misfit { is_table_misfit(misfit, paragraph, heading is none) }
+
   wrapped = cells.wrap_row(paragraph.cells, grid, display.ambiguous)
   needed = cells.tallest(wrapped) + if heading is none { 1 } else { 0 }
   room = display.height - 1 - (heading?.size() else 0)
@@ -274,5 +311,7 @@ fn table_rows(
 
   table_row = Run { start, end: start + lines.size }
   place = Frozen.of(Place { heading: heading else table_row, table_row })
-  lines.map(text => Row { text, warning_line: warning_line_of(paragraph), place })
+  rows = lines.map(text => Row { text, warning_line: warning_line_of(paragraph), place })
+  prove rows.map(row => row.text) == lines
+  rows
 }

@@ -9,7 +9,18 @@ pub spec fn visible_in_paragraph(paragraph: Paragraph) -> [Char] {
   visible(paragraph.label) + visible_in_spans(paragraph.spans)
 }
 
-pub spec fn visible_in_rows(rows: [Row]) -> [Char] { rows.flat_map(row => visible(row.text)) }
+// These leave out tables, whose cells are read down their columns, as `is_table_block` says.
+pub spec fn visible_in_prose(paragraphs: [Paragraph]) -> [Char] {
+  paragraphs.flat_map(paragraph => if paragraph.is_table_row() {
+    []
+  } else {
+    visible_in_paragraph(paragraph)
+  })
+}
+
+pub spec fn visible_in_rows(rows: [Row]) -> [Char] {
+  rows.flat_map(row => if row.place is none { visible(row.text) } else { [] })
+}
 
 // These are the paragraph's rows. Even a blank paragraph has one, so two warnings never touch.
 pub spec fn is_wrapped(paragraph: Paragraph, rows: [Row], display: Display) -> Bool {
@@ -17,7 +28,7 @@ pub spec fn is_wrapped(paragraph: Paragraph, rows: [Row], display: Display) -> B
 
   body = cut_up(paragraph, display)
   rows.size >= 1
-    and (every row in rows { is_flagged_for(row, paragraph) })
+    and (every row in rows { is_flagged_for(row, paragraph) and row.place is none })
     and visible_in_rows(rows) == visible_in_paragraph(paragraph)
     and if body.pieces.is_empty() {
       rows.size == 1 and rows[0].text.is_empty()
@@ -68,10 +79,87 @@ spec fn starts_well(row: Row, body: Body, lines: [Line], at: Int) -> Bool {
 
 // A character or a part number is wider than one of the paragraph's lines.
 pub spec fn has_misfit(paragraph: Paragraph, display: Display) -> Bool {
-  if not (cut_up(paragraph, display) returns _) { return false }
+  if paragraph.is_table_row() or not (cut_up(paragraph, display) returns _) { return false }
 
   body = cut_up(paragraph, display)
   any piece in body.pieces { wrap.is_too_wide(piece, body.room) }
+}
+
+// A table is only refused for needing more than there's room for, and at the right kind of line.
+pub spec fn is_table_misfit(misfit: Misfit, paragraph: Paragraph, is_heading: Bool) -> Bool {
+  paragraph.is_table_row() and match misfit {
+    :wide_table(line_number, needed, room) | :tall_heading(line_number, needed, room) =>
+      is_heading and line_number == paragraph.line_number and needed > room
+    :tall_row(line_number, needed, room) =>
+      not is_heading and line_number == paragraph.line_number and needed > room
+    else => false
+  }
+}
+
+// The first of the neighboring table rows that end with paragraphs[at].
+pub spec fn heading_of(paragraphs: [Paragraph], at: Int) -> Int {
+  claim if at >= 0 { 0 <= result <= at }
+
+  if 0 < at <= paragraphs.size and paragraphs[at - 1].is_table_row() {
+    heading_of(paragraphs, at - 1)
+  } else {
+    at
+  }
+}
+
+// The block shows the table row that comes after the blocks above, in the columns that were chosen
+// for its whole table.
+spec fn is_table_block(
+  paragraphs: [Paragraph],
+  above: [List<Row>],
+  block: [Row],
+  display: Display,
+) -> Bool {
+  at = above.size
+  paragraph = paragraphs.get(at) else return false
+  first = heading_of(paragraphs, at)
+  heading_size = if first == at { block.size } else { above[first].size }
+  (any grid: List<Column> {
+    is_grid_for(paragraphs[first..], grid, display)
+      and shows_cells(block, paragraph, grid, first == at, display.ambiguous)
+  })
+    and every row in block {
+      row.place is some(place)
+        and is_run(place.table_row, joined(above).size, block.size)
+        and is_run(place.heading, joined(above[..first]).size, heading_size)
+    }
+}
+
+// These are the columns of the table that the paragraphs begin with.
+spec fn is_grid_for(paragraphs: [Paragraph], grid: [Column], display: Display) -> Bool {
+  paragraphs.first() is some(heading)
+    and heading.is_table_row()
+    and table_grid(paragraphs, display) returns chosen
+    and chosen == grid
+    and sizing.is_grid(grid, display.width - display.margin)
+}
+
+spec fn is_run(run: Run, start: Int, size: Int) -> Bool {
+  run.start == start and run.end == start + size
+}
+
+// The rows have the paragraph's cells side by side, and then a heading's line of hyphens.
+spec fn shows_cells(
+  rows: [Row],
+  paragraph: Paragraph,
+  grid: [Column],
+  is_heading: Bool,
+  ambiguous: Ambiguous,
+) -> Bool {
+  lines = rows.map(row => row.text)
+  size = if is_heading { rows.size - 1 } else { rows.size }
+  size >= 1
+    and (every row in rows { is_flagged_for(row, paragraph) })
+    and (not is_heading or cells.is_underline(lines[size..], grid, ambiguous))
+    and any wrapped: List<List<Text>> {
+      cells.are_wrapped(paragraph.cells, wrapped, grid, ambiguous)
+        and cells.is_side_by_side(lines[..size], wrapped, grid, ambiguous)
+    }
 }
 
 // The screens are the notice's layout. Each block holds the rows of one paragraph.
@@ -122,7 +210,21 @@ spec fn joined(blocks: [List<Row>]) -> [Row] { blocks.flat_map(block => block) }
 
 spec fn are_wrapped(paragraphs: [Paragraph], blocks: [List<Row>], display: Display) -> Bool {
   blocks.size == paragraphs.size
-    and every at, block in blocks { is_wrapped(paragraphs[at], block, display) }
+    and every at, block in blocks { is_block(paragraphs, blocks[..at], block, display) }
+}
+
+spec fn is_block(
+  paragraphs: [Paragraph],
+  above: [List<Row>],
+  block: [Row],
+  display: Display,
+) -> Bool {
+  paragraph = paragraphs.get(above.size) else return false
+  if paragraph.is_table_row() {
+    is_table_block(paragraphs, above, block, display)
+  } else {
+    is_wrapped(paragraph, block, display)
+  }
 }
 
 spec fn is_paged(rows: [Row], screens: [Screen], display: Display) -> Bool {
@@ -133,14 +235,16 @@ spec fn is_paged(rows: [Row], screens: [Screen], display: Display) -> Bool {
   }
 }
 
-// The screen has the rows of pages[at], then blank rows, and then its number.
+// The screen has the heading and rows of pages[at], then blank rows, and then its number.
 spec fn shows_page(screen: [Row], rows: [Row], pages: [Page], at: Int, display: Display) -> Bool {
   page = pages.get(at) else return false
-  size = page.end - page.start
-  0 <= size < screen.size
+  top = page.heading.size()
+  size = top + page.end - page.start
+  0 <= top <= size < screen.size
     and screen.size == display.height
-    and page.end <= rows.size
-    and screen[..size] == rows[page.start..page.end]
+    and page.heading.end <= page.end <= rows.size
+    and screen[..top] == rows[page.heading.start..page.heading.end]
+    and screen[top..size] == rows[page.start..page.end]
     and (every row in screen[size..screen.size - 1] {
       row.text.is_empty() and not row.is_warning()
     })
@@ -166,7 +270,7 @@ spec fn is_footer(row: Row, number: Int, total: Int) -> Bool {
     and row.text == repeated_byte(' ', row.text.size - label.size) + label
 }
 
-// All that a reader sees on the screens, apart from their numbers.
+// All that a reader sees on the screens, apart from their numbers and tables.
 pub spec fn visible_on(screens: [Screen]) -> [Char] {
   screens.flat_map(screen => visible_in_rows(screen[..max(screen.size - 1, 0)]))
 }

@@ -1,8 +1,8 @@
 // Lemmas for the layout's claims.
 part of layout
 
-proof fn blank_rows_show_nothing(rows: [Row]) {
-  require every row in rows { row.text.is_empty() }
+proof fn rows_show_no_prose(rows: [Row]) {
+  require every row in rows { row.text.is_empty() or row.place is not none }
   claim visible_in_rows(rows).is_empty()
 }
 
@@ -21,7 +21,8 @@ proof fn nothing_is_left_off(
   display: Display,
   count: Int,
 ) {
-  require paging.covers(rows, pages, display.height - 1)
+  require paging.are_placed(rows, display.height - 1)
+  require paging.is_paging(rows, pages, display.height - 1)
   require 0 <= count <= screens.size and screens.size == pages.size
   require every at, screen in screens { shows_page(screen, rows, pages, at, display) }
   claim visible_on(screens[..count])
@@ -31,13 +32,18 @@ proof fn nothing_is_left_off(
   next = pages.get(count)?.start else rows.size
   end = pages.get(count - 1)?.end else 0
   pages_are_in_order(rows, pages, display.height - 1)
-  blank_rows_show_nothing(rows[end..next])
+  rows_show_no_prose(rows[end..next])
   if count > 0 {
     page = pages[count - 1]
     screen = screens[count - 1]
-    size = page.end - page.start
+    top = page.heading.size()
+    size = top + page.end - page.start
+    prove paging.is_placed(rows, page.start, display.height - 1)
+    rows_show_no_prose(screen[..top])
+    prove screen[..screen.size - 1]
+      == screen[..top] + screen[top..size] + screen[size..screen.size - 1]
     nothing_is_left_off(rows, pages, screens, display, count - 1)
-    blank_rows_show_nothing(screen[size..screen.size - 1])
+    rows_show_no_prose(screen[size..screen.size - 1])
   }
 }
 
@@ -130,8 +136,55 @@ proof fn short_run_is_on_one_screen(
       if pages.find_where(page => page.start <= start + top < page.end) is some(at) {
         page = pages[at]
         prove not paging.divides_short_warning(rows, page.end, display.height - 1)
-        prove screens[at][start + top - page.start..end - page.start] == rows[start..end][top..]
+        shift = page.heading.size() - page.start
+        prove screens[at][start + top + shift..end + shift] == rows[start..end][top..]
       }
     }
+  }
+}
+
+// The block is one row of a table, and fits on a screen with the heading, if it's below one.
+spec fn is_placed_below(block: [Row], heading: Run?, start: Int, capacity: Int) -> Bool {
+  block.size + (heading?.size() else 0) <= capacity and every row in block {
+    not row.text.is_empty()
+      and row.warning_line == block[0].warning_line
+      and row.place is some(place)
+      and is_run(place.table_row, start, block.size)
+      and place.heading == (heading else place.table_row)
+  }
+}
+
+proof fn block_is_placed(rows: [Row], block: [Row], capacity: Int) {
+  require paging.are_placed(rows, capacity)
+  require (every row in block { row.place is none })
+    or is_placed_below(block, rows.last()?.place?.heading, rows.size, capacity)
+  claim paging.are_placed(rows + block, capacity)
+
+  prove every at in 0..rows.size { paging.is_placed(rows + block, at, capacity) } by {
+    prove paging.is_placed(rows, at, capacity)
+  }
+
+  if rows.size > 0 { prove paging.is_placed(rows, rows.size - 1, capacity) }
+  prove every at in rows.size..rows.size + block.size {
+    paging.is_placed(rows + block, at, capacity)
+  }
+}
+
+proof fn last_row_gives_heading(paragraphs: [Paragraph], blocks: [List<Row>], display: Display) {
+  spec at = blocks.size
+
+  require at == 0 or is_block(paragraphs, blocks[..at - 1], blocks[at - 1], display)
+
+  spec first = heading_of(paragraphs, at)
+  claim match joined(blocks).last()?.place?.heading {
+    some(heading) =>
+      first < at and is_run(heading, joined(blocks[..first]).size, blocks[first].size)
+    none => first == at
+  }
+
+  if at > 0 {
+    prove blocks == blocks[..at - 1] + [blocks[at - 1]]
+    prove joined(blocks).last() == blocks[at - 1].last()
+    if first < at { prove blocks[..at - 1][..first] == blocks[..first] }
   }
 }
