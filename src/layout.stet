@@ -91,6 +91,7 @@ pub fn lay_out(paragraphs: [Paragraph], display: Display) -> List<Screen> {
   prove are_wrapped(paragraphs, blocks, display)
   screens = fill_screens(rows, display)
   proof warnings_stay_whole(paragraphs, blocks, screens, display)
+  proof rows_stay_under_headings(paragraphs, blocks, screens, display)
   screens
 }
 

@@ -168,6 +168,45 @@ pub spec fn is_layout(paragraphs: [Paragraph], screens: [Screen], display: Displ
     are_wrapped(paragraphs, blocks, display)
       and is_paged(joined(blocks), screens, display)
       and keeps_warnings_whole(paragraphs, blocks, screens, display)
+      and keeps_rows_under_headings(paragraphs, blocks, screens, display)
+  }
+}
+
+// One screen shows all of a table's row, and all of its heading higher up, unless the row is in a
+// warning that only fits on a screen without that.
+spec fn keeps_rows_under_headings(
+  paragraphs: [Paragraph],
+  blocks: [List<Row>],
+  screens: [Screen],
+  display: Display,
+) -> Bool {
+  blocks.size == paragraphs.size and every at, paragraph in paragraphs {
+    if paragraph.is_table_row() {
+      is_under_heading(blocks, at, heading_of(paragraphs, at), screens, display)
+    }
+  }
+}
+
+spec fn is_under_heading(
+  blocks: [List<Row>],
+  at: Int,
+  first: Int,
+  screens: [Screen],
+  display: Display,
+) -> Bool {
+  if not (0 <= first <= at < blocks.size) { return false }
+
+  is_excused = first == at
+    or paging.crowds_out_heading(joined(blocks), joined(blocks[..at]).size, display.height - 1)
+  any screen in screens {
+    has_runs(screen, if is_excused { [] } else { blocks[first] }, blocks[at])
+  }
+}
+
+spec fn has_runs(screen: [Row], upper: [Row], lower: [Row]) -> Bool {
+  any at in 0..screen.size - lower.size {
+    screen[at..at + lower.size] == lower
+      and any top in 0..=at - upper.size { screen[top..top + upper.size] == upper }
   }
 }
 

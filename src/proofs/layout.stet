@@ -188,3 +188,86 @@ proof fn last_row_gives_heading(paragraphs: [Paragraph], blocks: [List<Row>], di
     if first < at { prove blocks[..at - 1][..first] == blocks[..first] }
   }
 }
+
+proof fn rows_stay_under_headings(
+  paragraphs: [Paragraph],
+  blocks: [List<Row>],
+  screens: [Screen],
+  display: Display,
+) {
+  require are_wrapped(paragraphs, blocks, display) and is_paged(joined(blocks), screens, display)
+  require paging.are_placed(joined(blocks), display.height - 1)
+  claim keeps_rows_under_headings(paragraphs, blocks, screens, display)
+
+  prove every at, paragraph in paragraphs {
+    if paragraph.is_table_row() {
+      is_under_heading(blocks, at, heading_of(paragraphs, at), screens, display)
+    }
+  } by {
+    prove is_table_block(paragraphs, blocks[..at], blocks[at], display)
+    block_is_a_run(blocks, at)
+    block_is_a_run(blocks, heading_of(paragraphs, at))
+    prove blocks[at].size >= 1
+    prove joined(blocks)[joined(blocks[..at]).size] == blocks[at][0]
+    if blocks[at][0].place is some(place) {
+      place_is_on_one_screen(joined(blocks), place.heading, place.table_row, screens, display)
+    }
+  }
+}
+
+proof fn block_is_a_run(blocks: [List<Row>], at: Int) {
+  require 0 <= at < blocks.size
+
+  spec top = joined(blocks[..at]).size
+  claim top + blocks[at].size <= joined(blocks).size
+  claim joined(blocks)[top..top + blocks[at].size] == blocks[at]
+
+  prove blocks == blocks[..at] + [blocks[at]] + blocks[at + 1..]
+}
+
+// The rows that have to be above a table's row on its screen.
+spec fn owed_heading(rows: [Row], heading: Run, own: Run, display: Display) -> [Row] {
+  is_owed = heading.start <= heading.end <= min(own.start, rows.size)
+    and not paging.crowds_out_heading(rows, own.start, display.height - 1)
+  if is_owed { rows[heading.start..heading.end] } else { [] }
+}
+
+proof fn place_is_on_one_screen(
+  rows: [Row],
+  heading: Run,
+  own: Run,
+  screens: [Screen],
+  display: Display,
+) {
+  require paging.are_placed(rows, display.height - 1) and is_paged(rows, screens, display)
+  require own.start < own.end <= rows.size
+  require rows[own.start].place is some(place)
+    and place.heading == heading
+    and place.table_row == own
+
+  spec upper = owed_heading(rows, heading, own, display)
+  spec lower = rows[own.start..own.end]
+  claim any screen in screens { has_runs(screen, upper, lower) }
+
+  prove paging.is_placed(rows, own.start, display.height - 1)
+  prove every pages: List<Page> {
+    if paging.is_paging(rows, pages, display.height - 1)
+        and screens.size == pages.size
+        and every at, screen in screens { shows_page(screen, rows, pages, at, display) } {
+      any screen in screens { has_runs(screen, upper, lower) }
+    }
+  } by {
+    if pages.find_where(page => page.start <= own.start < page.end) is some(at) {
+      page = pages[at]
+      shift = page.heading.size() - page.start
+      top = if upper.is_empty() or heading.start < page.start { 0 } else { heading.start + shift }
+      prove paging.keeps_rules(rows, page, display.height - 1)
+      prove shows_page(screens[at], rows, pages, at, display)
+      prove own.end <= page.end
+      prove screens[at][own.start + shift..own.start + shift + lower.size] == lower
+      prove top + upper.size <= own.start + shift
+      prove screens[at][top..top + upper.size] == upper
+      prove has_runs(screens[at], upper, lower)
+    }
+  }
+}
