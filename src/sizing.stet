@@ -20,10 +20,25 @@ pub spec fn is_grid(grid: [Column], room: Int) -> Bool {
   }
 }
 
+// The cell can be wrapped to that width at permitted breaks alone.
+pub spec fn has_room(cell: Cell, width: Int, ambiguous: Ambiguous) -> Bool {
+  if not (pieces.split(cell, keeps_indent: false) returns _) { return false }
+
+  wrap.stretches_fit(pieces.split(cell, keeps_indent: false), width, ambiguous)
+}
+
 // The first row is the heading.
 pub fn choose_columns(rows: [Paragraph], room: Int, ambiguous: Ambiguous) -> List<Column> {
   claim if succeeds {
     result.size == rows.first()?.cells.size and is_grid(result, room)
+  }
+
+  claim if succeeds {
+    every at, column in result {
+      every row in rows {
+        at < row.cells.size and has_room(row.cells[at], column.width, ambiguous)
+      }
+    }
   }
 
   claim if fails too_wide { too_wide.needed > room }
@@ -68,9 +83,16 @@ data Extent { least: Int, most: Int }
 
 fn column_extent(rows: [Paragraph], column: Size, ambiguous: Ambiguous) -> Extent {
   claim result.least >= 1
+  claim every row in rows {
+    column < row.cells.size and has_room(row.cells[column], result.least, ambiguous)
+  }
 
   var least = 1, most = 1
-  for row in rows {
+  for at, row in rows {
+    invariant every done in rows[..at] {
+      column < done.cells.size and has_room(done.cells[column], least, ambiguous)
+    }
+
     cut = pieces.split(row.cells[column], keeps_indent: false)
     least = max(least, widest_stretch(cut, ambiguous))
     most = max(most, unbroken_width(cut, 0, cut.size, ambiguous))
@@ -81,8 +103,14 @@ fn column_extent(rows: [Paragraph], column: Size, ambiguous: Ambiguous) -> Exten
 
 // A stretch runs from one permitted break to the next.
 fn widest_stretch(cut: [Piece], ambiguous: Ambiguous) -> Int {
+  claim wrap.stretches_fit(cut, result, ambiguous)
+
   var widest = 0, start = 0
   for end in 1..cut.size + 1 {
+    invariant 0 <= start < end
+      and every at in start + 1..end { wrap.fault_at(cut, at) != :no_fault }
+    invariant every done in 0..start { wrap.stretch_fits(cut, done, widest, ambiguous) }
+
     if wrap.fault_at(cut, end) != :no_fault { continue }
     widest = max(widest, unbroken_width(cut, start, end, ambiguous))
     start = end
@@ -92,6 +120,9 @@ fn widest_stretch(cut: [Piece], ambiguous: Ambiguous) -> Int {
 }
 
 fn unbroken_width(cut: [Piece], start: Size, end: Size, ambiguous: Ambiguous) -> Int {
+  require start <= end <= cut.size
+  claim result == wrap.line_width(cut, start, end, ambiguous)
+
   var width = 0
   for at in start..end {
     if at > start { width += text_width(cut[at].gap, ambiguous) }

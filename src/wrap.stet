@@ -70,6 +70,28 @@ pub spec fn is_too_wide(piece: Piece, room: Room) -> Bool {
   columns(piece.text, room.ambiguous) > room.text + if piece.may_hang { room.margin } else { 0 }
 }
 
+// Wherever a line may start, it can reach a permitted break within that width.
+pub spec fn stretches_fit(pieces: [Piece], width: Int, ambiguous: Ambiguous) -> Bool {
+  every start in 0..pieces.size { stretch_fits(pieces, start, width, ambiguous) }
+}
+
+pub spec fn stretch_fits(pieces: [Piece], start: Int, width: Int, ambiguous: Ambiguous) -> Bool {
+  if not (0 <= start < pieces.size) or (start > 0 and fault_at(pieces, start) != :no_fault) {
+    return true
+  }
+
+  any end in start + 1..=pieces.size {
+    fault_at(pieces, end) == :no_fault and line_width(pieces, start, end, ambiguous) <= width
+  }
+}
+
+proof fn lines_only_widen(pieces: [Piece], start: Int, end: Int, ambiguous: Ambiguous) {
+  require 0 <= start < end <= pieces.size
+  claim every at in start..end {
+    line_width(pieces, start, at + 1, ambiguous) <= line_width(pieces, start, end, ambiguous)
+  }
+}
+
 pub fn break_lines(pieces: [Piece], room: Room) -> List<Line> {
   claim terminates
   claim if succeeds { covers(pieces, result) }
@@ -91,6 +113,10 @@ pub fn break_lines(pieces: [Piece], room: Room) -> List<Line> {
     }
   }
 
+  claim if stretches_fit(pieces, room.text, room.ambiguous) {
+    succeeds and every line in result { fault_at(pieces, line.end) == :no_fault }
+  }
+
   // It gives up just when a piece doesn't fit on a line of its own, and names that piece.
   claim fails == any piece in pieces { is_too_wide(piece, room) }
   claim if fails too_wide {
@@ -100,6 +126,18 @@ pub fn break_lines(pieces: [Piece], room: Room) -> List<Line> {
   var lines = List<Line>(), start = 0
   while start < pieces.size {
     invariant every at in 0..start { not is_too_wide(pieces[at], room) }
+    invariant if stretches_fit(pieces, room.text, room.ambiguous) {
+      (start == 0 or fault_at(pieces, start) == :no_fault)
+        and every line in lines { fault_at(pieces, line.end) == :no_fault }
+    }
+
+    prove every other in start + 1..=pieces.size {
+      if line_width(pieces, start, other, room.ambiguous) <= room.text {
+        fits(pieces, start, other, room)
+      }
+    } by {
+      lines_only_widen(pieces, start, other, room.ambiguous)
+    }
 
     end = line_end(pieces, start, room) else fail TooWide { text: pieces[start].text }
     lines.push(Line { start, end })
