@@ -83,7 +83,37 @@ def a_huge_paragraph_is_laid_out_in_time():
         screens_for("!か" + run * 500_000 + "終")
 
 
+def a_long_table_keeps_its_columns():
+    rng = random.Random(1)
+    phrases = ["点検する。", "「停止」を", "80℃で", "ﾎﾞﾙﾄの", "※チェック", "（3.5MPa）"]
+    notes = ["".join(rng.choices(phrases, k=rng.randint(0, 6))) for _ in range(50_000)]
+    plan = [[f"AB-{at}", f"{rng.randint(1, 9999):,}個", note] for at, note in enumerate(notes)]
+    rows = run_program("|品番|数量|備考|\n" + "\n".join("|{%s}|%s|%s|" % tuple(row) for row in plan))
+
+    shown = []
+    for top in range(0, len(rows), HEIGHT):
+        heading, hyphens, *lines, _ = rows[top : top + HEIGHT]
+        assert (heading, hyphens) == ("品番         数量  備考", "--------  -------  " + "-" * 19)
+        assert lines[0].startswith("AB-"), lines
+        for line in (line.encode("cp932") for line in lines):
+            assert len(line) <= WIDTH - 2 and not line.endswith(b" "), line
+            part, quantity, note = (cell.decode("cp932") for cell in (line[:10], line[10:17], line[19:]))
+            if part.strip():
+                shown.append([part.rstrip(), quantity.lstrip(), ""])
+            shown[-1][2] += note
+    assert shown == plan
+
+
+def a_huge_table_is_narrowed_in_time():
+    source = "|A" * 10_000 + "\n" + ("|" + "安" * 100) * 10_000
+    command = [os.environ["PROGRAM"], "-w", "65535", "-H", "65535"]
+    run = subprocess.run(command, input=source.encode(), capture_output=True, check=True, timeout=50)
+    assert run.stdout.decode().count("安") == 1_000_000
+
+
 every_jis_character_is_wide()
 unicode_widths_are_followed()
 a_long_notice_keeps_the_rules()
 a_huge_paragraph_is_laid_out_in_time()
+a_long_table_keeps_its_columns()
+a_huge_table_is_narrowed_in_time()
