@@ -70,7 +70,7 @@ That sends the whole screen, or else nothing and a failing exit code. It fails i
 
 ## Marks
 
-Each line is a paragraph. `!`, the braces, and a number with its dot may also be full-width.
+Each line is a paragraph or a table's row. `!`, the braces, the bar, and a number with its dot may also be full-width.
 
 | Write | For |
 |-|-|
@@ -79,13 +79,49 @@ Each line is a paragraph. `!`, the braces, and a number with its dot may also be
 | `1. text` or `①text` | A numbered item, which keeps the number as written. |
 | `3. ! text` or `- ! text` | An item that's a warning, just like `! 3. text` or `! - text`. |
 | `{AB-12 X}` | A part number, or anything else that must stay on one line. |
-| `\{`, `\}`, `\!`, `\-`, `\\` | That character itself. |
+| `\{`, `\}`, `\!`, `\-`, `\\`, or `\` and a bar | That character itself. |
 
 A backslash before a mark is always an escape, even where it looks like a yen sign, so `\-500` prints `-500`. For that amount in yen, write `￥-500`.
 
+## Tables
+
+A line that begins with a bar, after any spaces and warning's mark, is a row. Neighboring rows are one table, and the first is its heading. examples/plan.txt holds:
+
+```text
+生産計画
+| 品番 | 数量 | 備考 |
+| {AB-1234} | 1,200個 | 午前中に出荷 |
+| {C-7} | 350個 | 検査のあとで出荷する。 |
+! | {XYZ-9} | 80個 | 高温注意 |
+```
+
+With `--width 32 --height 7`, the last column is narrowed, and the heading is repeated:
+
+```text
+生産計画
+品番        数量  備考
+-------  -------  ------------
+AB-1234  1,200個  午前中に出荷
+C-7        350個  検査のあとで
+                  出荷する。
+              1/2
+品番        数量  備考
+-------  -------  ------------
+XYZ-9       80個  高温注意
+
+
+
+              2/2
+```
+
+- **Cells.** The closing bar is optional, and a cell may be empty. Part numbers and escapes work in a cell, but `!`, bullets and item numbers are plain text. A bar is text inside braces, after a backslash, or on a line that isn't a row.
+- **Columns.** If the table is wider than the terminal less the margin, its widest columns are narrowed and their cells wrap, but only at permitted breaks. Nothing hangs. A column is aligned right if more than half of its non-empty cells below the heading begin with a digit outside braces.
+- **Screens.** A row is never divided. The heading stays with the row below it, and is repeated on each screen where the table continues. It gives way only to a warning that fits on one screen and would otherwise be divided.
+- **Refusals.** A notice is refused if a row has no text or a different number of cells from its heading, if a table can't be narrowed enough, or if a heading, or a row under its heading, doesn't fit on a screen.
+
 ## What's proved, and what's only tested
 
-The claims run from `markup.parse` through `layout.lay_out` to what `main` prints. Their terms are in src/marks.stet and src/rules.stet. "Visible" means any character but a space, a combining mark, a soft hyphen or a zero-width one.
+The claims run from `markup.parse` through `layout.lay_out` to what `main` prints. Their terms are in src/marks.stet, src/rules.stet, src/cell_rules.stet and src/pages.stet. "Visible" means any character but a space, a combining mark, a soft hyphen or a zero-width one.
 
 Proved, for every notice and terminal, of a run that doesn't panic or run out of memory:
 
@@ -94,10 +130,12 @@ Proved, for every notice and terminal, of a run that doesn't panic or run out of
 | Apart from the help, standard output only gets the notice's screens, or the one that was asked for, row for row. A warning's rows may have the two reverse video codes around them. | That it does print, which file it reads, and `--highlight auto` are only tested. |
 | Every screen has exactly the terminal's height and ends with its own number and the total. No row is wider than the terminal. Decoding a line lets through no control character or emoji selector, which could undo that. | The table of character widths is only tested, and so is centering the number. |
 | Marks take up no columns: a warning's mark (before or after a bullet or number), braces and escaping backslashes are taken out, and nothing is put in their place. A character that the Unicode library calls zero-width gets no column. | That the library says so of every combining mark is tested. |
-| Every other visible character is shown once, in order. A list's hyphen becomes `・`. | Tabs, line endings, dropping invisible characters, spotting a list item whose text has no warning's mark, and which of a line's spaces and combining marks reach the screen are only tested. |
+| Every other visible character is shown once, in order. A list's hyphen becomes `・`. In a table, the separating bars are left out, cells are read down their columns, and the heading gains a line of hyphens. Only a heading is ever repeated, at the top of a screen where its table continues. | Tabs, line endings, dropping invisible characters, spotting a list item whose text has no warning's mark, and which of a line's spaces and combining marks reach the screen are only tested. |
 | What's visible between a pair of braces is all on one row, clear of the margin. | The spaces in a part number are only tested. |
 | A wrapped row starts with closing punctuation, which includes ＞ and ≫, only if it would have wherever the row above had ended. Each row ends at the best break that fits, and only closing punctuation, with any mark on it, enters the margin. | The rest of the table of punctuation, the ranking of the other breaks, which marks are on a character, and that punctuation is allowed to hang are only tested. |
-| A line is marked just if `!` is its first visible character, or the first after its bullet or number. Only marked lines are warnings, and a run of them is one warning from its first text to its last, and no further. Each of its rows is flagged, and no other is. If they fit on one screen, one screen shows them together. A screen is only cut short before or inside a warning that runs past its end. A longer warning is never divided inside a paragraph that fits on a screen. | That a longer warning starts a new screen, and fills each as far as it can, is only tested. |
-| The layout refuses a notice just when a character or a part number is wider than its line, and then gives that line's number, or when a screen's number is wider than the terminal. | Where one character ends and the next begins is only tested. So are the refusals for bad markup and control characters, the messages and the exit codes. |
+| A line is marked just if `!` is its first visible character, or the first after its bullet or number. Only marked lines are warnings, and a run of them is one warning from its first text to its last, and no further. Each of its rows is flagged, and no other is. If they fit on one screen, one screen shows them together. A screen is only cut short if running on would divide a warning or a table's row, or part a row from its heading. A longer warning is never divided inside a paragraph that fits on a screen. | That a longer warning starts a new screen, and fills each as far as it can, is only tested. |
+| All of a cell's visible text is shown in order, against the edge of its own column, from its row's first line down. Every row of a table has the same columns, two spaces apart and clear of the margin. A cell only wraps at permitted breaks. | How wide each column is made, which edge it's aligned to, and that no line ends in spaces are only tested. |
+| One screen shows all of a table's row, with all of its heading higher up, unless the row is in a warning that fits on a screen by itself but not with that heading. A heading is only parted from the row below it where a warning that fits on a screen leaves no room for both. | That a heading which can't stay with its row isn't moved is only tested. |
+| The layout refuses a notice with no table just when a character or a part number is wider than its line, and then gives that line's number, or when a screen's number is wider than the terminal. | Where one character ends and the next begins is only tested. So are just when a table is refused, the refusals for bad markup and control characters, the messages and the exit codes. |
 
-Generated notices, with every kind of mark, are compared row for row with a slow model, which also says which ones are refused. Random jumbles may only be refused for a reason that a separate reader finds. test/large.py checks the built command on large notices, and its widths against Shift JIS and Python's Unicode tables. test/shift_jis.py runs the Shift JIS command as it's given above.
+Generated notices, with every kind of mark and with tables, are compared row for row with a slow model, which also says which ones are refused. Random jumbles may only be refused for a reason that a separate reader finds. test/large.py checks the built command on large notices and tables, and its widths against Shift JIS and Python's Unicode tables. test/shift_jis.py runs the Shift JIS command as it's given above.
