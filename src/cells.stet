@@ -33,19 +33,9 @@ fn wrap_cell(cell: Cell, column: Column, ambiguous: Ambiguous) -> List<Text> {
 
   var texts = List<Text>()
   for at, line in lines {
-    invariant texts.size == at
-    invariant every done, text in texts {
-      text == wrap.text_of(cut, lines[done].start, lines[done].end)
-    }
-
-    invariant every text in texts {
-      not text.is_empty() and columns(text, ambiguous) <= column.width
-    }
-
     invariant texts.flat_map(text => visible(text))
       == visible_in(cut[..if at == 0 { 0 } else { lines[at - 1].end }])
 
-    prove cut[line.start..line.end] == [cut[line.start]] + cut[line.start + 1..line.end]
     texts.push(wrap.line_text(cut, line))
   }
 
@@ -104,9 +94,7 @@ pub fn underline(grid: [Column], ambiguous: Ambiguous) -> List<Text> {
 
 fn hyphens_for(column: Column) -> List<Text> {
   claim result.size == 1 and result[0] == repeated_byte('-', column.width)
-  claim every ambiguous: Ambiguous { columns(result[0], ambiguous) == column.width } by {
-    widths.ascii_is_narrow(result[0], ambiguous)
-  }
+  claim every ambiguous: Ambiguous { columns(result[0], ambiguous) == column.width }
 
   ["-".repeat(column.width)]
 }

@@ -53,9 +53,7 @@ pub fn parse(source: [u8]) -> List<Paragraph> {
   spec var lines: [List<Char>] = []
   var paragraphs = List<Paragraph>()
   for line in source.split('\n') {
-    invariant _rest.remaining() == source.parts('\n')[paragraphs.size..]
     invariant lines.size == paragraphs.size and has_even_rows(paragraphs)
-    invariant every at, done in lines { decodes_to(source.parts('\n')[at], done) }
     invariant every at, done in paragraphs {
       done.line_number == at + 1
         and done.is_warning == is_marked(lines[at])
@@ -234,7 +232,6 @@ fn cell_size(chars: [Char]) -> Size {
 
   var at = 0, is_in_braces = false
   while at < chars.size {
-    invariant 0 <= at <= chars.size
     invariant at + size_before_bar(chars[at..], is_in_braces) == size_before_bar(chars, false)
 
     match mark_of(chars[at]) {

@@ -30,8 +30,6 @@ pub fn paginate(rows: [Row], capacity: Size) -> List<Page> {
 
   var pages = List<Page>(), start = 0
   while start < rows.size {
-    invariant start == rows.size or may_start_screen(rows, start, capacity)
-
     if rows[start].text.is_empty() {
       start += 1
     } else {
@@ -107,8 +105,6 @@ fn short_warning(rows: [Row], at: Size, capacity: Size) -> Run? {
 
   var start = at, end = at + 1
   while end - start <= capacity {
-    invariant warning_start(rows, at) <= start <= at < end <= warning_end(rows, at)
-
     if start > 0 and rows[start - 1].is_warning() {
       start -= 1
     } else if end < rows.size and rows[end].is_warning() {
@@ -141,7 +137,6 @@ fn page_end(rows: [Row], start: Size, capacity: Size) -> Size {
   var best = full, least = divided_at(rows, full, capacity)
   for end in reverse start + 1..full {
     invariant start < end <= best <= full and is_divided(rows, best, capacity, least)
-    invariant every at in best + 1..=full { not divides_nothing(rows, at, capacity) }
     invariant every at in end..=full {
       if divides_nothing(rows, at, capacity) { least == :nothing }
     }
@@ -165,7 +160,6 @@ fn page_end(rows: [Row], start: Size, capacity: Size) -> Size {
 
   proof tables_can_be_spared(rows, start, capacity)
   prove not divides_short_warning(rows, best, capacity) by {
-    short_by_size(rows, best, capacity)
     if divides_short_warning(rows, best, capacity) {
       short_warning_can_be_spared(rows, start, best, capacity)
     }

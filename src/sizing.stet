@@ -145,9 +145,6 @@ fn narrow(extents: [Extent], room: Int) -> List<Int> {
   for at, extent in extents {
     invariant chosen.size == at and spare >= 0
     invariant chosen.sum() + spare + extents[at..].sum(later => later.capped(cap)) == room
-    invariant every done in 0..at {
-      extents[done].least <= chosen[done] <= max(extents[done].least, extents[done].most)
-    }
 
     width = extent.capped(if spare > 0 { cap + 1 } else { cap })
     spare -= width - extent.capped(cap)
@@ -162,8 +159,6 @@ fn highest_cap(extents: [Extent], room: Int) -> Int {
 
   var cap = 0, too_high = room + 1
   while too_high - cap > 1 {
-    invariant cap == 0 or extents.sum(extent => extent.capped(cap)) <= room
-
     middle = (cap + too_high) / 2
     if capped_total(extents, middle) <= room { cap = middle } else { too_high = middle }
   }

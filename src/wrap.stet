@@ -85,13 +85,6 @@ pub spec fn stretch_fits(pieces: [Piece], start: Int, width: Int, ambiguous: Amb
   }
 }
 
-proof fn lines_only_widen(pieces: [Piece], start: Int, end: Int, ambiguous: Ambiguous) {
-  require 0 <= start < end <= pieces.size
-  claim every at in start..end {
-    line_width(pieces, start, at + 1, ambiguous) <= line_width(pieces, start, end, ambiguous)
-  }
-}
-
 pub fn break_lines(pieces: [Piece], room: Room) -> List<Line> {
   claim terminates
   claim if succeeds { covers(pieces, result) }
@@ -135,8 +128,6 @@ pub fn break_lines(pieces: [Piece], room: Room) -> List<Line> {
       if line_width(pieces, start, other, room.ambiguous) <= room.text {
         fits(pieces, start, other, room)
       }
-    } by {
-      lines_only_widen(pieces, start, other, room.ambiguous)
     }
 
     end = line_end(pieces, start, room) else fail TooWide { text: pieces[start].text }

@@ -38,7 +38,6 @@ proof fn nothing_is_left_off(
     screen = screens[count - 1]
     top = page.heading.size()
     size = top + page.end - page.start
-    prove paging.is_placed(rows, page.start, display.height - 1)
     rows_show_no_prose(screen[..top])
     prove screen[..screen.size - 1]
       == screen[..top] + screen[top..size] + screen[size..screen.size - 1]
@@ -135,7 +134,6 @@ proof fn short_run_is_on_one_screen(
     } by {
       if pages.find_where(page => page.start <= start + top < page.end) is some(at) {
         page = pages[at]
-        prove not paging.divides_short_warning(rows, page.end, display.height - 1)
         shift = page.heading.size() - page.start
         prove screens[at][start + top + shift..end + shift] == rows[start..end][top..]
       }
@@ -159,15 +157,6 @@ proof fn block_is_placed(rows: [Row], block: [Row], capacity: Int) {
   require (every row in block { row.place is none })
     or is_placed_below(block, rows.last()?.place?.heading, rows.size, capacity)
   claim paging.are_placed(rows + block, capacity)
-
-  prove every at in 0..rows.size { paging.is_placed(rows + block, at, capacity) } by {
-    prove paging.is_placed(rows, at, capacity)
-  }
-
-  if rows.size > 0 { prove paging.is_placed(rows, rows.size - 1, capacity) }
-  prove every at in rows.size..rows.size + block.size {
-    paging.is_placed(rows + block, at, capacity)
-  }
 }
 
 proof fn last_row_gives_heading(paragraphs: [Paragraph], blocks: [List<Row>], display: Display) {
@@ -180,12 +169,6 @@ proof fn last_row_gives_heading(paragraphs: [Paragraph], blocks: [List<Row>], di
     some(heading) =>
       first < at and is_run(heading, joined(blocks[..first]).size, blocks[first].size)
     none => first == at
-  }
-
-  if at > 0 {
-    prove blocks == blocks[..at - 1] + [blocks[at - 1]]
-    prove joined(blocks).last() == blocks[at - 1].last()
-    if first < at { prove blocks[..at - 1][..first] == blocks[..first] }
   }
 }
 
@@ -221,8 +204,6 @@ proof fn block_is_a_run(blocks: [List<Row>], at: Int) {
   spec top = joined(blocks[..at]).size
   claim top + blocks[at].size <= joined(blocks).size
   claim joined(blocks)[top..top + blocks[at].size] == blocks[at]
-
-  prove blocks == blocks[..at] + [blocks[at]] + blocks[at + 1..]
 }
 
 // The rows that have to be above a table's row on its screen.
@@ -262,7 +243,6 @@ proof fn place_is_on_one_screen(
       shift = page.heading.size() - page.start
       top = if upper.is_empty() or heading.start < page.start { 0 } else { heading.start + shift }
       prove paging.keeps_rules(rows, page, display.height - 1)
-      prove shows_page(screens[at], rows, pages, at, display)
       prove own.end <= page.end
       prove screens[at][own.start + shift..own.start + shift + lower.size] == lower
       prove top + upper.size <= own.start + shift

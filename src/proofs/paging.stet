@@ -9,17 +9,9 @@ proof fn tables_can_be_spared(rows: [Row], start: Int, capacity: Int) {
       and (rows[start].place is none or not divides_paragraph(rows, end))
   }
 
-  prove is_placed(rows, start, capacity)
-
   end = rows[start].place?.table_row.end else (start + 1)
-  if end < rows.size { prove is_placed(rows, end, capacity) }
-  prove not divides_table_row(rows, end)
   if parts_heading(rows, end) and rows[end].place is some(below) {
     prove spares_tables(rows, below.table_row.end, capacity)
-    prove below.table_row.end <= furthest_end(rows, start, capacity)
-  } else {
-    prove spares_tables(rows, end, capacity)
-    prove end <= furthest_end(rows, start, capacity)
   }
 }
 
@@ -40,17 +32,15 @@ proof fn short_warning_can_be_spared(rows: [Row], start: Int, at: Int, capacity:
   bottom = warning_end(rows, at)
   bounds_are_shared(rows, top, bottom)
   if start < top and spares_tables(rows, top, capacity) {
-    prove divides_nothing(rows, top, capacity)
+    prove divides_nothing(rows, top, capacity)  // The warning moves.
   } else if heading_for(rows, top) is some(heading)
       and heading.end == top
       and start < heading.start {
-    prove divides_nothing(rows, heading.start, capacity)
+    prove divides_nothing(rows, heading.start, capacity)  // Its heading moves with it.
   } else if spares_tables(rows, bottom, capacity) {
-    prove divides_nothing(rows, bottom, capacity)
-    prove bottom <= furthest_end(rows, start, capacity)
+    prove divides_nothing(rows, bottom, capacity)  // It's already at the top, so it fits.
   } else if rows[bottom].place is some(below) {
-    prove divides_nothing(rows, below.table_row.end, capacity)
-    prove below.table_row.end <= furthest_end(rows, start, capacity)
+    prove divides_nothing(rows, below.table_row.end, capacity)  // So does the row below it.
   }
 }
 
@@ -64,10 +54,6 @@ proof fn bounds_are_shared(rows: [Row], start: Int, end: Int) {
 proof fn short_by_size(rows: [Row], at: Int, capacity: Int) {
   claim divides_short_warning(rows, at, capacity)
     == (divides_warning(rows, at) and warning_size(rows, at) <= capacity)
-
-  if divides_warning(rows, at) {
-    prove is_whole_warning(rows, warning_start(rows, at), warning_end(rows, at))
-  }
 }
 
 spec fn divides_paragraph(rows: [Row], at: Int) -> Bool {
@@ -96,9 +82,5 @@ proof fn paragraph_fills_screen(rows: [Row], start: Int, full: Int, capacity: In
 
   decreases full - start
 
-  if start < full {
-    paragraph_fills_screen(rows, start, full - 1, capacity)
-    prove is_placed(rows, full, capacity)
-    prove spares_tables(rows, full, capacity)
-  }
+  if start < full { paragraph_fills_screen(rows, start, full - 1, capacity) }
 }
