@@ -268,6 +268,17 @@ fn table_grid(paragraphs: [Paragraph], display: Display) -> List<Column> {
   claim if succeeds { sizing.is_grid(result, display.width - display.margin) }
   claim if fails misfit { is_table_misfit(misfit, paragraphs[0], true) }
 
+  // Every one of the table's cells was measured.
+  claim if succeeds {
+    every depth, row in paragraphs {
+      if row.is_table_row() and every above in 0..depth { paragraphs[above].is_table_row() } {
+        every at, column in result {
+          at < row.cells.size and sizing.has_room(row.cells[at], column.width, display.ambiguous)
+        }
+      }
+    }
+  }
+
   size = paragraphs.find_where(paragraph => not paragraph.is_table_row()) else paragraphs.size
   room = display.width - display.margin
   sizing.choose_columns(paragraphs[..size], room, display.ambiguous) catch too_wide {
