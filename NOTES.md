@@ -1,7 +1,7 @@
 # Notes
 
 ## Open questions about the spec
-- When a warning leaves no room to repeat a heading, may the table's next ordinary row use what's left of that screen? The ticket says that the screen "goes without", but also that a row has its heading unless that would divide a warning. The second is kept, so the row starts the next screen, under its heading.
+- If a title fits on a screen with a table's heading, but not with the first row too, should the heading leave that row to join it? The heading stays with its row, since a title over an empty table also reads as an empty section. So the title counts as too tall, and isn't moved.
 
 ## Rules that must always hold
 1. No line is wider than the terminal.
@@ -13,6 +13,7 @@
 7. Every screen has its number, and is no taller than the terminal.
 8. All of a cell's text is shown, in order, within its own column and row, and a column is in the same place on every line of every screen.
 9. A table's row is never divided between screens, and has its heading above it on its screen unless that would divide a warning that fits on one.
+10. A title is never left at the foot of a screen when it could be shown with what follows it. Rules 4 and 9 come first.
 
 ## Other rules
 - The command chooses between hanging and pushing down, at each line's end. The user only sets the margin, which is part of the terminal's width.
@@ -25,7 +26,7 @@
 - A list item's lines start under its text.
 - A part number that's wider than its line refuses the notice, even if the margin or a list's indent would have made room.
 - A screen holds the terminal's height, less the row for its number.
-- A warning that's longer than a screen starts a new one, below any heading that moves with it or is repeated, and is divided between its paragraphs or table rows where it can be.
+- A warning that's longer than a screen starts a new one, below any title or heading that moves with it, or heading that's repeated. It's divided between its paragraphs or table rows where it can be, but a paragraph is divided sooner than leave its title.
 - A list item whose text begins with `!` or `！`, once or repeated, is a warning. That mark and all the spaces after it are taken out, and a line with a mark in both places prints neither. An escaped `!`, or one later in the text, is punctuation.
 - A warning ends at a line with no mark in either place.
 - One space after a mark at the start of a line belongs to the mark. A blank `!` line is only part of a warning if it's inside it. A line of only spaces and zero-width characters is blank.
@@ -39,6 +40,10 @@
 - A heading's line of hyphens is one of its lines, so it counts toward its height, and is highlighted if the heading is a warning.
 - Whether a warning fits on a screen goes by its own lines, without any repeated heading. But a row that doesn't fit under its heading is refused even if it's a warning.
 - A warning that ends with a heading moves to the next screen with the row below, if they'd fit there together. If it begins in an earlier table, that table's heading has the first claim on the room.
+- When a warning leaves no room to repeat a heading, the table's next ordinary row starts a new screen, under its heading, even if a line was free. The owner has settled this.
+- A title goes by what's printed, so `! ■` and `{■}` begin one too, and a stray combining mark can't hide its `■`. A `■` that wrapping puts at the start of a line doesn't make one.
+- A title is too tall to move if no screen has room for it with all that can't be parted from it or from the next line: a warning that fits on one screen, or a heading and the row below it. A title in such a warning takes the warning with it.
+- If such a warning follows one title and ends with another, and they can't all share a screen with the second one's text, the first title has the first claim on the room.
 - A notice with several faults is refused for its first mistake in markup, which includes a row with no text or the wrong number of cells. With none, it's refused for the first thing that doesn't fit.
 - The emoji selector (U+FE0F) is dropped, because some terminals widen the character before it. So ⚠ is printed as a plain sign.
 - Input and output are UTF-8. README.md's command for a Shift JIS terminal sends the whole screen, or else nothing and a failing exit code.
