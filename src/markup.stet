@@ -19,6 +19,19 @@ pub type Cell = List<Span>
 
 pub fn Paragraph.is_table_row(self) -> Bool { not @cells.is_empty() }
 
+// This goes by what's printed, so a warning or a part number can begin a title too.
+pub fn Paragraph.is_title(self) -> Bool {
+  if @is_table_row() or not @label.is_empty() { return false }
+
+  for span in @spans {
+    for c in span.text.chars {
+      if pieces.is_visible(c) { return c == '■' }
+    }
+  }
+
+  false
+}
+
 pub data Mistake { line_number: Int, problem: Problem }
 
 pub table Problem   | message: Str {

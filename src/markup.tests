@@ -173,3 +173,13 @@ test "a row needs as many cells as its own table's heading" {
   expect parse("|A|B|\n!|C|D||") fails Mistake { line_number: 2, problem: :too_many_cells }
   expect parse("|A|B|\n" + each("", "!", "甲") + "\n|C|") succeeds
 }
+
+test "a line is a title if it's printed with ■ first, after any spaces" {
+  source = each("■", "■ 甲", " \t\u{3000}■甲", "! ■ 甲", `{ ■ 甲}`, "\u{feff}■", "\u{e0100} ■")
+  expect parse(source)[0].is_title()
+}
+
+test "a list item, a table's row and a line with ■ later in it aren't titles" {
+  source = each("", "- ■", "・■", "1. ■", "①■", "- ! ■", "|■|", "甲■", `{甲}■`, `\■`, "□ 甲")
+  expect not parse(source)[0].is_title()
+}
