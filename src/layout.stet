@@ -170,6 +170,7 @@ fn paragraph_rows(paragraph: Paragraph, display: Display) -> List<Row> {
     fail Misfit.text(paragraph.line_number, too_wide.text, body.room.text)
   }
 
+  is_title = paragraph.is_title()
   var rows = List<Row>()
   for at, line in lines {
     invariant all_fit(rows, display)
@@ -191,10 +192,10 @@ fn paragraph_rows(paragraph: Paragraph, display: Display) -> List<Row> {
         == [body.pieces[line.start]] + body.pieces[line.start + 1..line.end]
     }
 
-    prove starts_well(Row { text, warning_line }, body, lines, at)
+    prove starts_well(Row { text, warning_line, is_title }, body, lines, at)
 
     // A line is empty if it only held an indent that had to be dropped.
-    if not text.is_empty() { rows.push(Row { text, warning_line }) }
+    if not text.is_empty() { rows.push(Row { text, warning_line, is_title }) }
   }
 
   prove shows_lines(rows, body, lines)

@@ -341,6 +341,71 @@ test "a table that's too wide is refused at its heading" with scenarios {
   })
 }
 
+test "a title moves to the next screen with the line below it" with scenarios {
+  with_tool(() => {
+    input = "連絡\n点検済み\n■ 作業手順\n1. 電源を切る。\n"
+    stdout = "連絡\n点検済み\n\n        1/2\n" + "■ 作業手順\n1. 電源を切る。\n\n        2/2\n"
+    expect run_command("-w 20 -H 4", input) == CommandResult { stdout }
+  })
+}
+
+test "one line below a title is enough, and the last line of a notice stays" with scenarios {
+  with_tool(() => {
+    input = "連絡\n■ 設備\n第二ラインの点検は午前中に終了。\n以上\n■ 備考\n"
+    stdout = "連絡\n■ 設備\n第二ラインの点検は\n        1/2\n"
+      + "午前中に終了。\n以上\n■ 備考\n        2/2\n"
+    expect run_command("-w 20 -H 4", input) == CommandResult { stdout }
+  })
+}
+
+test "an indented title moves with the blank line below it" with scenarios {
+  with_tool(() => {
+    input = "連絡\n点検済み\n\u{3000}■品質\n\n全数合格です。\n"
+    stdout =
+      "連絡\n点検済み\n\n\n        1/2\n" + "\u{3000}■品質\n\n全数合格です。\n\n        2/2\n"
+    expect run_command("-w 20 -H 5", input) == CommandResult { stdout }
+  })
+}
+
+test "a title moves with a table's heading and first row, and isn't repeated" with scenarios {
+  with_tool(() => {
+    input = "夜勤へ\n点検済み\n■ 生産計画\n|品番|数量|\n|A-1|80個|\n|B-2|5個|\n|C-3|12個|\n"
+    stdout = "夜勤へ\n点検済み\n\n\n\n        1/3\n"
+      + "■ 生産計画\n品番  数量\n----  ----\nA-1   80個\nB-2    5個\n        2/3\n"
+      + "品番  数量\n----  ----\nC-3   12個\n\n\n        3/3\n"
+    expect run_command("-w 20 -H 6", input) == CommandResult { stdout }
+  })
+}
+
+test "neighboring titles move together, with all their lines" with scenarios {
+  with_tool(() => {
+    input = "連絡\n点検済み\n■ 設備\n■ 第二ラインの定期点検\n異常なし\n"
+    stdout = "連絡\n点検済み\n\n\n        1/2\n"
+      + "■ 設備\n■ 第二ラインの定\n期点検\n異常なし\n        2/2\n"
+    expect run_command("-w 20 -H 5", input) == CommandResult { stdout }
+  })
+}
+
+test "a ■ in a list item, in a table or later in a line isn't a title" with scenarios {
+  with_tool(() => {
+    input =
+      "連絡\n点検済み\n- ■は完了の印\n日報\n記入済み\n完了は■で示す\n|印|意味|\n|■|完了|\n以上\n"
+    stdout = "連絡\n点検済み\n・■は完了の印\n        1/4\n"
+      + "日報\n記入済み\n完了は■で示す\n        2/4\n"
+      + "印  意味\n--  ----\n■  完了\n        3/4\n"
+      + "以上\n\n\n        4/4\n"
+    expect run_command("-w 20 -H 4", input) == CommandResult { stdout }
+  })
+}
+
+test "a title that's too tall to share a screen with its text isn't moved" with scenarios {
+  with_tool(() => {
+    input = "連絡\n■ 設備\n\n\n異常なし\n"
+    stdout = "連絡\n■ 設備\n\n        1/2\n" + "異常なし\n\n\n        2/2\n"
+    expect run_command("-w 20 -H 4", input) == CommandResult { stdout }
+  })
+}
+
 test "a notice that's refused prints nothing" with scenarios {
   with_tool(() => {
     expect run_command("", input: "甲\n\{A")

@@ -5,6 +5,7 @@ pub data Row {
   text: Text,                    // Empty if the row is blank.
   warning_line: Int? = none,     // The line of the source that it's from, if that's in a warning.
   place: Frozen<Place>? = none,  // This is none unless it's in a table.
+  is_title: Bool = false,
 }
 
 // Which of the notice's rows show a table's heading, and which show this row of that table.
@@ -59,7 +60,7 @@ fn page_from(rows: [Row], start: Size, capacity: Size) -> Page {
   }
 
   heading = repeated_heading(rows, start, capacity)
-  Page { heading, start, end: page_end(rows, start, capacity) }
+  Page { heading, start, end: end_keeping_titles(rows, start, capacity) }
 }
 
 // The heading that a screen gets if it starts with rows[start].
@@ -204,4 +205,55 @@ fn must_part_heading(rows: [Row], at: Size, capacity: Size) -> Bool {
 
   warning = short_warning(rows, at - 1, capacity) else return false
   rows[at].place is some(place) and place.table_row.end > full_end(rows, warning.start, capacity)
+}
+
+// Where the screen ends, once any title that it would part from its text has moved to the next.
+fn end_keeping_titles(rows: [Row], start: Size, capacity: Size) -> Size {
+  end = page_end(rows, start, capacity)
+  kept = kept_with_title(rows, start, end, capacity) else return end
+  if kept.start > start { kept.start } else { end }
+}
+
+// If ending the screen before rows[end] would part a title from its text, these rows have to share
+// a screen instead. It's none if they don't fit on one.
+fn kept_with_title(rows: [Row], start: Size, end: Size, capacity: Size) -> Run? {
+  var top = try title_above(rows, start, end)
+  text = end + try rows[end..].find_where(row => not row.is_title and not row.text.is_empty())
+
+  // The title may end a warning, and that may have a title of its own.
+  while top > start {
+    top = held_together(rows, top, capacity)?.start else title_above(rows, start, top) else break
+  }
+
+  var bottom = text + 1
+  while held_together(rows, bottom, capacity) is some(run) { bottom = run.end }
+
+  top = max(top, start)
+  if bottom <= full_end(rows, top, capacity) { Run { start: top, end: bottom } } else { none }
+}
+
+// The first row of the title that rows[at] comes after, with only blank rows between. It's none if
+// that's above rows[start], as the title has been parted already.
+fn title_above(rows: [Row], start: Size, at: Size) -> Size? {
+  var top: Size? = none
+  for above in reverse 0..at {
+    if rows[above].text.is_empty() { continue }
+    if not rows[above].is_title { break }
+    if above < start { return none }
+    top = above
+  }
+
+  top
+}
+
+// Some rows around rows[at] that a table or a warning holds together, if no screen may end before
+// it.
+fn held_together(rows: [Row], at: Size, capacity: Size) -> Run? {
+  if at == rows.size { return none }
+
+  match divided_at(rows, at, capacity) {
+    :nothing => none
+    :warning | :warning_paragraph => short_warning(rows, at, capacity)
+    :heading_and_row | :table_row => Run { start: at - 1, end: at + 1 }
+  }
 }

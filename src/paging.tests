@@ -66,3 +66,45 @@ test "a warning that joins two tables keeps the first one's heading if it can" {
   expect screens_for(notice, 6) == ["H-a", "H-ABJ-", "J-b"]
   expect screens_for(notice, 5) == ["H-a", "ABJ-b"]
 }
+
+test "a title with no text after it stays where it is" {
+  expect screens_for("x y ■ ■  ", 3) == ["xy■", "■"]
+}
+
+test "titles with blank lines between them are one, which moves whole or not at all" {
+  expect screens_for("x y ■  ■ a", 4) == ["xy", "■■a"]
+  expect screens_for("x ■ ■ ■ ■ ■ a", 3) == ["x■■", "■■■", "a"]
+  expect screens_for("x y ■ ■ ■ ■ a", 3) == ["xy■", "■■■", "a"]
+}
+
+test "a ■ that's wrapped to the start of a line isn't a title" {
+  expect screens_for("x 甲■ a", 3) == ["x甲■", "a"]
+}
+
+test "a title moves with a warning, but never divides one that fits on a screen" {
+  expect screens_for("x ■ !A !B", 3) == ["x", "■AB"]
+  expect screens_for("x ■ !A !B !C", 3) == ["x■", "ABC"]
+}
+
+test "a title that ends a warning takes the warning with it, and its heading" {
+  expect screens_for("x !A !■ a", 3) == ["x", "A■a"]
+  expect screens_for("!A !B !■ a", 3) == ["AB■", "a"]
+  expect screens_for("x |H !|A !■ a", 5) == ["x", "H-A■a"]
+  expect screens_for("|H |b !|A !■ a", 5) == ["H-b", "H-A■a"]
+  expect screens_for("|H |b !|A !|B !■ a", 5) == ["H-b", "H-AB■", "a"]
+}
+
+test "a title doesn't part a heading from the row below it" {
+  expect screens_for("x ■ |H |a", 3) == ["x■", "H-a"]
+}
+
+test "a title joins a heading that a warning has parted from its row" {
+  expect screens_for("x ■ |H !|A !|B", 3) == ["x", "■H-", "AB"]
+}
+
+test "a warning between two titles moves with both if they fit, or else with the first" {
+  expect screens_for("x ■ !A !■ a", 4) == ["x", "■A■a"]
+  expect screens_for("x ■ !A !■ a", 3) == ["x", "■A■", "a"]
+  expect screens_for("x ■ ■ ■ ■ !A !■ a", 4) == ["x■■■", "■A■a"]
+  expect screens_for("x ■ ■ ■ ■ ■ !A !■ a", 4) == ["x■■■", "■■", "A■a"]
+}
