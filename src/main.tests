@@ -406,6 +406,16 @@ test "a title that's too tall to share a screen with its text isn't moved" with 
   })
 }
 
+test "a warning that's longer than a screen follows its title, which is plain" with scenarios {
+  with_tool(() => {
+    input = "連絡\n■ 安全\n! 高温注意\n! 火気厳禁\n! 手袋着用\n! 換気する\n"
+    stdout = "連絡\n\n\n        1/3\n"
+      + "■ 安全\n{highlighted(["高温注意", "火気厳禁"])}        2/3\n"
+      + "{highlighted(["手袋着用", "換気する"])}\n        3/3\n"
+    expect run_command("-w 20 -H 4 --highlight on", input) == CommandResult { stdout }
+  })
+}
+
 test "a notice that's refused prints nothing" with scenarios {
   with_tool(() => {
     expect run_command("", input: "甲\n\{A")

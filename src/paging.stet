@@ -118,8 +118,8 @@ fn short_warning(rows: [Row], at: Size, capacity: Size) -> Run? {
   none
 }
 
-// Ends the screen as late as it can among the places that divide least.
-fn page_end(rows: [Row], start: Size, capacity: Size) -> Size {
+// Ends the screen as late as it can among the places from `earliest` on that divide least.
+fn page_end(rows: [Row], start: Size, earliest: Size, capacity: Size) -> Size {
   require start < rows.size and capacity >= 1
   proved require are_placed(rows, capacity) and may_start_screen(rows, start, capacity)
   claim start < result <= min(furthest_end(rows, start, capacity), rows.size)
@@ -136,7 +136,7 @@ fn page_end(rows: [Row], start: Size, capacity: Size) -> Size {
   if rows.size <= full { return rows.size }
 
   var best = full, least = divided_at(rows, full, capacity)
-  for end in reverse start + 1..full {
+  for end in reverse earliest..full {
     invariant start < end <= best <= full and is_divided(rows, best, capacity, least)
     invariant every at in end..=full {
       if divides_nothing(rows, at, capacity) { least == :nothing }
@@ -209,9 +209,15 @@ fn must_part_heading(rows: [Row], at: Size, capacity: Size) -> Bool {
 
 // Where the screen ends, once any title that it would part from its text has moved to the next.
 fn end_keeping_titles(rows: [Row], start: Size, capacity: Size) -> Size {
-  end = page_end(rows, start, capacity)
-  kept = kept_with_title(rows, start, end, capacity) else return end
-  if kept.start > start { kept.start } else { end }
+  var end = page_end(rows, start, start + 1, capacity)
+  while kept_with_title(rows, start, end, capacity) is some(kept) {
+    if kept.start > start { return kept.start }
+
+    // The title is at the top already, so the long warning that wanted a new screen starts here.
+    end = page_end(rows, start, kept.end, capacity)
+  }
+
+  end
 }
 
 // If ending the screen before rows[end] would part a title from its text, these rows have to share

@@ -108,3 +108,21 @@ test "a warning between two titles moves with both if they fit, or else with the
   expect screens_for("x ■ ■ ■ ■ !A !■ a", 4) == ["x■■■", "■A■a"]
   expect screens_for("x ■ ■ ■ ■ ■ !A !■ a", 4) == ["x■■■", "■■", "A■a"]
 }
+
+test "a longer warning starts its screen below its title" {
+  expect screens_for("x ■ !A !B !C !D", 3) == ["x", "■AB", "CD"]
+  expect screens_for("x ■ |H !|A !|B !C !D !E", 4) == ["x", "■H-A", "H-BC", "DE"]
+  expect screens_for("!A !B !C !D !E !■  !F !G !H !I !J", 4) == ["ABCD", "E", "■FG", "HIJ"]
+}
+
+test "a longer warning's paragraph is only divided if it can't stay whole with its title" {
+  expect screens_for("x ■ !甲乙丙 !A", 3) == ["x", "■甲乙", "丙A"]
+  expect screens_for("x ■ !A !甲乙丙", 3) == ["x", "■A", "甲乙丙"]
+}
+
+test "a title in a longer warning moves to the next screen with its text" {
+  expect screens_for("!A !■ !甲乙", 3) == ["A", "■甲乙"]
+  expect screens_for("x ■ !A !■ !B !C", 3) == ["x", "■A", "■BC"]
+  expect screens_for("!A !B !C !D !■  !E !F", 4) == ["ABCD", "■EF"]
+  expect screens_for("!A !B !C !D !E !■  !F !G", 4) == ["ABCD", "E", "■FG"]
+}
