@@ -34,6 +34,8 @@ table Token    | gap: Str   | source: Str             | shown: Str   | role: Rol
   bar          | ""         | `\|`                    | "|"          | :free
   wide_bar     | ""         | `\｜`                   | "｜"         | :free
   barred_part  | ""         | `{6|Z}`                 | "6|Z"        | :free
+  square       | ""         | "■"                     | "■"          | :free
+  square_part  | ""         | `{■}`                   | "■"          | :free
   digit        | ""         | "7"                     | "7"          | :free
   wide_digit   | ""         | "７"                    | "７"         | :free
 }
@@ -101,11 +103,13 @@ fn Written.is_blank(self) -> Bool {
   @tokens.is_empty() and @lead.label.is_empty() and @cells.is_empty()
 }
 
+fn Written.is_title(self) -> Bool { @lead.label.is_empty() and @tokens.first()?.shown == "■" }
+
 fn model_width(text: Str, display: Display) -> Int {
   text.char_list().sum(c => match c {
     '\u{3099}' => 0
     ' '..='~' | 'ﾙ' | '､' => 1
-    '→' | '”' | '℃' | '②' => if display.ambiguous == :wide { 2 } else { 1 }
+    '→' | '”' | '℃' | '②' | '■' => if display.ambiguous == :wide { 2 } else { 1 }
     else => 2
   })
 }
@@ -300,7 +304,7 @@ fn model_blocks(notice: [Written], display: Display) -> List<Group> {
     for at in first..first + run.size {
       lines = if is_prose { model_lines(notice[at], at + 1, display) } else { texts[at - first] }
       warning_line = if model_is_warning(notice, at) { some(at + 1) } else { none }
-      rows = lines.map(text => Row { text, warning_line })
+      rows = lines.map(text => Row { text, warning_line, is_title: notice[at].is_title() })
       if is_prose or at == first {
         blocks.push(Group { rows, is_prose, ends_with_heading: not is_prose })
       } else {
@@ -352,10 +356,49 @@ fn group_headings(loose: [Group], capacity: Int) -> List<Group> {
   groups
 }
 
+fn Group.ends_with_title(self) -> Bool {
+  @rows.last_where(row => not row.text.is_empty())?.is_title == true
+}
+
+fn Group.has_text(self) -> Bool {
+  @rows.any(row => not row.is_title and not row.text.is_empty())
+}
+
+// A title's group takes in all down to the next one with text, if a screen has room for them. A
+// paragraph only needs room for its first line, unless it's in a warning that fits on a screen.
+fn group_titles(loose: [Group], capacity: Int) -> List<Group> {
+  var groups = List<Group>(), title_at: Int? = none
+  for group in loose {
+    groups.push(group)
+    if group.has_text() and title_at.take() is some(first) {
+      title = groups[first..groups.size - 1].flat_map(above => above.rows)
+      needed = if group.is_prose { 1 } else { group.rows.size }
+      if groups[first].heading.size + title.size + needed <= capacity {
+        taken = if group.rows[0].is_warning() { group.rows.size } else { needed }
+        together = Group {
+          ..groups[first],
+          rows: title + group.rows[..taken],
+          is_prose: false,
+          starts_screen: groups[first..].any(member => member.starts_screen),
+        }
+
+        groups.truncate(first)
+        groups.push(together)
+        if taken < group.rows.size { groups.push(Group { ..group, rows: group.rows[taken..] }) }
+      }
+    }
+
+    if title_at is none and group.ends_with_title() { title_at = groups.size - 1 }
+  }
+
+  groups
+}
+
 fn model(notice: [Written], display: Display) -> List<Screen> {
   capacity = display.height - 1
+  groups = group_headings(group_warnings(model_blocks(notice, display), capacity), capacity)
   var screens = List<Screen>(), without_heading: Int? = none
-  for group in group_headings(group_warnings(model_blocks(notice, display), capacity), capacity) {
+  for group in group_titles(groups, capacity) {
     if group.is_prose and not group.rows[0].is_warning() {
       for row in group.rows { place(edit screens, [row], capacity) }
       continue
@@ -489,6 +532,35 @@ test "notices with tables match the model too" (seed: u64) {
       width: small.width + 8,
       height: small.height + longest - 1,
     })
+  }
+}
+
+// Titles and blank lines go anywhere, even between a table's rows, and mostly join their neighbor's
+// warning.
+fn draw_titles(edit rng: random.Rng) -> List<Written> {
+  var notice = List<Written>()
+  for written in if rng.below(2) == 0 { draw_tables(edit rng, 1) } else { draw_notice(edit rng) } {
+    while rng.below(3) == 0 {
+      var added = Written { ..draw_line(edit rng), lead: Lead.all[rng.below(4)], item_mark: "" }
+      added.tokens.truncate(rng.below(12))
+      added.tokens.insert(0, if rng.below(4) == 0 { :square_part } else { :square })
+      if rng.below(4) == 0 { added.tokens.clear() }
+      if rng.below(4) > 0 { added.mark = notice.last()?.mark else "" }
+      notice.push(added)
+    }
+
+    notice.push(written)
+  }
+
+  notice
+}
+
+test "notices with titles match the model too" (seed: u64) {
+  var rng = random.new(seed)
+  for _ in 0..8 {
+    notice = draw_titles(edit rng)
+    small = draw_display(edit rng)
+    compare_with_model(notice, Display { ..small, width: small.width + 8 })
   }
 }
 
