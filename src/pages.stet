@@ -17,14 +17,28 @@ pub spec fn divides_short_warning(rows: [Row], at: Int, capacity: Int) -> Bool {
   }
 }
 
-// A screen only ends inside a warning's paragraph if that paragraph overfills the screen by itself.
+// A screen only ends inside a warning's paragraph if that paragraph overfills the screen, by itself
+// or below its title.
 pub spec fn spares_paragraphs(rows: [Row], page: Page, capacity: Int) -> Bool {
   line = rows.get(page.end)?.warning_line else return true
   if rows.get(page.end - 1)?.warning_line != line { return true }
   if rows[page.end - 1].place != rows[page.end].place { return true }
+  if rows[page.end - 1].is_title != rows[page.end].is_title { return true }
+  if is_divided_for_title(rows, page, capacity) { return true }
 
   page.start + capacity < rows.size
     and every at in page.start..=page.start + capacity { rows[at].warning_line == line }
+}
+
+// The screen has a title, and could only have ended between paragraphs by parting one from its
+// text.
+spec fn is_divided_for_title(rows: [Row], page: Page, capacity: Int) -> Bool {
+  (any at in page.start + 1..page.end { parts_title(rows, page.start, at) })
+    and every at in page.start + 1..=furthest_end(rows, page.start, capacity) {
+      if may_end(rows, at, capacity) {
+        divides_paragraph(rows, at) or parts_title(rows, page.start, at)
+      }
+    }
 }
 
 // Every row with text is on exactly one screen, in order, and no screen starts with a blank row.
@@ -46,7 +60,10 @@ pub spec fn is_filled(rows: [Row], page: Page, capacity: Int) -> Bool {
   full = page.start + capacity - page.heading.size()
   page.end == min(full, rows.size)
     or (full < rows.size and every at in page.end + 1..=full {
-      divides_warning(rows, at) or divides_table_row(rows, at) or parts_heading(rows, at)
+      divides_warning(rows, at)
+        or divides_table_row(rows, at)
+        or parts_heading(rows, at)
+        or (parts_title(rows, page.end, at) and text_start(rows, at) < page.end + capacity)
     })
     or (crowds_out_heading(rows, page.start, capacity)
       and heading_for(rows, page.end) == heading_for(rows, page.start))
@@ -76,6 +93,70 @@ pub spec fn keeps_rules(rows: [Row], page: Page, capacity: Int) -> Bool {
     and not divides_table_row(rows, page.start)
     and spares_tables(rows, page.end, capacity)
     and shows_headings(rows, page, capacity)
+    and keeps_title(rows, page, capacity)
+}
+
+// If a screen parts one of its titles from the first line of its text, then any screen that could
+// show them together would have parted an earlier one.
+pub spec fn keeps_title(rows: [Row], page: Page, capacity: Int) -> Bool {
+  if not parts_title(rows, page.start, page.end) { return true }
+
+  every other: Page {
+    if is_possible(rows, other, capacity)
+        and other.start <= title_start(rows, page.end)
+        and text_start(rows, page.end) < other.end {
+      parts_title(rows, page.start, other.start)
+    }
+  }
+}
+
+// The rules for tables and warnings would allow this screen.
+pub spec fn is_possible(rows: [Row], page: Page, capacity: Int) -> Bool {
+  page.end <= rows.size
+    and page.heading.size() + page.end - page.start <= capacity
+    and may_end(rows, page.start, capacity)
+    and may_end(rows, page.end, capacity)
+    and shows_headings(rows, page, capacity)
+}
+
+pub spec fn may_end(rows: [Row], at: Int, capacity: Int) -> Bool {
+  spares_tables(rows, at, capacity) and not divides_short_warning(rows, at, capacity)
+}
+
+// Ending a screen before rows[at] would part a title that begins in rows[start..] from its text.
+pub spec fn parts_title(rows: [Row], start: Int, at: Int) -> Bool {
+  start <= title_start(rows, at) < at and text_start(rows, at) < rows.size
+}
+
+// Neither blank nor part of a title.
+pub spec fn is_text(row: Row) -> Bool { not row.is_title and not row.text.is_empty() }
+
+// The first row of the titles that have no text between them and rows[at], or else `at`.
+pub spec fn title_start(rows: [Row], at: Int) -> Int {
+  claim if 0 <= at <= rows.size {
+    0 <= result <= at
+      and (every other in result..at { not is_text(rows[other]) })
+      and (result == at or rows[result].is_title)
+      and (result == 0 or not rows[result - 1].is_title)
+  }
+
+  if not (0 < at <= rows.size) or is_text(rows[at - 1]) { return at }
+
+  above = title_start(rows, at - 1)
+  if above < at - 1 or rows[at - 1].is_title { above } else { at }
+}
+
+// The first row of text from rows[at] on, or else the end of the notice.
+pub spec fn text_start(rows: [Row], at: Int) -> Int {
+  claim if 0 <= at <= rows.size {
+    at <= result <= rows.size
+      and (every other in at..result { not is_text(rows[other]) })
+      and (result == rows.size or is_text(rows[result]))
+  }
+
+  decreases rows.size - at
+
+  if 0 <= at < rows.size and not is_text(rows[at]) { text_start(rows, at + 1) } else { at }
 }
 
 // Ending a screen before rows[at] divides no row of a table, and only parts a heading from the row
@@ -170,7 +251,7 @@ pub spec fn is_placed(rows: [Row], at: Int, capacity: Int) -> Bool {
 
   place = rows[at].place else return true
   (heading, own) = (place.heading, place.table_row)
-  not rows[at].text.is_empty()
+  is_text(rows[at])
     and own.start <= at < own.end <= rows.size
     and 0 < heading.size() <= capacity
     and (own == heading or (heading.end <= own.start and heading.size() + own.size() <= capacity))

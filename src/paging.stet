@@ -122,10 +122,22 @@ fn short_warning(rows: [Row], at: Size, capacity: Size) -> Run? {
 fn page_end(rows: [Row], start: Size, earliest: Size, capacity: Size) -> Size {
   require start < rows.size and capacity >= 1
   proved require are_placed(rows, capacity) and may_start_screen(rows, start, capacity)
-  claim start < result <= min(furthest_end(rows, start, capacity), rows.size)
+  proved require earliest == start + 1
+    or (start < earliest <= min(furthest_end(rows, start, capacity), rows.size)
+      and may_end(rows, earliest, capacity))
+  claim earliest <= result <= min(furthest_end(rows, start, capacity), rows.size)
   claim spares_tables(rows, result, capacity)
   claim not divides_short_warning(rows, result, capacity)
-  claim spares_paragraphs(rows, Page { start, end: result }, capacity)
+  claim if earliest == start + 1 {
+    spares_paragraphs(rows, Page { start, end: result }, capacity)
+  }
+
+  claim if divides_paragraph(rows, result) {
+    every at in earliest..=furthest_end(rows, start, capacity) {
+      if spares_tables(rows, at, capacity) { divides_paragraph(rows, at) }
+    }
+  }
+
   claim result == rows.size
     or (furthest_end(rows, start, capacity) < rows.size
       and every at in result + 1..=furthest_end(rows, start, capacity) {
@@ -137,7 +149,7 @@ fn page_end(rows: [Row], start: Size, earliest: Size, capacity: Size) -> Size {
 
   var best = full, least = divided_at(rows, full, capacity)
   for end in reverse earliest..full {
-    invariant start < end <= best <= full and is_divided(rows, best, capacity, least)
+    invariant earliest <= end <= best <= full and is_divided(rows, best, capacity, least)
     invariant every at in end..=full {
       if divides_nothing(rows, at, capacity) { least == :nothing }
     }
@@ -162,11 +174,17 @@ fn page_end(rows: [Row], start: Size, earliest: Size, capacity: Size) -> Size {
   proof tables_can_be_spared(rows, start, capacity)
   prove not divides_short_warning(rows, best, capacity) by {
     if divides_short_warning(rows, best, capacity) {
-      short_warning_can_be_spared(rows, start, best, capacity)
+      if earliest == start + 1 {
+        short_warning_can_be_spared(rows, start, best, capacity)
+      } else {
+        short_warning_can_move(rows, earliest, best, capacity)
+      }
     }
   }
 
-  prove spares_paragraphs(rows, Page { start, end: best }, capacity) by {
+  prove if earliest == start + 1 {
+    spares_paragraphs(rows, Page { start, end: best }, capacity)
+  } by {
     if least == :warning_paragraph { paragraph_fills_screen(rows, start, full, capacity) }
   }
 
@@ -209,8 +227,19 @@ fn must_part_heading(rows: [Row], at: Size, capacity: Size) -> Bool {
 
 // Where the screen ends, once any title that it would part from its text has moved to the next.
 fn end_keeping_titles(rows: [Row], start: Size, capacity: Size) -> Size {
+  proved require capacity >= 1
+    and are_placed(rows, capacity)
+    and may_start_screen(rows, start, capacity)
+  claim terminates
+  claim is_good_end(rows, start, result, capacity)
+  claim keeps_title(rows, Page { start, end: result }, capacity)
+
   var end = page_end(rows, start, start + 1, capacity)
   while kept_with_title(rows, start, end, capacity) is some(kept) {
+    invariant is_good_end(rows, start, end, capacity)
+    invariant end == rows.size or is_last_clean_end(rows, start, end, capacity)
+    decreases rows.size - end
+
     if kept.start > start { return kept.start }
 
     // The title is at the top already, so the long warning that wanted a new screen starts here.
@@ -223,38 +252,109 @@ fn end_keeping_titles(rows: [Row], start: Size, capacity: Size) -> Size {
 // If ending the screen before rows[end] would part a title from its text, these rows have to share
 // a screen instead. It's none if they don't fit on one.
 fn kept_with_title(rows: [Row], start: Size, end: Size, capacity: Size) -> Run? {
-  var top = try title_above(rows, start, end)
-  text = end + try rows[end..].find_where(row => not row.is_title and not row.text.is_empty())
-
-  // The title may end a warning, and that may have a title of its own.
-  while top > start {
-    top = held_together(rows, top, capacity)?.start else title_above(rows, start, top) else break
+  proved require start < end <= rows.size and are_placed(rows, capacity)
+  claim terminates
+  claim if result is none { keeps_title(rows, Page { start, end }, capacity) }
+  claim if result is some(kept) {
+    parts_title(rows, start, end)
+      and start <= kept.start < end
+      and text_start(rows, end)
+        < kept.end
+        <= min(furthest_end(rows, kept.start, capacity), rows.size)
+      and may_end(rows, kept.end, capacity)
+      and (kept.start == start or may_move_from(rows, start, kept.start, capacity))
+      and is_unbroken(rows, kept.start, kept.end, capacity)
   }
 
-  var bottom = text + 1
-  while held_together(rows, bottom, capacity) is some(run) { bottom = run.end }
+  title = try title_above(rows, start, end)
+  text = end + try rows[end..].find_where(row => not row.is_title and not row.text.is_empty())
+  prove text == text_start(rows, end)
+  proof title_is_shared(rows, end)
 
-  top = max(top, start)
+  top = screen_top_for(rows, start, title, capacity)
+  bottom = next_allowed_end(rows, text + 1, capacity)
   if bottom <= full_end(rows, top, capacity) { Run { start: top, end: bottom } } else { none }
+}
+
+// The first row that has to move with the title at rows[title]. That may be in a warning, which may
+// have a heading or a title of its own.
+fn screen_top_for(rows: [Row], start: Size, title: Size, capacity: Size) -> Size {
+  proved require start <= title < rows.size and are_placed(rows, capacity)
+  proved require is_paragraph_start(rows, title) and text_start(rows, title) < rows.size
+  claim terminates
+  claim start <= result <= title
+  claim result == start or may_move_from(rows, start, result, capacity)
+  claim is_unbroken(rows, result, title + 1, capacity)
+
+  var top = title
+  while top > start {
+    invariant top <= title and is_paragraph_start(rows, top)
+    invariant is_unbroken(rows, max(top, start), title + 1, capacity)
+    decreases top
+
+    proof title_is_shared(rows, top)
+    top = held_together(rows, top, capacity)?.start
+      else title_above(rows, start, top)
+      else return top
+  }
+
+  start
+}
+
+fn next_allowed_end(rows: [Row], earliest: Size, capacity: Size) -> Size {
+  proved require 0 < earliest <= rows.size and are_placed(rows, capacity)
+  claim terminates
+  claim earliest <= result <= rows.size and may_end(rows, result, capacity)
+  claim every at in earliest..result { not may_end(rows, at, capacity) }
+
+  var end = earliest
+  while held_together(rows, end, capacity) is some(run) {
+    invariant earliest <= end <= rows.size
+    invariant every at in earliest..end { not may_end(rows, at, capacity) }
+    decreases rows.size - end
+
+    end = run.end
+  }
+
+  end
 }
 
 // The first row of the title that rows[at] comes after, with only blank rows between. It's none if
 // that's above rows[start], as the title has been parted already.
 fn title_above(rows: [Row], start: Size, at: Size) -> Size? {
+  require at <= rows.size
+  claim (result is not none) == (start <= title_start(rows, at) < at)
+  claim if result is some(top) { top == title_start(rows, at) }
+
   var top: Size? = none
   for above in reverse 0..at {
-    if rows[above].text.is_empty() { continue }
-    if not rows[above].is_title { break }
-    if above < start { return none }
-    top = above
+    invariant if top is some(title) { start <= title < at }
+    invariant title_start(rows, at)
+      == if title_start(rows, above) < above { title_start(rows, above) } else { top else at }
+
+    if rows[above].is_title {
+      if above < start { return none }
+      top = above
+    } else if not rows[above].text.is_empty() {
+      break
+    }
   }
 
   top
 }
 
-// Some rows around rows[at] that a table or a warning holds together, if no screen may end before
-// it.
+// This is none if a screen may end before rows[at]. Otherwise it's some of the rows on either side
+// that a table or a warning holds together.
 fn held_together(rows: [Row], at: Size, capacity: Size) -> Run? {
+  proved require 0 < at <= rows.size and are_placed(rows, capacity)
+  claim (result is none) == may_end(rows, at, capacity)
+  claim if result is some(run) {
+    run.start < at < run.end <= rows.size
+      and is_paragraph_start(rows, run.start)
+      and every inside in run.start + 1..run.end { not may_end(rows, inside, capacity) }
+  }
+
+  proof short_by_size(rows, at, capacity)
   if at == rows.size { return none }
 
   match divided_at(rows, at, capacity) {

@@ -144,7 +144,7 @@ proof fn short_run_is_on_one_screen(
 // The block is one row of a table, and fits on a screen with the heading, if it's below one.
 spec fn is_placed_below(block: [Row], heading: Run?, start: Int, capacity: Int) -> Bool {
   block.size + (heading?.size() else 0) <= capacity and every row in block {
-    not row.text.is_empty()
+    paging.is_text(row)
       and row.warning_line == block[0].warning_line
       and row.place is some(place)
       and is_run(place.table_row, start, block.size)

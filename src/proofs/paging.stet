@@ -84,3 +84,69 @@ proof fn paragraph_fills_screen(rows: [Row], start: Int, full: Int, capacity: In
 
   if start < full { paragraph_fills_screen(rows, start, full - 1, capacity) }
 }
+
+// If a screen may end above a short warning, it can end right before the warning or its heading.
+proof fn short_warning_can_move(rows: [Row], earliest: Int, at: Int, capacity: Int) {
+  require are_placed(rows, capacity) and 0 < earliest <= at and may_end(rows, earliest, capacity)
+  require divides_warning(rows, at) and warning_size(rows, at) <= capacity
+  claim any end in earliest..at { divides_nothing(rows, end, capacity) }
+
+  top = warning_start(rows, at)
+  prove is_whole_warning(rows, top, warning_end(rows, at))
+  prove earliest <= top
+  if spares_tables(rows, top, capacity) {
+    prove divides_nothing(rows, top, capacity)
+  } else if heading_for(rows, top) is some(heading) {
+    prove divides_nothing(rows, heading.start, capacity)
+  }
+}
+
+// The screen keeps every rule but the ones for its heading and its titles.
+spec fn is_good_end(rows: [Row], start: Size, end: Size, capacity: Int) -> Bool {
+  full = furthest_end(rows, start, capacity)
+  start < end <= min(full, rows.size)
+    and may_end(rows, end, capacity)
+    and spares_paragraphs(rows, Page { start, end }, capacity)
+    and (end == rows.size
+      or (full < rows.size and every at in end + 1..=full {
+        not divides_nothing(rows, at, capacity)
+          or (parts_title(rows, end, at) and text_start(rows, at) < end + capacity)
+      }))
+}
+
+spec fn is_last_clean_end(rows: [Row], start: Int, end: Int, capacity: Int) -> Bool {
+  every at in end + 1..=furthest_end(rows, start, capacity) {
+    not divides_nothing(rows, at, capacity)
+  }
+}
+
+// No screen can end inside rows[start..end] without parting one of its titles from its text.
+spec fn is_unbroken(rows: [Row], start: Int, end: Int, capacity: Int) -> Bool {
+  every at in start + 1..end {
+    not may_end(rows, at, capacity) or parts_title(rows, start, at)
+  }
+}
+
+// The rows from rows[top] on can leave the screen that starts with rows[start].
+spec fn may_move_from(rows: [Row], start: Int, top: Int, capacity: Int) -> Bool {
+  may_end(rows, top, capacity)
+    and is_paragraph_start(rows, top)
+    and not parts_title(rows, start, top)
+}
+
+// This is true anywhere in a table, whose rows have their own rule.
+spec fn is_paragraph_start(rows: [Row], at: Int) -> Bool {
+  not divides_paragraph(rows, at)
+    or rows[at].place is not none
+    or rows[at - 1].is_title != rows[at].is_title
+}
+
+proof fn title_is_shared(rows: [Row], at: Int) {
+  require 0 <= at <= rows.size
+  claim if title_start(rows, at) < at {
+    every other in title_start(rows, at) + 1..=text_start(rows, at) {
+      title_start(rows, other) == title_start(rows, at)
+        and text_start(rows, other) == text_start(rows, at)
+    }
+  }
+}
