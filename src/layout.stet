@@ -92,6 +92,7 @@ pub fn lay_out(paragraphs: [Paragraph], display: Display) -> List<Screen> {
   screens = fill_screens(rows, display)
   proof warnings_stay_whole(paragraphs, blocks, screens, display)
   proof rows_stay_under_headings(paragraphs, blocks, screens, display)
+  proof titles_stay_with_text(rows, screens, display)
   screens
 }
 
@@ -174,7 +175,7 @@ fn paragraph_rows(paragraph: Paragraph, display: Display) -> List<Row> {
   var rows = List<Row>()
   for at, line in lines {
     invariant all_fit(rows, display)
-    invariant every row in rows { row.warning_line == warning_line and row.place is none }
+    invariant every row in rows { is_flagged_for(row, paragraph) and row.place is none }
     invariant rows.size == at or (rows.size == at - 1 and only_holds_indent(body, lines[0]))
     invariant every done, row in rows { shows_line(row, body, lines[done + at - rows.size]) }
     invariant every done, row in rows { starts_well(row, body, lines, done + at - rows.size) }

@@ -42,6 +42,13 @@ spec fn has_text(paragraph: Paragraph) -> Bool {
   not paragraph.label.is_empty() or paragraph.is_table_row() or is_inked(paragraph.spans)
 }
 
+// It isn't a table's row or a list item, and the first thing that it shows is ■.
+pub spec fn is_title_line(paragraph: Paragraph) -> Bool {
+  paragraph.cells.is_empty()
+    and paragraph.label.is_empty()
+    and pieces.visible_in_spans(paragraph.spans).first() == '■'
+}
+
 // Each warning begins and ends with text.
 pub spec fn has_no_blank_ends(paragraphs: [Paragraph]) -> Bool {
   every at in 0..paragraphs.size {

@@ -21,10 +21,17 @@ pub fn Paragraph.is_table_row(self) -> Bool { not @cells.is_empty() }
 
 // This goes by what's printed, so a warning or a part number can begin a title too.
 pub fn Paragraph.is_title(self) -> Bool {
+  claim result == is_title_line(self)
+
   if @is_table_row() or not @label.is_empty() { return false }
 
-  for span in @spans {
+  for at, span in @spans {
+    invariant pieces.visible_in_spans(@spans[..at]).is_empty()
+
+    prove @spans == @spans[..at] + [span] + @spans[at + 1..]
     for c in span.text.chars {
+      invariant visible(_rest) == visible(span.text)
+
       if pieces.is_visible(c) { return c == '■' }
     }
   }

@@ -38,11 +38,12 @@ pub spec fn is_wrapped(paragraph: Paragraph, rows: [Row], display: Display) -> B
 }
 
 spec fn is_flagged_for(row: Row, paragraph: Paragraph) -> Bool {
-  if paragraph.is_warning {
-    row.warning_line == paragraph.line_number
-  } else {
-    row.warning_line is none
-  }
+  row.is_title == markup.is_title_line(paragraph)
+    and if paragraph.is_warning {
+      row.warning_line == paragraph.line_number
+    } else {
+      row.warning_line is none
+    }
 }
 
 // The lines end at the best breaks, and each has a row, unless it only holds a dropped indent.
@@ -169,7 +170,38 @@ pub spec fn is_layout(paragraphs: [Paragraph], screens: [Screen], display: Displ
       and is_paged(joined(blocks), screens, display)
       and keeps_warnings_whole(paragraphs, blocks, screens, display)
       and keeps_rows_under_headings(paragraphs, blocks, screens, display)
+      and keeps_titles_with_text(joined(blocks), screens, display)
   }
+}
+
+// One screen shows all of a title and the first line of its text, if a screen could start with that
+// title and end below that line.
+spec fn keeps_titles_with_text(rows: [Row], screens: [Screen], display: Display) -> Bool {
+  every top in 0..rows.size {
+    every text in top + 1..rows.size {
+      if is_title_over(rows, top, text) and has_room_for_title(rows, top, text, display) {
+        any screen in screens { has_run(screen, rows[top..text + 1]) }
+      }
+    }
+  }
+}
+
+// A title begins at rows[top], with text between it and any above, and its own text at rows[text].
+spec fn is_title_over(rows: [Row], top: Int, text: Int) -> Bool {
+  0 <= top < text < rows.size
+    and rows[top].is_title
+    and not rows[top].text.is_empty()
+    and paging.is_text(rows[text])
+    and (every at in top..text { not paging.is_text(rows[at]) })
+    and every above in 0..top {
+      not rows[above].is_title or any between in above..top { paging.is_text(rows[between]) }
+    }
+}
+
+spec fn has_room_for_title(rows: [Row], top: Int, text: Int, display: Display) -> Bool {
+  capacity = display.height - 1
+  paging.may_end(rows, top, capacity)
+    and any end in text + 1..=min(top + capacity, rows.size) { paging.may_end(rows, end, capacity) }
 }
 
 // One screen shows all of a table's row, and all of its heading higher up, unless the row is in a

@@ -251,3 +251,66 @@ proof fn place_is_on_one_screen(
     }
   }
 }
+
+proof fn titles_stay_with_text(rows: [Row], screens: [Screen], display: Display) {
+  require rows.size <= Size.max_items()
+  require paging.are_placed(rows, display.height - 1) and is_paged(rows, screens, display)
+  claim keeps_titles_with_text(rows, screens, display)
+
+  prove every top in 0..rows.size {
+    every text in top + 1..rows.size {
+      if is_title_over(rows, top, text) and has_room_for_title(rows, top, text, display) {
+        any screen in screens { has_run(screen, rows[top..text + 1]) }
+      }
+    }
+  } by {
+    title_is_on_one_screen(rows, top, text, screens, display)
+  }
+}
+
+proof fn title_is_on_one_screen(
+  rows: [Row],
+  top: Int,
+  text: Int,
+  screens: [Screen],
+  display: Display,
+) {
+  require rows.size <= Size.max_items()
+  require paging.are_placed(rows, display.height - 1) and is_paged(rows, screens, display)
+  require is_title_over(rows, top, text) and has_room_for_title(rows, top, text, display)
+  claim any screen in screens { has_run(screen, rows[top..text + 1]) }
+
+  prove every pages: List<Page> {
+    if paging.is_paging(rows, pages, display.height - 1)
+        and screens.size == pages.size
+        and every at, screen in screens { shows_page(screen, rows, pages, at, display) } {
+      any screen in screens { has_run(screen, rows[top..text + 1]) }
+    }
+  } by {
+    if pages.find_where(page => page.start <= top < page.end) is some(at) {
+      page = pages[at]
+      shift = page.heading.size() - page.start
+      page_reaches_text(rows, top, text, page, display)
+      prove screens[at][top + shift..text + 1 + shift] == rows[top..text + 1]
+    }
+  }
+}
+
+proof fn page_reaches_text(rows: [Row], top: Int, text: Int, page: Page, display: Display) {
+  spec capacity = display.height - 1
+
+  require rows.size <= Size.max_items() and paging.are_placed(rows, capacity)
+  require is_title_over(rows, top, text) and has_room_for_title(rows, top, text, display)
+  require page.start <= top < page.end and paging.keeps_title(rows, page, capacity)
+
+  claim text < page.end
+
+  prove paging.title_start(rows, top) == top
+  prove paging.title_start(rows, top + 1) == top
+  paging.title_is_shared(rows, top + 1)
+  prove every end in text + 1..=min(top + capacity, rows.size) {
+    if paging.may_end(rows, end, capacity) {
+      paging.is_possible(rows, Page { start: top, end }, capacity)
+    }
+  }
+}

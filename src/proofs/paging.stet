@@ -141,7 +141,7 @@ spec fn is_paragraph_start(rows: [Row], at: Int) -> Bool {
     or rows[at - 1].is_title != rows[at].is_title
 }
 
-proof fn title_is_shared(rows: [Row], at: Int) {
+pub proof fn title_is_shared(rows: [Row], at: Int) {
   require 0 <= at <= rows.size
   claim if title_start(rows, at) < at {
     every other in title_start(rows, at) + 1..=text_start(rows, at) {
