@@ -13,7 +13,7 @@
 7. Every screen has its number, and is no taller than the terminal.
 8. All of a cell's text is shown, in order, within its own column and row, and a column is in the same place on every line of every screen.
 9. A table's row is never divided between screens, and has its heading above it on its screen unless that would divide a warning that fits on one.
-10. A title is never left at the foot of a screen when it could be shown with what follows it. Rules 4 and 9 come first.
+10. A title is never left at the foot of a screen when it could be shown with what follows it. The rules above come first.
 
 ## Other rules
 - The command chooses between hanging and pushing down, at each line's end. The user only sets the margin, which is part of the terminal's width.
@@ -44,6 +44,7 @@
 - A title goes by what's printed, so `! ■` and `{■}` begin one too, and a stray combining mark can't hide its `■`. A `■` that wrapping puts at the start of a line doesn't make one.
 - A title is too tall to move if no screen has room for it with all that can't be parted from it or from the next line: a warning that fits on one screen, or a heading and the row below it. A title in such a warning takes the warning with it.
 - If such a warning follows one title and ends with another, and they can't all share a screen with the second one's text, the first title has the first claim on the room.
+- If moving titles would add so many screens that their numbers are wider than the terminal, none is moved, so that the notice isn't refused.
 - A notice with several faults is refused for its first mistake in markup, which includes a row with no text or the wrong number of cells. With none, it's refused for the first thing that doesn't fit.
 - The emoji selector (U+FE0F) is dropped, because some terminals widen the character before it. So ⚠ is printed as a plain sign.
 - Input and output are UTF-8. README.md's command for a Shift JIS terminal sends the whole screen, or else nothing and a failing exit code.

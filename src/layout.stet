@@ -109,7 +109,13 @@ fn fill_screens(rows: [Row], display: Display) -> List<Screen> {
   }
 
   capacity = display.height - 1
-  pages = paging.paginate(rows, capacity)
+  var pages = paging.paginate(rows, capacity)
+
+  // Moving titles can add screens, and no notice may be refused for that.
+  if "{pages.size}/{pages.size}".size > display.width {
+    prove titles_need_too_many_screens(rows, display)
+    pages = paging.paginate(rows, capacity, moves_titles: false)
+  }
 
   var screens = List<Screen>()
   for at, page in pages {

@@ -397,8 +397,13 @@ fn group_titles(loose: [Group], capacity: Int) -> List<Group> {
 fn model(notice: [Written], display: Display) -> List<Screen> {
   capacity = display.height - 1
   groups = group_headings(group_warnings(model_blocks(notice, display), capacity), capacity)
+  model_screens(group_titles(groups, capacity), display) catch _ { model_screens(groups, display) }
+}
+
+fn model_screens(groups: [Group], display: Display) -> List<Screen> {
+  capacity = display.height - 1
   var screens = List<Screen>(), without_heading: Int? = none
-  for group in group_titles(groups, capacity) {
+  for group in groups {
     if group.is_prose and not group.rows[0].is_warning() {
       for row in group.rows { place(edit screens, [row], capacity) }
       continue

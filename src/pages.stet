@@ -93,7 +93,10 @@ pub spec fn keeps_rules(rows: [Row], page: Page, capacity: Int) -> Bool {
     and not divides_table_row(rows, page.start)
     and spares_tables(rows, page.end, capacity)
     and shows_headings(rows, page, capacity)
-    and keeps_title(rows, page, capacity)
+}
+
+pub spec fn keeps_titles(rows: [Row], pages: [Page], capacity: Int) -> Bool {
+  every page in pages { keeps_title(rows, page, capacity) }
 }
 
 // If a screen parts one of its titles from the first line of its text, then any screen that could

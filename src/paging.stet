@@ -23,18 +23,19 @@ pub fn Row.is_warning(self) -> Bool { @warning_line is not none }
 // A screen repeats the heading's rows, if it has any, and then shows rows[start..end].
 pub data Page { heading: Run = no_rows, start: Size, end: Size }
 
-pub fn paginate(rows: [Row], capacity: Size) -> List<Page> {
+pub fn paginate(rows: [Row], capacity: Size, moves_titles: Bool = true) -> List<Page> {
   require capacity >= 1
   proved require are_placed(rows, capacity)
   claim terminates
   claim is_paging(rows, result, capacity)
+  claim if moves_titles { keeps_titles(rows, result, capacity) }
 
   var pages = List<Page>(), start = 0
   while start < rows.size {
     if rows[start].text.is_empty() {
       start += 1
     } else {
-      page = page_from(rows, start, capacity)
+      page = page_from(rows, start, capacity, moves_titles)
       pages.push(page)
       start = page.end
     }
@@ -43,13 +44,14 @@ pub fn paginate(rows: [Row], capacity: Size) -> List<Page> {
   pages
 }
 
-fn page_from(rows: [Row], start: Size, capacity: Size) -> Page {
+fn page_from(rows: [Row], start: Size, capacity: Size, moves_titles: Bool) -> Page {
   proved require capacity >= 1
     and are_placed(rows, capacity)
     and may_start_screen(rows, start, capacity)
   claim result.start == start and result.heading.start <= result.heading.end <= start
   claim start < result.end <= min(start + capacity - result.heading.size(), rows.size)
   claim keeps_rules(rows, result, capacity)
+  claim if moves_titles { keeps_title(rows, result, capacity) }
 
   proof short_by_size(rows, start, capacity)
 
@@ -60,7 +62,13 @@ fn page_from(rows: [Row], start: Size, capacity: Size) -> Page {
   }
 
   heading = repeated_heading(rows, start, capacity)
-  Page { heading, start, end: end_keeping_titles(rows, start, capacity) }
+  end = if moves_titles {
+    end_keeping_titles(rows, start, capacity)
+  } else {
+    page_end(rows, start, start + 1, capacity)
+  }
+
+  Page { heading, start, end }
 }
 
 // The heading that a screen gets if it starts with rows[start].

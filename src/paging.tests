@@ -126,3 +126,9 @@ test "a title in a longer warning moves to the next screen with its text" {
   expect screens_for("!A !B !C !D !■  !E !F", 4) == ["ABCD", "■EF"]
   expect screens_for("!A !B !C !D !E !■  !F !G", 4) == ["ABCD", "E", "■FG"]
 }
+
+test "titles stay where they are if moving them would make a screen's number too wide" {
+  notice = "x " + "■ a ".repeat(8)
+  expect screens_for(notice, 2).join(" ") == "x ■a ■a ■a ■a ■a ■a ■a ■a"
+  expect screens_for(notice + "b", 2).join(" ") == "x■ a■ a■ a■ a■ a■ a■ a■ ab"
+}

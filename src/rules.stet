@@ -170,7 +170,8 @@ pub spec fn is_layout(paragraphs: [Paragraph], screens: [Screen], display: Displ
       and is_paged(joined(blocks), screens, display)
       and keeps_warnings_whole(paragraphs, blocks, screens, display)
       and keeps_rows_under_headings(paragraphs, blocks, screens, display)
-      and keeps_titles_with_text(joined(blocks), screens, display)
+      and (keeps_titles_with_text(joined(blocks), screens, display)
+        or titles_need_too_many_screens(joined(blocks), display))
   }
 }
 
@@ -301,6 +302,8 @@ spec fn is_block(
 spec fn is_paged(rows: [Row], screens: [Screen], display: Display) -> Bool {
   any pages: List<Page> {
     paging.is_paging(rows, pages, display.height - 1)
+      and (paging.keeps_titles(rows, pages, display.height - 1)
+        or titles_need_too_many_screens(rows, display))
       and screens.size == pages.size
       and every at, screen in screens { shows_page(screen, rows, pages, at, display) }
   }
@@ -331,6 +334,14 @@ spec fn has_too_many_screens(rows: [Row], display: Display) -> Bool {
   any pages: List<Page> {
     paging.is_paging(rows, pages, display.height - 1)
       and any number in 1..=pages.size { screen_label(number, pages.size).size > display.width }
+  }
+}
+
+spec fn titles_need_too_many_screens(rows: [Row], display: Display) -> Bool {
+  any pages: List<Page> {
+    paging.is_paging(rows, pages, display.height - 1)
+      and paging.keeps_titles(rows, pages, display.height - 1)
+      and screen_label(pages.size, pages.size).size > display.width
   }
 }
 

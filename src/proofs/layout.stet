@@ -256,6 +256,9 @@ proof fn titles_stay_with_text(rows: [Row], screens: [Screen], display: Display)
   require rows.size <= Size.max_items()
   require paging.are_placed(rows, display.height - 1) and is_paged(rows, screens, display)
   claim keeps_titles_with_text(rows, screens, display)
+    or titles_need_too_many_screens(rows, display)
+
+  if titles_need_too_many_screens(rows, display) { return }
 
   prove every top in 0..rows.size {
     every text in top + 1..rows.size {
@@ -278,10 +281,12 @@ proof fn title_is_on_one_screen(
   require rows.size <= Size.max_items()
   require paging.are_placed(rows, display.height - 1) and is_paged(rows, screens, display)
   require is_title_over(rows, top, text) and has_room_for_title(rows, top, text, display)
+  require not titles_need_too_many_screens(rows, display)
   claim any screen in screens { has_run(screen, rows[top..text + 1]) }
 
   prove every pages: List<Page> {
     if paging.is_paging(rows, pages, display.height - 1)
+        and paging.keeps_titles(rows, pages, display.height - 1)
         and screens.size == pages.size
         and every at, screen in screens { shows_page(screen, rows, pages, at, display) } {
       any screen in screens { has_run(screen, rows[top..text + 1]) }
