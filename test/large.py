@@ -111,9 +111,32 @@ def a_huge_table_is_narrowed_in_time():
     assert run.stdout.decode().count("安") == 1_000_000
 
 
+def every_title_stays_with_its_text():
+    rng = random.Random(1)
+    lines = []
+    for _ in range(30_000):
+        lines += ["■ 題" + "安" * rng.randint(0, 30)] * rng.randint(1, 2) + [""] * rng.randint(0, 1)
+        mark, count = rng.choice([("", 1), ("", 9), ("! ", 5), ("! ", HEIGHT)])
+        lines += [mark + "始"] + [mark + "点検する。"] * count
+
+    for screen in screens_for("\n".join(lines)):
+        assert re.fullmatch("((題安*)+始)*", re.sub("[^題安始]", "", "".join(screen))), screen
+
+
+def huge_titles_are_paged_in_time():
+    for lines in ["■\n", "\n", "!■\n", "!甲\n!■\n\n", "!甲\n" * 30_000 + "!■\n\n"]:
+        source = "始\n■\n" + lines * (1_000_000 // lines.count("\n")) + "終"
+        for height in ["2", "65535"]:
+            command = [os.environ["PROGRAM"], "-H", height]
+            run = subprocess.run(command, input=source.encode(), capture_output=True, check=True, timeout=50)
+            assert run.stdout.decode().count("■") == source.count("■")
+
+
 every_jis_character_is_wide()
 unicode_widths_are_followed()
 a_long_notice_keeps_the_rules()
 a_huge_paragraph_is_laid_out_in_time()
 a_long_table_keeps_its_columns()
 a_huge_table_is_narrowed_in_time()
+every_title_stays_with_its_text()
+huge_titles_are_paged_in_time()
