@@ -83,6 +83,34 @@ Each line is a paragraph or a table's row. `!`, the braces, the bar, and a numbe
 
 A backslash before a mark is always an escape, even where it looks like a yen sign, so `\-500` prints `-500`. For that amount in yen, write `￥-500`.
 
+## Titles
+
+Begin a line with `■`, after any spaces, to make it a title. It's printed as written, and goes on the same screen as the first line of the text that follows it. examples/titles.txt holds:
+
+```text
+夜勤への連絡
+点検は終了しました。
+■ 生産計画
+予定どおりです。
+```
+
+With `--width 24 --height 4`, the title moves to the second screen:
+
+```text
+夜勤への連絡
+点検は終了しました。
+
+          1/2
+■ 生産計画
+予定どおりです。
+
+          2/2
+```
+
+- A warning's line can be a title, as in `! ■ 安全`. A list item or a table's row can't.
+- Blank lines below a title move with it, and titles with no other text between them count as one. A title is never repeated.
+- A title isn't moved if no text follows it, or if it's too tall to share a screen with that text's first line. It never divides a warning that fits on one screen, or parts a table's heading from the row below, so it needs room for all of those.
+
 ## Tables
 
 A line that begins with a bar, after any spaces and warning's mark, is a row. Neighboring rows are one table, and the first is its heading. examples/plan.txt holds:
@@ -133,9 +161,10 @@ Proved, for every notice and terminal, of a run that doesn't panic or run out of
 | Every other visible character is shown once, in order. A list's hyphen becomes `・`. In a table, the separating bars are left out, cells are read down their columns, and the heading gains a line of hyphens. Only a heading is ever repeated, at the top of a screen where its table continues. | Tabs, line endings, dropping invisible characters, spotting a list item whose text has no warning's mark, and which of a line's spaces and combining marks reach the screen are only tested. |
 | What's visible between a pair of braces is all on one row, clear of the margin. | The spaces in a part number are only tested. |
 | A wrapped row starts with closing punctuation, which includes ＞ and ≫, only if it would have wherever the row above had ended. Each row ends at the best break that fits, and only closing punctuation, with any mark on it, enters the margin. | The rest of the table of punctuation, the ranking of the other breaks, which marks are on a character, and that punctuation is allowed to hang are only tested. |
-| A line is marked just if `!` is its first visible character, or the first after its bullet or number. Only marked lines are warnings, and a run of them is one warning from its first text to its last, and no further. Each of its rows is flagged, and no other is. If they fit on one screen, one screen shows them together. A screen is only cut short if running on would divide a warning or a table's row, or part a row from its heading. A longer warning is never divided inside a paragraph that fits on a screen. | That a longer warning starts a new screen, and fills each as far as it can, is only tested. |
+| A line is marked just if `!` is its first visible character, or the first after its bullet or number. Only marked lines are warnings, and a run of them is one warning from its first text to its last, and no further. Each of its rows is flagged, and no other is. If they fit on one screen, one screen shows them together. A screen is only cut short if running on would divide a warning or a table's row, or part a row from its heading, or a title from its text. A longer warning is never divided inside a paragraph that fits on a screen, unless that's the only way to keep a title with its text. | That a longer warning starts a new screen, and fills each as far as it can, is only tested. |
 | All of a cell's visible text is shown in order, against the edge of its own column, from its row's first line down. Every row of a table has the same columns, two spaces apart and clear of the margin. A cell only wraps at permitted breaks. | How wide each column is made, which edge it's aligned to, and that no line ends in spaces are only tested. |
 | One screen shows all of a table's row, with all of its heading higher up, unless the row is in a warning that fits on a screen by itself but not with that heading. A heading is only parted from the row below it where a warning that fits on a screen leaves no room for both. | That a heading which can't stay with its row isn't moved is only tested. |
+| A line outside a list or a table is a title just if `■` is its first visible character. One screen shows all of a title and the first line of its text, if the rules for warnings and tables allow such a screen, and it wouldn't part an earlier title from its own text. The one exception is a notice whose screens, with titles kept that way, can have numbers that are wider than the terminal. | That a title which is too tall is paged like other text, and that no notice is refused because of a title are only tested. |
 | The layout refuses a notice with no table just when a character or a part number is wider than its line, and then gives that line's number, or when a screen's number is wider than the terminal. | Where one character ends and the next begins is only tested. So are just when a table is refused, the refusals for bad markup and control characters, the messages and the exit codes. |
 
-Generated notices, with every kind of mark and with tables, are compared row for row with a slow model, which also says which ones are refused. Random jumbles may only be refused for a reason that a separate reader finds. test/large.py checks the built command on large notices and tables, and its widths against Shift JIS and Python's Unicode tables. test/shift_jis.py runs the Shift JIS command as it's given above.
+Generated notices, with every kind of mark and with tables and titles, are compared row for row with a slow model, which also says which ones are refused. Random jumbles may only be refused for a reason that a separate reader finds. test/large.py checks the built command on large notices, tables and titles, and its widths against Shift JIS and Python's Unicode tables. test/shift_jis.py runs the Shift JIS command as it's given above.
