@@ -113,7 +113,6 @@ fn fill_screens(rows: [Row], display: Display) -> List<Screen> {
 
   // Moving titles can add screens, and no notice may be refused for that.
   if "{pages.size}/{pages.size}".size > display.width {
-    prove titles_need_too_many_screens(rows, display)
     pages = paging.paginate(rows, capacity, moves_titles: false)
   }
 

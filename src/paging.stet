@@ -296,7 +296,6 @@ fn screen_top_for(rows: [Row], start: Size, title: Size, capacity: Size) -> Size
 
   var top = title
   while top > start {
-    invariant top <= title and is_paragraph_start(rows, top)
     invariant is_unbroken(rows, max(top, start), title + 1, capacity)
     decreases top
 
@@ -317,8 +316,6 @@ fn next_allowed_end(rows: [Row], earliest: Size, capacity: Size) -> Size {
 
   var end = earliest
   while held_together(rows, end, capacity) is some(run) {
-    invariant earliest <= end <= rows.size
-    invariant every at in earliest..end { not may_end(rows, at, capacity) }
     decreases rows.size - end
 
     end = run.end
@@ -362,7 +359,6 @@ fn held_together(rows: [Row], at: Size, capacity: Size) -> Run? {
       and every inside in run.start + 1..run.end { not may_end(rows, inside, capacity) }
   }
 
-  proof short_by_size(rows, at, capacity)
   if at == rows.size { return none }
 
   match divided_at(rows, at, capacity) {

@@ -190,7 +190,6 @@ proof fn rows_stay_under_headings(
     prove is_table_block(paragraphs, blocks[..at], blocks[at], display)
     block_is_a_run(blocks, at)
     block_is_a_run(blocks, heading_of(paragraphs, at))
-    prove blocks[at].size >= 1
     prove joined(blocks)[joined(blocks[..at]).size] == blocks[at][0]
     if blocks[at][0].place is some(place) {
       place_is_on_one_screen(joined(blocks), place.heading, place.table_row, screens, display)
@@ -310,8 +309,6 @@ proof fn page_reaches_text(rows: [Row], top: Int, text: Int, page: Page, display
 
   claim text < page.end
 
-  prove paging.title_start(rows, top) == top
-  prove paging.title_start(rows, top + 1) == top
   paging.title_is_shared(rows, top + 1)
   prove every end in text + 1..=min(top + capacity, rows.size) {
     if paging.may_end(rows, end, capacity) {

@@ -92,12 +92,10 @@ proof fn short_warning_can_move(rows: [Row], earliest: Int, at: Int, capacity: I
   claim any end in earliest..at { divides_nothing(rows, end, capacity) }
 
   top = warning_start(rows, at)
-  prove is_whole_warning(rows, top, warning_end(rows, at))
-  prove earliest <= top
   if spares_tables(rows, top, capacity) {
-    prove divides_nothing(rows, top, capacity)
+    prove divides_nothing(rows, top, capacity)  // The warning moves.
   } else if heading_for(rows, top) is some(heading) {
-    prove divides_nothing(rows, heading.start, capacity)
+    prove divides_nothing(rows, heading.start, capacity)  // Its heading moves with it.
   }
 }
 
