@@ -149,22 +149,29 @@ XYZ-9       80個  高温注意
 
 ## What's proved, and what's only tested
 
-The claims run from `markup.parse` through `layout.lay_out` to what `main` prints. Their terms are in src/marks.stet, src/rules.stet, src/cell_rules.stet and src/pages.stet. "Visible" means any character but a space, a combining mark, a soft hyphen or a zero-width one.
+The rules below are proved for every notice and terminal, from the notice's text to what's printed, unless the run panics or runs out of memory. "Visible" means any character but a space, a combining mark, a soft hyphen or a zero-width one.
 
-Proved, for every notice and terminal, of a run that doesn't panic or run out of memory:
+The proofs take these on trust, and they're only tested:
 
-| What's proved | Where the proof stops |
+- **How wide each character is,** and where one ends and the next begins.
+- **Which breaks are permitted:** what counts as punctuation, a word or a number. So it isn't proved that words and numbers stay whole, and REVIEWS.md shows some that don't, such as `10⁵`.
+- **Which lines are list items,** unless a warning's mark follows the bullet or number.
+
+| What's proved | What's only tested |
 |-|-|
-| Apart from the help, standard output only gets the notice's screens, or the one that was asked for, row for row. A warning's rows may have the two reverse video codes around them. | That it does print, which file it reads, and `--highlight auto` are only tested. |
-| Every screen has exactly the terminal's height and ends with its own number and the total. No row is wider than the terminal. Decoding a line lets through no control character or emoji selector, which could undo that. | The table of character widths is only tested, and so is centering the number. |
-| Marks take up no columns: a warning's mark (before or after a bullet or number), braces and escaping backslashes are taken out, and nothing is put in their place. A character that the Unicode library calls zero-width gets no column. | That the library says so of every combining mark is tested. |
-| Every other visible character is shown once, in order. A list's hyphen becomes `・`. In a table, the separating bars are left out, cells are read down their columns, and the heading gains a line of hyphens. Only a heading is ever repeated, at the top of a screen where its table continues. | Tabs, line endings, dropping invisible characters, spotting a list item whose text has no warning's mark, and which of a line's spaces and combining marks reach the screen are only tested. |
-| What's visible between a pair of braces is all on one row, clear of the margin. | The spaces in a part number are only tested. |
-| A wrapped row starts with closing punctuation, which includes ＞ and ≫, only if it would have wherever the row above had ended. Each row ends at the best break that fits, and only closing punctuation, with any mark on it, enters the margin. | The rest of the table of punctuation, the ranking of the other breaks, which marks are on a character, and that punctuation is allowed to hang are only tested. |
-| A line is marked just if `!` is its first visible character, or the first after its bullet or number. Only marked lines are warnings, and a run of them is one warning from its first text to its last, and no further. Each of its rows is flagged, and no other is. If they fit on one screen, one screen shows them together. A screen is only cut short if running on would divide a warning or a table's row, or part a row from its heading, or a title from its text. A longer warning is never divided inside a paragraph that fits on a screen, unless that's the only way to keep a title with its text. | That a longer warning starts a new screen, and fills each as far as it can, is only tested. |
-| All of a cell's visible text is shown in order, against the edge of its own column, from its row's first line down. Every row of a table has the same columns, two spaces apart and clear of the margin. A cell only wraps at permitted breaks. | How wide each column is made, which edge it's aligned to, and that no line ends in spaces are only tested. |
-| One screen shows all of a table's row, with all of its heading higher up, unless the row is in a warning that fits on a screen by itself but not with that heading. A heading is only parted from the row below it where a warning that fits on a screen leaves no room for both. | That a heading which can't stay with its row isn't moved is only tested. |
-| A line outside a list or a table is a title just if `■` is its first visible character. One screen shows all of a title and the first line of its text, if the rules for warnings and tables allow such a screen, and it wouldn't part an earlier title from its own text. The one exception is a notice whose screens, with titles kept that way, can have numbers that are wider than the terminal. | That a title which is too tall is paged like other text, and that no notice is refused because of a title are only tested. |
-| The layout refuses a notice with no table just when a character or a part number is wider than its line, and then gives that line's number, or when a screen's number is wider than the terminal. | Where one character ends and the next begins is only tested. So are just when a table is refused, the refusals for bad markup and control characters, the messages and the exit codes. |
+| **Output.** Standard output gets nothing but the help, the notice's screens, or the one that was asked for. Only warnings are highlighted, and `--highlight on` highlights all their lines. | That anything is printed, which file is read, and `--highlight auto`. |
+| **Size.** No line is wider than the terminal. Every screen has exactly the terminal's height, and ends with its own number and the total. Control characters and emoji selectors, which could undo that, are never read in as text. | Centering the number. |
+| **Marks.** A warning's mark, braces and escaping backslashes take up no columns. Nor does a character that the Unicode library calls zero-width. | That the library says so of every combining mark. |
+| **Nothing is lost.** Every visible character but a mark is shown once, in order, with `・` for a list's hyphen. A table's cells are read down their columns. Its heading gains a line of hyphens, and may be repeated at the top of a screen where the table continues. | What happens to spaces, tabs, line endings, invisible characters and combining marks, such as a separate dakuten. |
+| **Part numbers.** What's visible between a pair of braces is all on one line, clear of the margin. | |
+| **Wrapping.** Wrapping only puts closing punctuation, including ＞ and ≫, at the start of a line if every break that fits would have. Only closing punctuation enters the margin. | That punctuation is allowed to hang, and which other rule gives way first when a line has no permitted break. |
+| **Warnings.** A line is a warning just if `!` is its first visible character, or the first after its bullet or number. Neighboring warning lines are one warning, less any blank ones at its ends. A warning that fits on one screen is never divided. In a longer one, a paragraph that fits on a screen is only divided to keep a title with its text. | That a longer warning starts a new screen, and fills each as far as it can. |
+| **Cells.** All of a cell's visible text is in its own column, from its row's first line down, and only wraps at permitted breaks. Every row of a table has the same columns, two spaces apart and clear of the margin. | How wide each column is, which edge it's aligned to, and that no line ends in spaces. |
+| **Rows and headings.** A table's row is never divided, and has its heading above it on its screen. A heading stays with the row below it. The heading gives way only to keep whole a warning that fits on one screen. | That a heading which can't stay with its row isn't moved. |
+| **Titles.** A line outside a list or a table is a title just if `■` is its first visible character. All of a title shares a screen with the first line of its text, unless there's no room, or that would break a rule for warnings or tables, or part an earlier title from its text. This isn't promised on a terminal too narrow for the screens' numbers once titles have moved. | That a title which is too tall is paged like other text, and that no notice is refused because of a title. |
+| **Full screens.** A screen only ends early to avoid dividing a warning or a table's row, or parting a row from its heading or a title from its text. | |
+| **Refusals.** A notice with no table and no mistake in its markup is refused just if a character or a part number is wider than its line, or a screen's number is wider than the terminal. In the first case, the refusal has that line's number. | Just when a table is refused, the refusals for bad markup and control characters, the messages and the exit codes. |
+
+The claims run from `markup.parse` through `layout.lay_out` to `main`. Their terms are in src/marks.stet, src/rules.stet, src/cell_rules.stet and src/pages.stet.
 
 Generated notices, with every kind of mark and with tables and titles, are compared row for row with a slow model, which also says which ones are refused. Random jumbles may only be refused for a reason that a separate reader finds. test/large.py checks the built command on large notices, tables and titles, and its widths against Shift JIS and Python's Unicode tables. test/shift_jis.py runs the Shift JIS command as it's given above.
