@@ -1,7 +1,7 @@
 # Notes
 
 ## Open questions about the spec
-- If a title fits on a screen with a table's heading, but not with the first row too, should the heading leave that row to join it? The heading stays with its row, since a title over an empty table also reads as an empty section. So the title counts as too tall, and isn't moved.
+None.
 
 ## Rules that must always hold
 1. No line is wider than the terminal.
@@ -44,6 +44,7 @@
 - A title goes by what's printed, so `! ■` and `{■}` begin one too, and a stray combining mark can't hide its `■`. A `■` that wrapping puts at the start of a line doesn't make one.
 - A title is too tall to move if no screen has room for it with all that can't be parted from it or from the next line: a warning that fits on one screen, or a heading and the row below it. A title in such a warning takes the warning with it.
 - If such a warning follows one title and ends with another, and they can't all share a screen with the second one's text, the first title has the first claim on the room.
+- A heading never leaves its first row to join a title, even if the two would fit on a screen without that row. The owner has settled this.
 - If moving titles would add so many screens that their numbers are wider than the terminal, none is moved, so that the notice isn't refused.
 - A notice with several faults is refused for its first mistake in markup, which includes a row with no text or the wrong number of cells. With none, it's refused for the first thing that doesn't fit.
 - The emoji selector (U+FE0F) is dropped, because some terminals widen the character before it. So ⚠ is printed as a plain sign.
