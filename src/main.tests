@@ -175,6 +175,16 @@ test "a list item's lines start under its text" with scenarios {
   })
 }
 
+test "a space keeps a step's number from joining a quantity" with scenarios {
+  with_tool(() => {
+    input =
+      "2.! 5MPa以下に保ってから開ける。\n３．！５分待つ。\n4.\{5MPa}を確認\n5.!高温\n2.5MPaです。\n"
+    stdout = highlighted(["2. 5MPa以下に保っ", "   てから開ける。", "３． ５分待つ。"])
+      + "4. 5MPaを確認\n{highlighted(["5.高温"])}2.5MPaです。\n\n        1/1\n"
+    expect run_command("-w 20 -H 8 --highlight on", input) == CommandResult { stdout }
+  })
+}
+
 test "an invisible character doesn't part a bullet from its text" with scenarios {
   with_tool(() => {
     for hidden in ["\u{200b}", "\u{e0100}"] {
