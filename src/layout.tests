@@ -38,26 +38,31 @@ table Token    | gap: Str   | source: Str             | shown: Str   | role: Rol
   square_part  | ""         | `{■}`                   | "■"          | :free
   digit        | ""         | "7"                     | "7"          | :free
   wide_digit   | ""         | "７"                    | "７"         | :free
+  digits_part  | ""         | `{200}`                 | "200"        | :free
 }
 
 fn Token.is_digit(self) -> Bool { self is :digit | :wide_digit }
 
-// Only cells have digits, since one after an item's number would make it a measurement.
-const prose_tokens = Token.all.filter(token => not token.is_digit())
+fn is_model_digit(c: Char) -> Bool { c is '0'..='9' | '７' }
+
+fn Token.begins_with_digit(self) -> Bool { is_model_digit(@shown.char_list()[0]) }
 
 // What comes before a paragraph's text. A list's label indents every line, and spaces only one.
-table Lead    | source: Str | label: Str  | indent: Str {
-  nothing     | ""          | ""          | ""
-  spaces      | "  "        | ""          | "  "
-  tab         | "\t"        | ""          | " "
-  wide_space  | "\u{3000}"  | ""          | "\u{3000}"
-  dash        | "- "        | "・"        | ""
-  bullet      | "・"        | "・"        | ""
-  nested      | "  -  "     | "  ・"      | ""
-  number      | "1. "       | "1. "       | ""
-  wide_number | "１０．"    | "１０．"    | ""
-  circled     | "\u{3000}②" | "\u{3000}②" | ""
+table Lead     | source: Str | label: Str  | indent: Str {
+  nothing      | ""          | ""          | ""
+  spaces       | "  "        | ""          | "  "
+  tab          | "\t"        | ""          | " "
+  wide_space   | "\u{3000}"  | ""          | "\u{3000}"
+  dash         | "- "        | "・"        | ""
+  bullet       | "・"        | "・"        | ""
+  nested       | "  -  "     | "  ・"      | ""
+  number       | "1. "       | "1. "       | ""
+  tight_number | "2."        | "2."        | ""
+  wide_number  | "１０．"    | "１０．"    | ""
+  circled      | "\u{3000}②" | "\u{3000}②" | ""
 }
+
+fn Lead.ends_with_dot(self) -> Bool { self is :tight_number | :wide_number }
 
 const warning_marks: List<Text> = ["! ", "！\u{3000}", " !! ", "!"]
 
@@ -166,9 +171,10 @@ fn model_line_size(indent: Str, tokens: [Token], room: Int, display: Display) ->
 }
 
 fn model_lines(written: Written, line_number: Int, display: Display) -> List<Text> {
-  label = written.lead.label
-  if written.tokens.is_empty() { return [label.trim_end()] }
+  first = written.tokens.first() else return [written.lead.label.trim_end()]
 
+  needs_space = written.lead.ends_with_dot() and first.begins_with_digit()
+  label = written.lead.label + if needs_space { " " } else { "" }
   label_width = model_width(label, display)
   room = display.width - display.margin - label_width
   var lines = List<Text>(), rest = written.tokens[..], indent = written.lead.indent
@@ -435,17 +441,30 @@ fn model_screens(groups: [Group], display: Display) -> List<Screen> {
   screens
 }
 
+const number_tokens = Token.all.filter(token => token.begins_with_digit())
+
+// The rules for numbers need several of these together, so they're drawn more often.
+fn draw_token(edit rng: random.Rng) -> Token {
+  if rng.below(3) == 0 { return number_tokens[rng.below(number_tokens.size)] }
+
+  Token.all[rng.below(Token.all.size)]
+}
+
 fn draw_line(edit rng: random.Rng) -> Written {
   lead: Lead = if rng.below(3) == 0 { :nothing } else { Lead.all[rng.below(Lead.all.size)] }
   has_item_mark = not lead.label.is_empty() and rng.below(3) == 0
+  var tokens = List.filled_by(rng.below(5) * rng.below(9), _ => draw_token(edit rng))
+
+  // With no mark between them, a dot and a digit are a measurement, and not an item.
+  if lead.ends_with_dot() and not has_item_mark and tokens.first()?.is_digit() == true {
+    tokens[0] = :digits_part
+  }
+
   Written {
     mark: if rng.below(3) == 0 { "" } else { warning_marks[rng.below(warning_marks.size)] },
     lead,
     item_mark: if has_item_mark { item_marks[rng.below(item_marks.size)] } else { "" },
-    tokens: List.filled_by(
-      rng.below(5) * rng.below(9),
-      _ => prose_tokens[rng.below(prose_tokens.size)],
-    ),
+    tokens,
   }
 }
 

@@ -96,7 +96,7 @@ pub spec fn holds_line(paragraph: Paragraph, line: [Char]) -> Bool {
   }
 
   paragraph.cells.is_empty() and any size in 0..=text.size {
-    is_label_for(chars_of(paragraph.label), text[..size])
+    shows_label(paragraph.label, text[..size], paragraph.spans)
       and if is_marked_item(text) {
         begins_with_mark(text[size..])
           and holds_text(paragraph.spans, after_spaces(after_warning_mark(text[size..])))
@@ -190,6 +190,22 @@ spec fn after_warning_mark(line: [Char]) -> [Char] {
   marked = line[line.find_where(c => has_ink(c)) else line.size..]
   rest = marked[marked.find_where(c => c is not '!' | '！') else marked.size..]
   if rest.first() is some(' ' | '\u{3000}') { rest[1..] } else { rest }
+}
+
+// With nothing between them, the label and the text would read as one number.
+spec fn reads_as_decimal(label: [Char], spans: [Span]) -> Bool {
+  label.last() is some('.' | '．')
+    and pieces.visible_in_spans(spans).first() is some(c)
+    and unicode.is_digit(c)
+}
+
+// A label gains one space just where it needs one.
+spec fn shows_label(label: Str, written: [Char], spans: [Span]) -> Bool {
+  if reads_as_decimal(written, spans) {
+    is_label_for(written, written) and chars_of(label) == written + [' ']
+  } else {
+    is_label_for(chars_of(label), written)
+  }
 }
 
 // A number is shown as it was written. A bullet keeps its indent, and loses the spaces after it.

@@ -70,6 +70,13 @@ pub fn parse(source: [u8]) -> List<Paragraph> {
   claim if succeeds { has_no_blank_ends(result) }
   claim if succeeds { has_even_rows(result) }
 
+  // Whichever marks were taken out, no item's number runs on into a digit.
+  claim if succeeds {
+    every paragraph in result {
+      not reads_as_decimal(chars_of(paragraph.label), paragraph.spans)
+    }
+  }
+
   spec var lines: [List<Char>] = []
   var paragraphs = List<Paragraph>()
   for line in source.split('\n') {
