@@ -1,7 +1,7 @@
 # Notes
 
 ## Open questions about the spec
-None.
+- Should `①! 5分` gain a space, as `1.! 5分` does? It prints `①5分`, since the rule is for a dot, and a circled number can't be misread as part of the quantity.
 
 ## Rules that must always hold
 1. No line is wider than the terminal.
@@ -14,6 +14,7 @@ None.
 8. All of a cell's text is shown, in order, within its own column and row, and a column is in the same place on every line of every screen.
 9. A table's row is never divided between screens, and has its heading above it on its screen unless that would divide a warning that fits on one.
 10. A title is never left at the foot of a screen when it could be shown with what follows it. The rules above come first.
+11. Taking out a mark never joins an item's number to a digit.
 
 ## Other rules
 - The command chooses between hanging and pushing down, at each line's end. The user only sets the margin, which is part of the terminal's width.

@@ -76,7 +76,7 @@ Each line is a paragraph or a table's row. `!`, the braces, the bar, and a numbe
 |-|-|
 | `! text` | A warning. Neighboring warning lines are one warning, which may hold lists. |
 | `- text` or `・text` | A list item, printed with `・`. Spaces before it nest it. |
-| `1. text` or `①text` | A numbered item, which keeps the number as written. |
+| `1. text` or `①text` | A numbered item, which keeps the number as written. If its dot would touch a digit, as in `4.{5MPa}`, a space is put between them. `2.5MPa` is plain text. |
 | `3. ! text` or `- ! text` | An item that's a warning, just like `! 3. text` or `! - text`. |
 | `{AB-12 X}` | A part number, or anything else that must stay on one line. |
 | `\{`, `\}`, `\!`, `\-`, `\\`, or `\` and a bar | That character itself. |
@@ -164,6 +164,7 @@ The proofs take these on trust, and they're only tested:
 | **Marks.** A warning's mark, braces and escaping backslashes take up no columns. Nor does a character that the Unicode library calls zero-width. | That the library says so of every combining mark. |
 | **Nothing is lost.** Every visible character but a mark is shown once, in order, with `・` for a list's hyphen. A table's cells are read down their columns. Its heading gains a line of hyphens, and may be repeated at the top of a screen where the table continues. | What happens to spaces, tabs, line endings, invisible characters and combining marks, such as a separate dakuten. |
 | **Part numbers.** What's visible between a pair of braces is all on one line, clear of the margin. | |
+| **Numbered items.** An item's number gains one space just if its dot would otherwise touch a digit. | |
 | **Wrapping.** Wrapping only puts closing punctuation, including ＞ and ≫, at the start of a line if every break that fits would have. Only closing punctuation enters the margin. | That punctuation is allowed to hang, and which other rule gives way first when a line has no permitted break. |
 | **Warnings.** A line is a warning just if `!` is its first visible character, or the first after its bullet or number. Neighboring warning lines are one warning, less any blank ones at its ends. A warning that fits on one screen is never divided. In a longer one, a paragraph that fits on a screen is only divided to keep a title with its text. | That a longer warning starts a new screen, and fills each as far as it can. |
 | **Cells.** All of a cell's visible text is in its own column, from its row's first line down, and only wraps at permitted breaks. Every row of a table has the same columns, two spaces apart and clear of the margin. | How wide each column is, which edge it's aligned to, and that no line ends in spaces. |

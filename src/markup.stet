@@ -23,20 +23,24 @@ pub fn Paragraph.is_table_row(self) -> Bool { not @cells.is_empty() }
 pub fn Paragraph.is_title(self) -> Bool {
   claim result == is_title_line(self)
 
-  if @is_table_row() or not @label.is_empty() { return false }
+  not @is_table_row() and @label.is_empty() and first_visible(@spans) == '■'
+}
 
-  for at, span in @spans {
-    invariant pieces.visible_in_spans(@spans[..at]).is_empty()
+fn first_visible(spans: [Span]) -> Char? {
+  claim result == pieces.visible_in_spans(spans).first()
 
-    prove @spans == @spans[..at] + [span] + @spans[at + 1..]
+  for at, span in spans {
+    invariant pieces.visible_in_spans(spans[..at]).is_empty()
+
+    prove spans == spans[..at] + [span] + spans[at + 1..]
     for c in span.text.chars {
       invariant visible(_rest) == visible(span.text)
 
-      if pieces.is_visible(c) { return c == '■' }
+      if pieces.is_visible(c) { return c }
     }
   }
 
-  false
+  none
 }
 
 pub data Mistake { line_number: Int, problem: Problem }
@@ -205,11 +209,31 @@ fn parse_line(line: [Char], line_number: Int) -> Paragraph {
 
   (label, text) = split_label(warning else line)
   if not label.is_empty() and warning_text(text) is some(rest) {
-    (_, unspaced) = split_spaces(rest)
-    return Paragraph { line_number, is_warning: true, label, spans: parse_spans(unspaced) }
+    spans = parse_spans(split_spaces(rest).1)
+    return Paragraph { line_number, is_warning: true, label: label_before(spans, label), spans }
   }
 
-  Paragraph { line_number, is_warning: warning is not none, label, spans: parse_spans(text) }
+  spans = parse_spans(text)
+  Paragraph {
+    line_number,
+    is_warning: warning is not none,
+    label: label_before(spans, label),
+    spans,
+  }
+}
+
+// If only marks stood between an item's dot and a digit, they'd be printed as one number.
+fn label_before(spans: [Span], take label: Text) -> Text {
+  claim chars_of(result)
+    == chars_of(old label) + if reads_as_decimal(chars_of(old label), spans) { [' '] } else { [] }
+
+  if label.char_list().last() is some('.' | '．')
+      and first_visible(spans) is some(c)
+      and unicode.is_digit(c) {
+    widths.push(edit label, ' ')
+  }
+
+  label
 }
 
 // What follows the warning mark and one optional space, or none if the line has no such mark.

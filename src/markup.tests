@@ -87,6 +87,14 @@ test "an item's number is kept as it was written" {
   expect label_and_text("{label}点検") == "{label}|点検"
 }
 
+test "an item's dot gains a space only where it would touch a digit" {
+  expect label_and_text(each("2.!5", "2.！\u{3000}5", `2.{5}`, `! 2.{ 5}`)) == "2. |5"
+  expect label_and_text("2.\u{e0100}5") == "2. |\u{e0100}5"
+  expect label_and_text("２．\u{3000}! ５") == "２．\u{3000}|５"
+  expect label_and_text("①! 5") == "①|5"
+  expect label_and_text("2.! -5") == "2.|-5"
+}
+
 test "a measurement isn't a list item, and nor is an escaped hyphen" {
   text = each("-5℃", "1.5mm", "１．５ｍｍ", "10時", "---", "・・・", "①②は中止")
   expect label_and_text(text) == "|{text}"
