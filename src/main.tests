@@ -185,6 +185,31 @@ test "a space keeps a step's number from joining a quantity" with scenarios {
   })
 }
 
+test "a space inside a brace keeps a part number from joining a quantity" with scenarios {
+  with_tool(() => {
+    input = """
+      \{AB-12 }3個を交換
+      \{ C-7 }\{8 }
+      本日の交換品\{AB-12 }3個
+      |品番|数|
+      |\{ D-1 }2|5\{ E }|
+
+      """
+    stdout = """
+      AB-12 3個を交換
+      C-7 8
+      本日の交換品AB-12
+      3個
+      品番    数
+      -----  ---
+      D-1 2  5 E
+              1/1
+
+      """
+    expect run_command("-w 20 -H 8", input) == CommandResult { stdout }
+  })
+}
+
 test "an invisible character doesn't part a bullet from its text" with scenarios {
   with_tool(() => {
     for hidden in ["\u{200b}", "\u{e0100}"] {
