@@ -17,6 +17,8 @@ table Token    | gap: Str   | source: Str             | shown: Str   | role: Rol
   spaced       | " "        | "B"                     | "B"          | :free
   part_number  | ""         | `{M-8 X}`               | "M-8 X"      | :free
   wide_braces  | ""         | "\u{ff5b} 軸A \u{ff5d}" | "軸A"        | :free
+  padded_start | ""         | "\{\u{3000}軸}"         | "軸"         | :free
+  padded_end   | ""         | `{A-7  }`               | "A-7"        | :free
   dotted_part  | ""         | `{.5}`                  | ".5"         | :leads
   full_stop    | ""         | "。"                    | "。"         | :closes
   spaced_stop  | " "        | "。"                    | "。"         | :closes
@@ -42,6 +44,18 @@ table Token    | gap: Str   | source: Str             | shown: Str   | role: Rol
 }
 
 fn Token.is_digit(self) -> Bool { self is :digit | :wide_digit }
+
+// The spaces just inside its opening brace, and those just inside its closing one.
+fn Token.padding(self) -> (Text, Text) {
+  match self {
+    :wide_braces => (" ", " ")
+    :padded_start => ("\u{3000}", "")
+    :padded_end => ("", "  ")
+    else => ("", "")
+  }
+}
+
+fn gap_between(last: Token, next: Token) -> Text { last.padding().1 + next.gap + next.padding().0 }
 
 fn is_model_digit(c: Char) -> Bool { c is '0'..='9' | '７' }
 
@@ -122,7 +136,7 @@ fn model_width(text: Str, display: Display) -> Int {
 fn model_text(indent: Str, line: [Token]) -> Text {
   var text = copy indent
   for at, token in line {
-    text.add(if at == 0 { token.shown } else { token.gap + token.shown })
+    text.add(if at == 0 { token.shown } else { gap_between(line[at - 1], token) + token.shown })
   }
 
   text
@@ -135,7 +149,7 @@ fn model_fits(indent: Str, line: [Token], room: Int, display: Display) -> Bool {
 }
 
 fn model_joins(last: Token, next: Token) -> Bool {
-  next.gap.is_empty()
+  gap_between(last, next).is_empty()
     and (last.is_digit() or last.shown.last_bytes(1).size == 1)
     and (next.is_digit() or next.shown.first_bytes(1).size == 1)
 }

@@ -268,10 +268,23 @@ spec fn spans_width(spans: [Span], ambiguous: Ambiguous) -> Int {
   spans.sum(span => columns(span.text, ambiguous))
 }
 
+spec fn chars_in(spans: [Span]) -> [Char] { spans.flat_map(span => chars_of(span.text)) }
+
+spec fn without_braces(symbols: [Symbol]) -> [Char] {
+  symbols.flat_map(symbol => if symbol is :character(c) { [c] } else { [] })
+}
+
+spec fn from_first_ink(chars: [Char]) -> [Char] {
+  chars[chars.find_where(c => has_ink(c)) else chars.size..]
+}
+
 // The spans show the text's characters, with a part number wherever it has braces. They're no wider
-// than those characters, so the marks take up no columns.
+// than those characters, so the marks take up no columns. No space is closed up once text has
+// begun.
 spec fn holds_text(spans: [Span], chars: [Char]) -> Bool {
-  symbols_in(spans) == inked(symbols_of(chars)) and every ambiguous: Ambiguous {
-    spans_width(spans, ambiguous) <= width_of(symbols_of(chars), ambiguous)
-  }
+  symbols_in(spans) == inked(symbols_of(chars))
+    and from_first_ink(chars_in(spans)) == from_first_ink(without_braces(symbols_of(chars)))
+    and every ambiguous: Ambiguous {
+      spans_width(spans, ambiguous) <= width_of(symbols_of(chars), ambiguous)
+    }
 }
