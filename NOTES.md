@@ -14,7 +14,7 @@
 8. All of a cell's text is shown, in order, within its own column and row, and a column is in the same place on every line of every screen.
 9. A table's row is never divided between screens, and has its heading above it on its screen unless that would divide a warning that fits on one.
 10. A title is never left at the foot of a screen when it could be shown with what follows it. The rules above come first.
-11. Taking out a mark never joins an item's number to a digit.
+11. Taking out a mark never joins an item's number to a digit, or closes up a space between two pieces of text.
 
 ## Other rules
 - The command chooses between hanging and pushing down, at each line's end. The user only sets the margin, which is part of the terminal's width.
@@ -23,7 +23,7 @@
 - ＜ and ≪ are opening brackets like 「, and ＞ and ≫ are closing punctuation like 」, even where they mean less or greater. The ASCII `<`, `>` and `"` are neither.
 - If a line has no permitted break, the rules give way in this order: a word is divided; a small kana or the like starts a line, or an opening bracket ends one; closing punctuation starts a line.
 - A paragraph that its author begins with closing punctuation is printed that way.
-- Spaces before a paragraph indent its first line only, and are dropped if its first word wouldn't fit after them.
+- Spaces before a paragraph indent its first line only, and are dropped if its first word wouldn't fit after them. Spaces just inside a brace never add to that indent, and don't make a hyphen before the brace a bullet.
 - A list item's lines start under its text.
 - A part number that's wider than its line refuses the notice, even if the margin or a list's indent would have made room.
 - A screen holds the terminal's height, less the row for its number.

@@ -78,7 +78,7 @@ Each line is a paragraph or a table's row. `!`, the braces, the bar, and a numbe
 | `- text` or `・text` | A list item, printed with `・`. Spaces before it nest it. |
 | `1. text` or `①text` | A numbered item, which keeps the number as written. If its dot would touch a digit, as in `4.{5MPa}`, a space is put between them. `2.5MPa` is plain text. |
 | `3. ! text` or `- ! text` | An item that's a warning, just like `! 3. text` or `! - text`. |
-| `{AB-12 X}` | A part number, or anything else that must stay on one line. |
+| `{AB-12 X}` | A part number, or anything else that must stay on one line. Spaces just inside a brace count as outside it, and are dropped at either end of a paragraph's, item's or cell's text. |
 | `\{`, `\}`, `\!`, `\-`, `\\`, or `\` and a bar | That character itself. |
 
 A backslash before a mark is always an escape, even where it looks like a yen sign, so `\-500` prints `-500`. For that amount in yen, write `￥-500`.
@@ -161,8 +161,8 @@ The proofs take these on trust, and they're only tested:
 |-|-|
 | **Output.** Standard output gets nothing but the help, the notice's screens, or the one that was asked for. Only warnings are highlighted, and `--highlight on` highlights all their lines. | That anything is printed, which file is read, and `--highlight auto`. |
 | **Size.** No line is wider than the terminal. Every screen has exactly the terminal's height, and ends with its own number and the total. Control characters and emoji selectors, which could undo that, are never read in as text. | Centering the number. |
-| **Marks.** A warning's mark, braces and escaping backslashes take up no columns. Nor does a character that the Unicode library calls zero-width. | That the library says so of every combining mark. |
-| **Nothing is lost.** Every visible character but a mark is shown once, in order, with `・` for a list's hyphen. A table's cells are read down their columns. Its heading gains a line of hyphens, and may be repeated at the top of a screen where the table continues. | What happens to spaces, tabs, line endings, invisible characters and combining marks, such as a separate dakuten. |
+| **Marks.** A warning's mark, braces and escaping backslashes take up no columns. Nor does a character that the Unicode library calls zero-width. Taking out braces and backslashes removes no space between two pieces of text. | That the library says so of every combining mark, and that a space just inside a brace moves outside it. |
+| **Nothing is lost.** Every visible character but a mark is shown once, in order, with `・` for a list's hyphen. A table's cells are read down their columns. Its heading gains a line of hyphens, and may be repeated at the top of a screen where the table continues. | What happens to indents, spaces at a line's end, tabs, line endings, invisible characters and combining marks, such as a separate dakuten. |
 | **Part numbers.** What's visible between a pair of braces is all on one line, clear of the margin. | |
 | **Numbered items.** An item's number gains one space just if its dot would otherwise touch a digit. | |
 | **Wrapping.** Wrapping only puts closing punctuation, including ＞ and ≫, at the start of a line if every break that fits would have. Only closing punctuation enters the margin. | That punctuation is allowed to hang, and which other rule gives way first when a line has no permitted break. |

@@ -374,6 +374,9 @@ fn parse_spans(chars: [Char]) -> List<Span> {
     invariant 0 <= at <= chars.size
     invariant symbols_in(spans) + opening(span) + inked(symbols_of(chars[at..]))
       == inked(symbols_of(chars))
+    invariant from_first_ink(
+      chars_in(spans) + chars_of(span.text) + without_braces(symbols_of(chars[at..]))
+    ) == from_first_ink(without_braces(symbols_of(chars)))
     invariant every ambiguous: Ambiguous {
       spans_width(spans, ambiguous)
           + columns(span.text, ambiguous)
@@ -391,8 +394,7 @@ fn parse_spans(chars: [Char]) -> List<Span> {
       some(:close_part) => {
         if not span.is_part_number { fail Problem.unopened_part }
         if not span.text.chars.any(pieces.is_visible) { fail Problem.empty_part }
-        spans.push(Span { text: widths.trim(span.text), is_part_number: true })
-        span = Span { text: "" }
+        span = Span { text: push_part_number(edit spans, span.text) }
       }
       // Any other backslash is text, since Japanese terminals draw it as the yen sign.
       some(:escape) if chars.get(at + 1) is some(next) and can_escape(next) => {
@@ -409,6 +411,39 @@ fn parse_spans(chars: [Char]) -> List<Span> {
   if not span.text.is_empty() { spans.push(span) }
 
   spans
+}
+
+// Spaces just inside the braces count as outside them, unless they'd be an indent. This returns
+// those that follow the part number.
+fn push_part_number(edit spans: List<Span>, in_braces: Str) -> Text {
+  proved require not visible(in_braces).is_empty()
+  proved require every span in spans { not (span.is_part_number and visible(span.text).is_empty()) }
+  claim every span in spans { not (span.is_part_number and visible(span.text).is_empty()) }
+  claim visible(result).is_empty()
+  claim symbols_in(spans)
+    == symbols_in(old spans)
+      + [Symbol.opens_part]
+      + visible(in_braces).map(c => Symbol.character(c))
+      + [Symbol.closes_part]
+  claim from_first_ink(chars_in(spans) + chars_of(result))
+    == from_first_ink(chars_in(old spans) + chars_of(in_braces))
+  claim every ambiguous: Ambiguous {
+    spans_width(spans, ambiguous) + columns(result, ambiguous)
+      <= spans_width(old spans, ambiguous) + columns(in_braces, ambiguous)
+  }
+
+  (before, number, after) = widths.split_padding(in_braces)
+  spec rest = chars_of(number) + chars_of(after)
+
+  // Searching from the end keeps a line of many part numbers quick.
+  follows_text = spans.find_last_where(span => span.text.chars.any(pieces.is_visible)) is not none
+  prove follows_text == is_inked(spans)
+  proof blank_start_is_skipped(spans, before, rest)
+  if follows_text and not before.is_empty() { spans.push(Span { text: before }) }
+  spans.push(Span { text: number, is_part_number: true })
+  prove chars_in(spans) + chars_of(after)
+    == chars_in(old spans) + if follows_text { chars_of(in_braces) } else { rest }
+  after
 }
 
 fn can_escape(c: Char) -> Bool { c == '-' or mark_of(c) is not none }

@@ -2,8 +2,19 @@ fn plain(text: Str) -> Span { Span { text } }
 fn part_number(text: Str) -> Span { Span { text, is_part_number: true } }
 
 test "braces of either width mark a part number" {
-  source = each(`部品{AB-1 X}を`, `部品{ AB-1 X }を`, "部品\u{ff5b}AB-1 X\u{ff5d}を")
+  source = each(`部品{AB-1 X}を`, "部品\u{ff5b}AB-1 X\u{ff5d}を")
   expect parse(source)[0].spans == [plain("部品"), part_number("AB-1 X"), plain("を")]
+}
+
+test "spaces just inside a brace count as outside it" {
+  space = each(" ", "\u{3000} ", "\u{a0}")
+  expect parse("部品\{{space}AB-1 X{space}}を")[0].spans
+    == [plain("部品"), plain(space), part_number("AB-1 X"), plain("{space}を")]
+}
+
+test "they're dropped where the text begins, so they don't indent it" {
+  lead = each("", "\u{3000}", "!", "- ", "1.", "| ")
+  expect parse(lead + `{ A}`) == parse(lead + `{A}`)
 }
 
 test "a backslash escapes a mark, and is otherwise text" {
@@ -138,7 +149,7 @@ test "a sign loses the selector that might widen it, but a kanji keeps its varia
 }
 
 fn cell_texts(source: Str) -> List<Text> {
-  parse(source)[0].cells.map(cell => widths.trim(cell.map(span => span.text).join("")))
+  parse(source)[0].cells.map(cell => widths.split_padding(cell.map(span => span.text).join("")).1)
 }
 
 test "bars of either width separate a row's cells, and the closing one is optional" {

@@ -79,18 +79,22 @@ pub fn from_chars(chars: [Char]) -> Text {
   text
 }
 
-// The same as unicode.trim, whose claims don't say which characters are left.
-pub fn trim(text: Str) -> Text {
-  claim visible(result) == visible(text)
-  claim every ambiguous: Ambiguous { columns(result, ambiguous) <= columns(text, ambiguous) }
+// Divides a text into the spaces at its start, what's between, and the spaces at its end.
+pub fn split_padding(text: Str) -> (Text, Text, Text) {
+  claim chars_of(result.0) + chars_of(result.1) + chars_of(result.2) == chars_of(text)
+  claim visible(result.0).is_empty() and visible(result.2).is_empty()
+  claim every ambiguous: Ambiguous {
+    columns(result.0, ambiguous) + columns(result.1, ambiguous) + columns(result.2, ambiguous)
+      == columns(text, ambiguous)
+  }
 
   chars = text.char_list()
-  start = chars.find_where(c => not c.is_space()) else return ""
-  last = chars.find_last_where(c => not c.is_space()) else start
-  prove chars == chars[..start] + chars[start..last + 1] + chars[last + 1..]
+  start = chars.find_where(c => not c.is_space()) else return (text, "", "")
+  end = (chars.find_last_where(c => not c.is_space()) else start) + 1
+  prove chars == chars[..start] + chars[start..end] + chars[end..]
   prove chars[..start].filter(c => has_ink(c)).is_empty()
-  prove chars[last + 1..].filter(c => has_ink(c)).is_empty()
-  from_chars(chars[start..last + 1])
+  prove chars[end..].filter(c => has_ink(c)).is_empty()
+  (from_chars(chars[..start]), from_chars(chars[start..end]), from_chars(chars[end..]))
 }
 
 pub fn spaces(count: Size) -> Text {

@@ -28,3 +28,22 @@ proof fn spaces_hide_no_mark(chars: [Char]) {
 proof fn number_is_no_mark(chars: [Char]) {
   claim if chars.first() is some(c) and is_in_number(c) { not begins_with_mark(chars) }
 }
+
+proof fn blank_start_is_skipped(spans: [Span], blank: Str, rest: [Char]) {
+  require visible(blank).is_empty()
+  claim is_inked(spans)
+    or from_first_ink(chars_in(spans) + rest)
+      == from_first_ink(chars_in(spans) + chars_of(blank) + rest)
+
+  if is_inked(spans) { return }
+
+  prove every c in chars_in(spans) { not has_ink(c) }
+  prove every c in chars_of(blank) { not has_ink(c) }
+  no_ink_is_skipped(chars_in(spans), rest)
+  no_ink_is_skipped(chars_in(spans) + chars_of(blank), rest)
+}
+
+proof fn no_ink_is_skipped(blank: [Char], rest: [Char]) {
+  require every c in blank { not has_ink(c) }
+  claim from_first_ink(blank + rest) == from_first_ink(rest)
+}
