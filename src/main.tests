@@ -50,6 +50,47 @@ test "with no margin, ≫ and ＞ push text down, even where ＞ means greater" 
   })
 }
 
+test "a list breaks after a comma, and not inside a number" with scenarios {
+  with_tool(() => {
+    input = """
+      測定値は1200，1350，1480，1520，1610です。
+      本日の生産の数は12,000個
+      90，100，200，300，400，500
+      OvenTemperature：1200℃
+
+      """
+    stdout = """
+      測定値は1200，1350，
+      1480，1520，1610です。
+      本日の生産の数は
+      12,000個
+      90，100，200，300，
+      400，500
+      OvenTemperature：
+      1200℃
+               1/1
+
+      """
+    expect run_command("-w 22 -H 9", input) == CommandResult { stdout }
+  })
+}
+
+test "a list of part numbers wraps in its cell" with scenarios {
+  with_tool(() => {
+    input = "|品番|ロット|\n|AB-12|\{L2401}，\{L2402}，\{L2403}，\{L2404}，\{L2405}|\n"
+    stdout = """
+      品番   ロット
+      -----  -------------------------------
+      AB-12  L2401，L2402，L2403，L2404，
+             L2405
+
+                        1/1
+
+      """
+    expect run_command("-w 40 -H 6", input) == CommandResult { stdout }
+  })
+}
+
 test "ambiguous characters are wide unless the user says otherwise" with scenarios {
   with_tool(() => {
     expect run_command("-w 6 -H 3", input: "○→×").stdout == "○→\n×\n 1/1\n"
