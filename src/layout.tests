@@ -40,10 +40,18 @@ table Token    | gap: Str   | source: Str             | shown: Str   | role: Rol
   square_part  | ""         | `{■}`                   | "■"          | :free
   digit        | ""         | "7"                     | "7"          | :free
   wide_digit   | ""         | "７"                    | "７"         | :free
+  tied_digit   | "\u{a0}"   | "7"                     | "7"          | :free
+  comma        | ""         | ","                     | ","          | :closes
+  wide_comma   | ""         | "，"                    | "，"         | :closes
+  spaced_comma | " "        | ","                     | ","          | :closes
+  colon        | ""         | ":"                     | ":"          | :closes
+  wide_colon   | ""         | "："                    | "："         | :closes
+  comma_part   | ""         | `{1,}`                  | "1,"         | :free
+  pair_part    | ""         | `{20}`                  | "20"         | :free
   digits_part  | ""         | `{200}`                 | "200"        | :free
 }
 
-fn Token.is_digit(self) -> Bool { self is :digit | :wide_digit }
+fn Token.is_digit(self) -> Bool { self is :digit | :wide_digit | :tied_digit }
 
 // The spaces just inside its opening brace, and those just inside its closing one.
 fn Token.padding(self) -> (Text, Text) {
@@ -59,7 +67,7 @@ fn gap_between(last: Token, next: Token) -> Text { last.padding().1 + next.gap +
 
 fn is_model_digit(c: Char) -> Bool { c is '0'..='9' | '７' }
 
-fn Token.begins_with_digit(self) -> Bool { is_model_digit(@shown.char_list()[0]) }
+fn Token.begins_with_digit(self) -> Bool { is_model_digit(@first()) }
 
 // What comes before a paragraph's text. A list's label indents every line, and spaces only one.
 table Lead     | source: Str | label: Str  | indent: Str {
@@ -127,7 +135,7 @@ fn Written.is_title(self) -> Bool { @lead.label.is_empty() and @tokens.first()?.
 fn model_width(text: Str, display: Display) -> Int {
   text.char_list().sum(c => match c {
     '\u{3099}' => 0
-    ' '..='~' | 'ﾙ' | '､' => 1
+    ' '..='~' | '\u{a0}' | 'ﾙ' | '､' => 1
     '→' | '”' | '℃' | '②' | '■' => if display.ambiguous == :wide { 2 } else { 1 }
     else => 2
   })
@@ -148,36 +156,59 @@ fn model_fits(indent: Str, line: [Token], room: Int, display: Display) -> Bool {
     and (text_size == 0 or model_width(model_text(indent, line[..text_size]), display) <= room)
 }
 
-fn model_joins(last: Token, next: Token) -> Bool {
-  gap_between(last, next).is_empty()
-    and (last.is_digit() or last.shown.last_bytes(1).size == 1)
-    and (next.is_digit() or next.shown.first_bytes(1).size == 1)
+fn Token.first(self) -> Char { @shown.char_list()[0] }
+
+fn Token.last(self) -> Char { @shown.char_list().reversed()[0] }
+
+fn Token.ends_with_separator(self) -> Bool { @last() is ',' | '，' | ':' | '：' }
+
+fn is_in_model_word(c: Char) -> Bool { c is '!'..='~' | '７' | '，' | '：' }
+
+// What the tokens print, with 9 for every digit and one kind of comma.
+fn shape_of(tokens: [Token]) -> Text {
+  text = model_text("", tokens).replace("，", ",")
+  text.chars.map(c => if is_model_digit(c) { "9" } else { "{c}" }).join("")
 }
 
-// Whether a break between two tokens goes against each rule, from the most serious to the least.
-fn broken_rules(last: Token, next: Token) -> [Bool; 3] {
+fn model_joins(tokens: [Token], at: Int) -> Bool {
+  (last, next) = (tokens[at - 1], tokens[at])
+  gap = gap_between(last, next)
+  if gap.is_empty() and last.last() is ',' | '，' {
+    after = shape_of(tokens[at..])
+    return shape_of(tokens[..at]).ends_with("9,")
+      and after.starts_with("999")
+      and not after.starts_with("9999")
+  }
+
+  gap is "" | "\u{a0}" and is_in_model_word(last.last()) and is_in_model_word(next.first())
+}
+
+// Whether a break before tokens[at] goes against each rule, from the most serious to the least.
+fn broken_rules(tokens: [Token], at: Int) -> [Bool; 4] {
+  (last, next) = (tokens[at - 1], tokens[at])
   [
     next.role is :closes | :leads,
     next.role == :follows or last.role == :opens,
-    model_joins(last, next),
+    model_joins(tokens, at) and not last.ends_with_separator(),
+    model_joins(tokens, at),
   ]
 }
 
-// Tries every length with all three rules, and then gives them up one at a time. A size of 0 drops
-// the indent, and none means that the first token doesn't fit.
-fn model_line_size(indent: Str, tokens: [Token], room: Int, display: Display) -> Int? {
-  var longest = 0
-  while longest < tokens.size and model_fits(indent, tokens[..longest + 1], room, display) {
-    longest += 1
+// Tries every length with all four rules, and then gives them up one at a time. A line that ends at
+// its start drops the indent, and none means that its first token doesn't fit.
+fn model_line_end(indent: Str, tokens: [Token], start: Int, room: Int, display: Display) -> Int? {
+  var furthest = start
+  while furthest < tokens.size and model_fits(indent, tokens[start..furthest + 1], room, display) {
+    furthest += 1
   }
 
-  for rules_kept in reverse 0..4 {
-    for size in reverse 0..longest + 1 {
-      if size == 0 and indent.is_empty() { continue }
+  for rules_kept in reverse 0..5 {
+    for end in reverse start..furthest + 1 {
+      if end == start and indent.is_empty() { continue }
 
-      next = tokens.get(size) else return size
-      last = tokens.get(size - 1) else return 0  // Dropping the indent breaks no rule.
-      if not broken_rules(last, next)[..rules_kept].has(true) { return size }
+      // Dropping the indent breaks no rule.
+      if end == start or end == tokens.size { return end }
+      if not broken_rules(tokens, end)[..rules_kept].has(true) { return end }
     }
   }
 
@@ -191,14 +222,17 @@ fn model_lines(written: Written, line_number: Int, display: Display) -> List<Tex
   label = written.lead.label + if needs_space { " " } else { "" }
   label_width = model_width(label, display)
   room = display.width - display.margin - label_width
-  var lines = List<Text>(), rest = written.tokens[..], indent = written.lead.indent
-  while not rest.is_empty() {
-    size = model_line_size(indent, rest, room, display)
-      else fail Misfit.text(line_number, rest[0].shown, room)
+  var lines = List<Text>(), start = 0, indent = written.lead.indent
+  while start < written.tokens.size {
+    end = model_line_end(indent, written.tokens, start, room, display)
+      else fail Misfit.text(line_number, written.tokens[start].shown, room)
 
     lead = if lines.is_empty() { copy label } else { " ".repeat(label_width) }
-    if size > 0 { lines.push(lead + model_text(indent, rest[..size])) }
-    rest = rest[size..]
+    if end > start {
+      lines.push(lead + model_text(indent, written.tokens[start..end]))
+    }
+
+    start = end
     indent = ""
   }
 
@@ -209,7 +243,7 @@ fn model_lines(written: Written, line_number: Int, display: Display) -> List<Tex
 fn model_stretch(tokens: [Token], display: Display) -> Int {
   var widest = 0, start = 0
   for at in 0..tokens.size {
-    if at > 0 and not broken_rules(tokens[at - 1], tokens[at]).has(true) { start = at }
+    if at > 0 and not broken_rules(tokens, at).has(true) { start = at }
     widest = max(widest, model_width(model_text("", tokens[start..at + 1]), display))
   }
 
@@ -243,14 +277,15 @@ fn model_columns(rows: [Written], line_number: Int, display: Display) -> List<Mo
 }
 
 fn model_row(row: Written, grid: [ModelColumn], display: Display) -> List<Text> {
-  var rests = row.cells.map(cell => cell.tokens), lines = List<Text>()
-  while rests.any(rest => not rest.is_empty()) {
+  var starts = List.filled(grid.size, 0), lines = List<Text>()
+  while starts.sum() < row.cells.sum(cell => cell.tokens.size) {
     var line = ""
     for at, column in grid {
-      size = model_line_size("", rests[at], column.width, Display { ..display, margin: 0 })
-        else if rests[at].is_empty() { 0 } else { panic("the column is too narrow") }
-      text = model_text("", rests[at][..size])
-      rests[at].remove_range(0, size)
+      (tokens, start) = (row.cells[at].tokens, starts[at])
+      end = model_line_end("", tokens, start, column.width, Display { ..display, margin: 0 })
+        else if start == tokens.size { start } else { panic("the column is too narrow") }
+      text = model_text("", tokens[start..end])
+      starts[at] = end
       padding = " ".repeat(column.width - model_width(text, display))
       line.add(
         if column.numbers > column.others { "{padding}{text}  " } else { "{text}{padding}  " }
@@ -455,7 +490,8 @@ fn model_screens(groups: [Group], display: Display) -> List<Screen> {
   screens
 }
 
-const number_tokens = Token.all.filter(token => token.begins_with_digit())
+const number_tokens =
+  Token.all.filter(token => token.begins_with_digit() or token.ends_with_separator())
 
 // The rules for numbers need several of these together, so they're drawn more often.
 fn draw_token(edit rng: random.Rng) -> Token {
@@ -624,6 +660,42 @@ test "a notice is laid out the same way, whichever brackets its author chose" (s
   for pair in bracket_pairs.char_list().chunks(2) {
     expect rows_for(with_brackets(source, pair), display)
       == usual.map(rows => rows.map(row => with_brackets(row, pair)))
+  }
+}
+
+fn draw_from(edit rng: random.Rng, alphabet: Str, size: Int) -> Text {
+  choices = alphabet.char_list()
+  List.filled_by(size, _ => "{choices[rng.below(choices.size)]}").join("")
+}
+
+// None begins with just three digits, since a comma would join that to the number before it.
+fn draw_word(edit rng: random.Rng) -> Text {
+  digits = "019０１９"
+  var word = draw_from(edit rng, digits, [1, 2, 4, 5][rng.below(4)])
+  match rng.below(4) {
+    0 => word = draw_from(edit rng, "AzＡｚéφ", 1 + rng.below(6))
+    1 => word.add(draw_from(edit rng, ",，", 1) + draw_from(edit rng, digits, 3))
+    2 => word.add(draw_from(edit rng, ".．:：", 1) + draw_from(edit rng, digits, 2))
+    else => {}
+  }
+
+  word
+}
+
+test "no word or number in a list is divided, in a paragraph or in a cell" (seed: u64) {
+  var rng = random.new(seed)
+  items =
+    List.filled_by(1 + rng.below(12), _ => draw_word(edit rng) + draw_from(edit rng, ",，、と", 1))
+  widest = items.map(item => widths.text_width(item, :wide)).max() else 0
+  display = Display { width: widest + 2 + rng.below(12), height: 40, margin: 2, ambiguous: :wide }
+  for bar in ["", "|"] {
+    rows = rows_for(bar + items.join(""), display) else panic("every item fits on a line")
+    var rest = rows.join("\n")
+    for item in items {
+      word = item.trim_suffix("と")
+      expect rest.starts_with(word)
+      rest = rest[word.size..].trim_start().trim_prefix("と").trim_start()
+    }
   }
 }
 
