@@ -15,13 +15,14 @@
 9. A table's row is never divided between screens, and has its heading above it on its screen unless that would divide a warning that fits on one.
 10. A title is never left at the foot of a screen when it could be shown with what follows it. The rules above come first.
 11. Taking out a mark never joins an item's number to a digit, or closes up a space between two pieces of text.
+12. A word or number, as README.md describes them, is never divided when its line has a permitted break.
 
 ## Other rules
 - The command chooses between hanging and pushing down, at each line's end. The user only sets the margin, which is part of the terminal's width.
-- Latin words and numbers aren't divided, and the spaces at a break are dropped. A no-break space is blank space that joins two words into one.
+- The spaces at a break are dropped. A no-break space is blank space that joins two words into one.
 - Spaces before closing punctuation aren't shortened. If a run of them pushes `：` past the margin, it starts the next line.
 - ＜ and ≪ are opening brackets like 「, and ＞ and ≫ are closing punctuation like 」, even where they mean less or greater. The ASCII `<`, `>` and `"` are neither.
-- If a line has no permitted break, the rules give way in this order: a word is divided; a small kana or the like starts a line, or an opening bracket ends one; closing punctuation starts a line.
+- If a line has no permitted break, the rules give way in this order: a word is divided after a comma or colon; a word is divided elsewhere; a small kana or the like starts a line, or an opening bracket ends one; closing punctuation starts a line.
 - A paragraph that its author begins with closing punctuation is printed that way.
 - Spaces before a paragraph indent its first line only, and are dropped if its first word wouldn't fit after them. Spaces just inside a brace never add to that indent, and don't make a hyphen before the brace a bullet.
 - A list item's lines start under its text.

@@ -83,6 +83,12 @@ Each line is a paragraph or a table's row. `!`, the braces, the bar, and a numbe
 
 A backslash before a mark is always an escape, even where it looks like a yen sign, so `\-500` prints `-500`. For that amount in yen, write `￥-500`.
 
+## Words and numbers
+
+A Latin word or a number, such as `φ12.5mm` or `１０：３０`, stays whole if its line can break anywhere else. If it has to be divided, that's after its last comma or colon that fits, if there is one. In a cell, it's never divided.
+
+- A line may end after a comma, unless a digit is printed directly before it and exactly three directly after, as in `1,200`. Digits and commas may be of either width. So `100，200，300` counts as one number, and doesn't wrap in a cell. Write `100、200、300`, or put a space after each comma.
+
 ## Titles
 
 Begin a line with `■`, after any spaces, to make it a title. It's printed as written, and goes on the same screen as the first line of the text that follows it. examples/titles.txt holds:

@@ -54,21 +54,40 @@ table class_of_category(category: unicode.Category) -> Class {
 
 // What's wrong with a line break, from the least serious to the most. A break with no fault is
 // permitted.
-pub type Fault = no_fault | divides_word | strands_character | strands_closing
+pub type Fault =
+  | no_fault
+  | divides_at_separator  // It divides a word, but after a comma or a colon.
+  | divides_word
+  | strands_character
+  | strands_closing
+
+// What stands between two visible characters.
+pub type Spacing = touching | no_break_space | space
 
 // Judges a break between two visible characters.
-pub fn fault_between(before: Char, after: Char, is_spaced: Bool) -> Fault {
+pub fn fault_between(
+  before: Char,
+  after: Char,
+  spacing: Spacing,
+  is_thousands_comma: Bool = false,
+) -> Fault {
   if class_of(after) == :closing { return :strands_closing }
   if class_of(after) == :non_starter or class_of(before) == :non_ender { return :strands_character }
-  if not is_spaced and is_one_word(before, after) { return :divides_word }
+  if not (is_thousands_comma or is_one_word(before, after, spacing)) { return :no_fault }
 
-  :no_fault
+  if is_comma(before) or before is ':' | '：' { :divides_at_separator } else { :divides_word }
 }
 
-fn is_one_word(before: Char, after: Char) -> Bool {
+fn is_one_word(before: Char, after: Char, spacing: Spacing) -> Bool {
+  if spacing == :space or (spacing == :touching and is_comma(before)) { return false }
+
   is_long_dash = before == after and before is '—' | '―'
   is_long_dash or (is_word_character(before) and is_word_character(after))
 }
+
+pub fn is_comma(c: Char) -> Bool { c is ',' | '，' }
+
+pub fn is_digit(c: Char) -> Bool { c is '0'..='9' | '０'..='９' }
 
 // The characters of Latin words, numbers and measurements, such as φ12.5mm or １０：３０.
 table is_word_character(c: Char) -> Bool {

@@ -1,40 +1,48 @@
 import unicode
 
 test "Japanese text may break between any two ordinary characters" {
-  expect fault_between(each('安', 'の', '。', '」', 'ー', 'A'), each('全', 'ネ', '「'), false)
+  expect fault_between(each('安', 'の', '。', '」', 'ー', 'A'), each('全', 'ネ', '「'), :touching)
     == :no_fault
 }
 
 test "closing punctuation may not start a line, even after a space" {
   before = each('安', 'A', '「')
-  is_spaced = each(false, true)
+  spacing = each(Spacing.all)
   for c in "、。，．！？）」』】｡､｣,.)!?".chars {
-    expect fault_between(before, c, is_spaced) == :strands_closing
+    expect fault_between(before, c, spacing) == :strands_closing
   }
 }
 
 test "small kana, long vowels and units may not start a line" {
   for c in "っゃョヶｯーｰ々・…～℃％".chars {
-    expect fault_between('安', c, false) == :strands_character
+    expect fault_between('安', c, :touching) == :strands_character
   }
 }
 
 test "opening brackets and prefixes may not end a line" {
-  for c in "「『（【｢(￥№±※".chars { expect fault_between(c, '安', false) == :strands_character }
+  for c in "「『（【｢(￥№±※".chars {
+    expect fault_between(c, '安', :touching) == :strands_character
+  }
 }
 
 test "a word is only divided where it has no space" {
-  (before, after) = each(('O', 'K'), ('.', '5'), ('：', '３'), ('φ', '8'), ('―', '―'))
-  expect fault_between(before, after, false) == :divides_word
-  expect fault_between(before, after, true) == :no_fault
+  (before, after) = each(('O', 'K'), ('.', '5'), ('３', '－'), ('φ', '8'), ('―', '―'))
+  expect fault_between(before, after, :touching) == :divides_word
+  expect fault_between(before, after, :space) == :no_fault
+}
+
+test "a word is divided after a colon sooner than elsewhere" {
+  colon = each(':', '：')
+  expect fault_between(colon, '３', :touching) == :divides_at_separator
+  expect fault_between(colon, '３', :space) == :no_fault
 }
 
 test "accented and full-width letters are parts of words, and so are a date's separators" {
   (before, after) = each(('f', 'é'), ('Đ', 'ộ'), ('Ｏ', 'ｋ'), ('１', '－'), ('\u{ff0f}', '８'))
-  expect fault_between(before, after, false) == :divides_word
+  expect fault_between(before, after, :touching) == :divides_word
 }
 
-test "a line may end after a long dash" { expect fault_between('―', '安', false) == :no_fault }
+test "a line may end after a long dash" { expect fault_between('―', '安', :touching) == :no_fault }
 
 test "every bracket and quotation mark that Unicode lists opens or closes" {
   for code in 0..=0x10ffff {

@@ -1,6 +1,6 @@
 // Cuts a paragraph into the pieces that a line break can never divide.
 import unicode
-import ./kinsoku
+import ./kinsoku { Spacing }
 import ./widths { has_ink, visible }
 
 pub data Span { text: Text, is_part_number: Bool = false }
@@ -8,7 +8,7 @@ pub data Span { text: Text, is_part_number: Bool = false }
 // A part number, or one character with its combining marks.
 pub type Piece {
   pub readonly gap: Text,  // The spaces before it, which are dropped at the start of a line.
-  pub readonly is_spaced: Bool = false,  // Whether they end a word, as a no-break space doesn't.
+  pub readonly spacing: Spacing = :touching,
   pub readonly text: Text,
   pub readonly first: Char,  // The first and last characters that a reader sees.
   pub readonly last: Char,
@@ -156,8 +156,8 @@ fn add(edit pieces: List<Piece>, edit gap: Text, text: Str, is_part_number: Bool
   }
 
   may_hang = not is_part_number and kinsoku.class_of(first) == :closing
-  is_spaced = gap.chars.any(is_breaking_space)
-  pieces.push(Piece { gap: replace(edit gap, ""), is_spaced, text, first, last, may_hang })
+  spacing = spacing_of(gap)
+  pieces.push(Piece { gap: replace(edit gap, ""), spacing, text, first, last, may_hang })
 }
 
 fn visible_ends(text: Str) -> (Char, Char)? {
@@ -185,6 +185,12 @@ pub fn is_visible(c: Char) -> Bool {
   claim result == has_ink(c)
 
   not c.is_space() and unicode.char_width(c) > 0
+}
+
+fn spacing_of(gap: Str) -> Spacing {
+  if gap.is_empty() { return :touching }
+
+  if gap.chars.any(is_breaking_space) { :space } else { :no_break_space }
 }
 
 fn is_breaking_space(c: Char) -> Bool {

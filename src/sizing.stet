@@ -1,4 +1,5 @@
 // Chooses where a table's columns go.
+import ./kinsoku
 import ./markup { Cell, Paragraph }
 import ./pieces { Piece }
 import ./widths { Ambiguous, text_width }
@@ -72,7 +73,7 @@ fn holds_numbers(rows: [Paragraph], column: Size) -> Bool {
 fn begins_with_digit(cell: Cell) -> Bool {
   for span in cell {
     first = span.text.chars.first_where(pieces.is_visible) else continue
-    return not span.is_part_number and first is '0'..='9' | '０'..='９'
+    return not span.is_part_number and kinsoku.is_digit(first)
   }
 
   false

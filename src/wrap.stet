@@ -1,4 +1,5 @@
 // Chooses where a paragraph's lines end.
+import unicode
 import ./kinsoku { Fault }
 import ./pieces { Piece, visible_in }
 import ./widths { Ambiguous, columns, text_width, visible }
@@ -148,9 +149,15 @@ fn line_end(pieces: [Piece], start: Size, room: Room) -> Size? {
   furthest = furthest_end(pieces, start, room)
   if furthest == start { return none }
 
-  var best = furthest
+  var best = furthest, least_fault = fault_at(pieces, furthest)
   for end in reverse start + 1..furthest {
-    if Int(fault_at(pieces, end)) < Int(fault_at(pieces, best)) { best = end }
+    invariant start < best <= furthest and least_fault == fault_at(pieces, best)
+
+    fault = fault_at(pieces, end)
+    if Int(fault) < Int(least_fault) {
+      best = end
+      least_fault = fault
+    }
   }
 
   best
@@ -184,7 +191,50 @@ pub fn fault_at(pieces: [Piece], end: Int) -> Fault {
   next = pieces.get(end) else return :no_fault
   if pieces[end - 1].text.is_empty() { return :no_fault }  // This only drops an indent.
 
-  kinsoku.fault_between(pieces[end - 1].last, next.first, next.is_spaced)
+  kinsoku.fault_between(
+    pieces[end - 1].last,
+    next.first,
+    next.spacing,
+    follows_thousands_comma(pieces, end),
+  )
+}
+
+// Such a comma has a digit directly before it and just three directly after, as in 1,200. That goes
+// by what's printed, so any of them may be in a part number.
+fn follows_thousands_comma(pieces: [Piece], at: Int) -> Bool {
+  require 0 < at < pieces.size
+
+  kinsoku.is_comma(pieces[at - 1].last)
+    and kinsoku.is_digit(next_to_last(pieces[..at]))
+    and starts_with_just_three_digits(pieces[at..])
+}
+
+// Combining marks don't count, and it's a space if there's only one character.
+fn next_to_last(pieces: [Piece]) -> Char {
+  var before: Char = ' ', last: Char = ' '
+  for piece in pieces.last_items(2) {
+    if piece.spacing != :touching { last = ' ' }
+    for c in piece.text.chars {
+      if unicode.char_width(c) > 0 { before = replace(edit last, c) }
+    }
+  }
+
+  before
+}
+
+fn starts_with_just_three_digits(pieces: [Piece]) -> Bool {
+  var digits = 0
+  for piece in pieces {
+    if piece.spacing != :touching { break }
+    for c in piece.text.chars {
+      if unicode.char_width(c) == 0 { continue }
+      if not kinsoku.is_digit(c) { return digits == 3 }
+      if digits == 3 { return false }
+      digits += 1
+    }
+  }
+
+  digits == 3
 }
 
 pub fn line_text(pieces: [Piece], line: Line) -> Text {
