@@ -91,6 +91,40 @@ test "a list of part numbers wraps in its cell" with scenarios {
   })
 }
 
+test "a number keeps its exponent, sign and unit, and a word its apostrophe" with scenarios {
+  with_tool(() => {
+    input = """
+      炉内の圧力は必ず10⁵Pa以下に保つ。
+      炉の真空度は必ず10⁻³Pa以下
+      作業する部屋内のCO₂濃度
+      洗浄用の液体は500mℓ入れる
+      交換する部品はAB\u{2011}1234です
+      Night shift, don’t touch
+      本日の計画との差▲500個
+
+      """
+    stdout = """
+      炉内の圧力は必ず
+      10⁵Pa以下に保つ。
+      炉の真空度は必ず
+      10⁻³Pa以下
+      作業する部屋内の
+      CO₂濃度
+      洗浄用の液体は
+      500mℓ入れる
+      交換する部品は
+      AB\u{2011}1234です
+      Night shift,
+      don’t touch
+      本日の計画との差
+      ▲500個
+              1/1
+
+      """
+    expect run_command("-w 20 -H 15", input) == CommandResult { stdout }
+  })
+}
+
 test "ambiguous characters are wide unless the user says otherwise" with scenarios {
   with_tool(() => {
     expect run_command("-w 6 -H 3", input: "○→×").stdout == "○→\n×\n 1/1\n"
