@@ -48,6 +48,12 @@ table Token    | gap: Str   | source: Str             | shown: Str   | role: Rol
   wide_colon   | ""         | "："                    | "："         | :closes
   comma_part   | ""         | `{1,}`                  | "1,"         | :free
   pair_part    | ""         | `{20}`                  | "20"         | :free
+  minus_sign   | ""         | "▲"                     | "▲"          | :free
+  plus_sign    | ""         | "＋"                    | "＋"         | :free
+  exponent     | ""         | "⁵"                     | "⁵"          | :free
+  raised_minus | ""         | "⁻"                     | "⁻"          | :opens
+  apostrophe   | ""         | "’"                     | "’"          | :closes
+  hard_hyphen  | ""         | "\u{2011}"              | "\u{2011}"   | :follows
   digits_part  | ""         | `{200}`                 | "200"        | :free
 }
 
@@ -135,8 +141,8 @@ fn Written.is_title(self) -> Bool { @lead.label.is_empty() and @tokens.first()?.
 fn model_width(text: Str, display: Display) -> Int {
   text.char_list().sum(c => match c {
     '\u{3099}' => 0
-    ' '..='~' | '\u{a0}' | 'ﾙ' | '､' => 1
-    '→' | '”' | '℃' | '②' | '■' => if display.ambiguous == :wide { 2 } else { 1 }
+    ' '..='~' | '\u{a0}' | 'ﾙ' | '､' | '⁵' | '⁻' | '\u{2011}' => 1
+    '→' | '”' | '℃' | '②' | '■' | '▲' | '’' => if display.ambiguous == :wide { 2 } else { 1 }
     else => 2
   })
 }
@@ -162,7 +168,9 @@ fn Token.last(self) -> Char { @shown.char_list().reversed()[0] }
 
 fn Token.ends_with_separator(self) -> Bool { @last() is ',' | '，' | ':' | '：' }
 
-fn is_in_model_word(c: Char) -> Bool { c is '!'..='~' | '７' | '，' | '：' }
+fn is_in_model_word(c: Char) -> Bool {
+  c is '!'..='~' | '７' | '，' | '：' | '⁵' | '⁻' | '’' | '\u{2011}'
+}
 
 // What the tokens print, with 9 for every digit and one kind of comma.
 fn shape_of(tokens: [Token]) -> Text {
@@ -173,6 +181,7 @@ fn shape_of(tokens: [Token]) -> Text {
 fn model_joins(tokens: [Token], at: Int) -> Bool {
   (last, next) = (tokens[at - 1], tokens[at])
   gap = gap_between(last, next)
+  if last is :minus_sign | :plus_sign { return gap.is_empty() and next.begins_with_digit() }
   if gap.is_empty() and last.last() is ',' | '，' {
     after = shape_of(tokens[at..])
     return shape_of(tokens[..at]).ends_with("9,")
@@ -668,15 +677,26 @@ fn draw_from(edit rng: random.Rng, alphabet: Str, size: Int) -> Text {
   List.filled_by(size, _ => "{choices[rng.below(choices.size)]}").join("")
 }
 
+// These are all of U+2070 to U+209C.
+const raised_or_lowered = "⁰ⁱ⁴⁵⁶⁷⁸⁹⁺⁻⁼⁽⁾ⁿ₀₁₂₃₄₅₆₇₈₉₊₋₌₍₎ₐₑₒₓₔₕₖₗₘₙₚₛₜ"
+
 // None begins with just three digits, since a comma would join that to the number before it.
 fn draw_word(edit rng: random.Rng) -> Text {
   digits = "019０１９"
   var word = draw_from(edit rng, digits, [1, 2, 4, 5][rng.below(4)])
-  match rng.below(4) {
+  match rng.below(5) {
     0 => word = draw_from(edit rng, "AzＡｚéφ", 1 + rng.below(6))
     1 => word.add(draw_from(edit rng, ",，", 1) + draw_from(edit rng, digits, 3))
     2 => word.add(draw_from(edit rng, ".．:：", 1) + draw_from(edit rng, digits, 2))
+    3 => word = draw_from(edit rng, "▲△＋+-－±", 1) + word
     else => {}
+  }
+
+  while rng.below(2) == 0 {
+    word.add(
+      draw_from(edit rng, if rng.below(2) == 0 { raised_or_lowered } else { "ℓ’'\u{2011}-³" }, 1)
+    )
+    word.add(draw_from(edit rng, "Pt⁵₂ℓ", 1))
   }
 
   word

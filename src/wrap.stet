@@ -100,6 +100,15 @@ pub fn break_lines(pieces: [Piece], room: Room) -> List<Line> {
     }
   }
 
+  // So a word or a number is only divided on a line that has no permitted break.
+  claim if succeeds {
+    every line in result {
+      fault_at(pieces, line.end) == :no_fault or every other in line.start + 1..=pieces.size {
+        if fits(pieces, line.start, other, room) { fault_at(pieces, other) != :no_fault }
+      }
+    }
+  }
+
   // An indent can always be dropped, so it never causes a break that isn't permitted.
   claim if succeeds {
     every line in result {
