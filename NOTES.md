@@ -20,6 +20,7 @@
 ## Other rules
 - The command chooses between hanging and pushing down, at each line's end. The user only sets the margin, which is part of the terminal's width.
 - The spaces at a break are dropped. A no-break space is blank space that joins two words into one.
+- A sign doesn't join its number to the word before it, so a line may end between `100` and `＋200`.
 - Spaces before closing punctuation aren't shortened. If a run of them pushes `：` past the margin, it starts the next line.
 - ＜ and ≪ are opening brackets like 「, and ＞ and ≫ are closing punctuation like 」, even where they mean less or greater. The ASCII `<`, `>` and `"` are neither.
 - If a line has no permitted break, the rules give way in this order: a word is divided after a comma or colon; a word is divided elsewhere; a small kana or the like starts a line, or an opening bracket ends one; closing punctuation starts a line.

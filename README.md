@@ -88,6 +88,9 @@ A backslash before a mark is always an escape, even where it looks like a yen si
 A Latin word or a number, such as `φ12.5mm` or `１０：３０`, stays whole if its line can break anywhere else. If it has to be divided, that's after its last comma or colon that fits, if there is one. In a cell, it's never divided.
 
 - A line may end after a comma, unless a digit is printed directly before it and exactly three directly after, as in `1,200`. Digits and commas may be of either width. So `100，200，300` counts as one number, and doesn't wrap in a cell. Write `100、200、300`, or put a space after each comma.
+- Superscripts, subscripts, `ℓ`, `’` and the non-breaking hyphen (U+2011) are parts of a word, as in `10⁻³Pa`, `CO₂`, `500mℓ` and `don’t`.
+- `▲`, `△` and `＋` belong to the number whose digit directly follows them, as in `▲500`.
+- Others, such as `1万2000個` and `25N・m`, need braces to stay whole: `{1万2000個}`.
 
 ## Titles
 

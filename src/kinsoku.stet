@@ -80,6 +80,7 @@ pub fn fault_between(
 
 fn is_one_word(before: Char, after: Char, spacing: Spacing) -> Bool {
   if spacing == :space or (spacing == :touching and is_comma(before)) { return false }
+  if spacing == :touching and before is '▲' | '△' | '＋' { return is_digit(after) }
 
   is_long_dash = before == after and before is '—' | '―'
   is_long_dash or (is_word_character(before) and is_word_character(after))
@@ -89,10 +90,11 @@ pub fn is_comma(c: Char) -> Bool { c is ',' | '，' }
 
 pub fn is_digit(c: Char) -> Bool { c is '0'..='9' | '０'..='９' }
 
-// The characters of Latin words, numbers and measurements, such as φ12.5mm or １０：３０.
+// The characters of Latin words, numbers and measurements, such as φ12.5mm, 10⁻³Pa or １０：３０.
 table is_word_character(c: Char) -> Bool {
   '!'..='~' or '\u{a0}'..='ɏ' or 'Α'..='ω' or 'Ḁ'..='ỿ' => true
   '０'..='９' or 'Ａ'..='Ｚ' or 'ａ'..='ｚ'  => true
   '．' or '，' or '：' or '－' or '\u{ff0f}' => true
+  '\u{2070}'..='\u{209c}' or 'ℓ' or '’' or '\u{2011}' => true
   else                                       => false
 }

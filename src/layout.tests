@@ -661,12 +661,26 @@ fn with_brackets(text: Str, pair: [Char]) -> Text {
   text.replace("「", "{pair[0]}").replace("」", "{pair[1]}")
 }
 
+// Unlike 」, ’ joins a word that follows it, so this puts a kanji between them.
+fn apart_from_words(written: Written) -> Written {
+  var tokens = List<Token>()
+  for token in written.tokens {
+    may_join = token.gap != " " and is_in_model_word(token.first())
+    if may_join and tokens.last() == :end_bracket { tokens.push(:kanji) }
+    tokens.push(token)
+  }
+
+  Written { ..written, tokens }
+}
+
 test "a notice is laid out the same way, whichever brackets its author chose" (seed: u64) {
   var rng = random.new(seed)
-  source = draw_notice(edit rng).map(written => written.source()).join("\n")
+  drawn = draw_notice(edit rng)
   display = Display { ..draw_display(edit rng), ambiguous: :wide }
-  usual = rows_for(source, display)
   for pair in bracket_pairs.char_list().chunks(2) {
+    notice = if pair[1] == '’' { drawn.map(apart_from_words) } else { drawn }
+    source = notice.map(written => written.source()).join("\n")
+    usual = rows_for(source, display)
     expect rows_for(with_brackets(source, pair), display)
       == usual.map(rows => rows.map(row => with_brackets(row, pair)))
   }

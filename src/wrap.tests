@@ -82,6 +82,16 @@ test "braces, a no-break space and what may not begin a line still hold after a 
   expect with_breaks(`{A,B}`) == "A,B"
 }
 
+test "a sign only belongs to a number whose digit directly follows it" {
+  sign = each("▲", "△", "＋")
+  expect with_breaks("差{sign}５{sign}\{20}") == "差/{sign}５/{sign}20"
+  expect with_breaks("{sign}注{sign}A{sign} 5") == "{sign}/注/{sign}/A/{sign}/ 5"
+}
+
+test "the rarer parts of a word keep their rules on beginning and ending a line" {
+  expect with_breaks("甲’乙\u{2011}丙⁻丁⁽戊⁾ℓ己") == "甲’/乙\u{2011}/丙/⁻丁/⁽戊⁾ℓ/己"
+}
+
 test "a word that has to be divided is divided after its last comma or colon that fits" {
   expect wrapped("1,200,300", 8) == ["1,200,", "300"]
   expect wrapped("1,200:30:45", 10) == ["1,200:30:", "45"]
