@@ -201,6 +201,28 @@ test "an item's exclamation mark is text if it's escaped or comes later" with sc
   })
 }
 
+test "a mark that wouldn't make its line a warning refuses the notice" with scenarios {
+  with_tool(() => {
+    advice = `put the ! first for a warning, or write \! to print it`
+    for start in ["(1)", "■", "1)", "1-1.", "㉑", "･"] {
+      input = "連絡\n点検済み\n{start} ! 炉内は高温です。素手で触れないこと。\n"
+      expect run_command("-w 24 -H 4", input) == refusal("line 3: {advice}")
+    }
+
+    expect run_command("-w 24 -H 4", input: "連絡\n■！安全\n手袋を着用\n")
+      == refusal("line 2: {advice}")
+  })
+}
+
+test "any other exclamation mark is still printed" with scenarios {
+  with_tool(() => {
+    input = "! (1) 高温注意\n(2) \\! は警告の印\n100%！\n(a) ! 確認\n\{(!)}は注意の印\n|1|! 注意|\n"
+    stdout = highlighted(["(1) 高温注意"])
+      + "(2) ! は警告の印\n100%！\n(a) ! 確認\n(!)は注意の印\n1  ! 注意\n-  ------\n\n          1/1\n"
+    expect run_command("-w 24 -H 9 --highlight on", input) == CommandResult { stdout }
+  })
+}
+
 test "an invisible character doesn't hide a warning's mark" with scenarios {
   with_tool(() => {
     for hidden in ["\u{200b}", " \u{feff}", "\u{feff}\u{feff}", "\u{e0100}", "\u{ad}"] {
