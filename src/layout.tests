@@ -739,6 +739,9 @@ const scraps: List<Text> = [
   "\n- ",
   "\n1.",
   "\n1.!",
+  "\n(1)",
+  "\n■！",
+  "７",
   "!",
   "・",
   "①",
@@ -769,10 +772,12 @@ fn without_marks_or_space(text: Str) -> List<Char> {
   })
 }
 
-fn is_mark(c: Char) -> Bool { c is '!' | '-' | '{' | '}' | '\u{ff5b}' | '\u{ff5d}' | '\\' }
+fn is_mark(c: Char) -> Bool {
+  c is '!' | '！' | '-' | '{' | '}' | '\u{ff5b}' | '\u{ff5d}' | '\\'
+}
 
 // Finds a line's mistake without the parser, from the text on each side of its braces.
-fn model_problem(line: Str) -> Problem? {
+fn model_text_problem(line: Str) -> Problem? {
   if line.contains("\u{1b}") { return :control_character }
 
   braces = line.replace("\u{200b}", "").replace("\u{ff5b}", "\{").replace("\u{ff5d}", "}")
@@ -790,6 +795,38 @@ fn model_problem(line: Str) -> Problem? {
   }
 
   none
+}
+
+// The line's braces have to be in pairs.
+fn model_has_stray_mark(line: Str) -> Bool {
+  typed = line
+    .replace("\u{200b}", "")
+    .replace("\u{ff5b}", "\{")
+    .replace("\u{ff5d}", "}")
+    .replace("！", "!")
+  start = unicode.trim(typed).cut('!').0
+  is_warning = ["", "- ", "・", "1.", "①"].any(label => {
+    start.strip_prefix(label) is some(rest) and not rest.chars.any(is_drawn)
+  })
+
+  var unescaped = typed
+  for escape in [`\\`, `\{`, `\}`, `\!`] { unescaped = unescaped.replace(escape, "?") }
+
+  parts = unescaped.split('!').list()
+  for at in 1..parts.size {
+    (before, after) = (parts[..at].join(""), parts[at..].join(""))
+    if before.count("\{") == before.count("}")
+        and not before.chars.any(c => c is '安' | 'A' | 'B' | 'ﾞ')
+        and after.chars.any(c => c is '安' | 'A' | 'B' | 'ﾞ' | '1' | '７') {
+      return not is_warning
+    }
+  }
+
+  false
+}
+
+fn model_problem(line: Str) -> Problem? {
+  model_text_problem(line) else if model_has_stray_mark(line) { :stray_mark } else { none }
 }
 
 fn jumble(picks: [u8]) -> Text { picks.map(pick => scraps[pick % scraps.size]).join("") }
@@ -827,7 +864,7 @@ fn model_misfit(paragraph: Paragraph, display: Display) -> Misfit? {
   for span in spans {
     units = if span.is_part_number { [span.text[..]] } else { unicode.graphemes(span.text).list() }
     for unit in units.filter(text => text.chars.any(is_drawn)) {
-      may_hang = not span.is_part_number and unit.chars.any(c => "。.!}\u{ff5d}".contains("{c}"))
+      may_hang = not span.is_part_number and unit.chars.any(c => "。.!！)}\u{ff5d}".contains("{c}"))
       limit = if may_hang { room + display.margin } else { room }
       if widths.text_width(unit, display.ambiguous) > limit {
         return :text(paragraph.line_number, unit, room)
@@ -878,9 +915,9 @@ test "a jumble in a table fits with all its text, unless the table is too wide" 
   picks: FewPicks,
   columns_drawn: u8,
 ) {
-  texts = jumble(picks)
-    .split('\n')
-    .filter(line => { model_problem(line) is none and line.chars.any(is_drawn) })
+  texts = jumble(picks).split('\n').filter(line => {
+    model_text_problem(line) is none and line.chars.any(is_drawn)
+  })
 
   source = List.filled_by(texts.size, at => "|{texts[at]} ||{texts[at / 2]}").join("\n")
   display = Display {

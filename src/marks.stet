@@ -86,7 +86,7 @@ spec fn only_trims(before: [Paragraph], after: [Paragraph]) -> Bool {
     }
 }
 
-// The paragraph shows all of the line but its marks.
+// The paragraph shows all of the line but its marks, and no warning has been taken for plain text.
 pub spec fn holds_line(paragraph: Paragraph, line: [Char]) -> Bool {
   text = if begins_with_mark(line) { after_warning_mark(line) } else { line }
   if begins_with_bar(text) {
@@ -94,6 +94,8 @@ pub spec fn holds_line(paragraph: Paragraph, line: [Char]) -> Bool {
       and paragraph.spans.is_empty()
       and holds_cells(paragraph.cells, after_spaces(text)[1..])
   }
+
+  if seems_meant_as_warning(line) and not is_marked(line) { return false }
 
   paragraph.cells.is_empty() and any size in 0..=text.size {
     shows_label(paragraph.label, text[..size], paragraph.spans)
@@ -160,6 +162,21 @@ spec fn is_marked_item(line: [Char]) -> Bool {
   item = after_spaces(line)
   any size in 0..=item.size {
     (is_bullet(item[..size]) or is_item_number(item[..size])) and begins_with_mark(item[size..])
+  }
+}
+
+// It comes before all of the line's letters, and introduces something, so it looks like a
+// warning's.
+spec fn looks_like_mark(line: [Char], at: Int) -> Bool {
+  line.get(at) is some('!' | '！')
+    and (every c in line[..at] { not unicode.is_letter(c) })
+    and any c in line[at + 1..] { unicode.is_letter(c) or unicode.is_digit(c) }
+}
+
+// No backslash or brace comes before the mark, so its author can't have asked for it to be printed.
+spec fn seems_meant_as_warning(line: [Char]) -> Bool {
+  any at in 0..line.size {
+    looks_like_mark(line, at) and every c in line[..at] { c is not '\\' | '{' | '\u{ff5b}' }
   }
 }
 

@@ -52,6 +52,7 @@ pub table Problem   | message: Str {
   unopened_part     | "a closing brace has no part number before it"
   nested_part       | "a part number begins inside another"
   empty_part        | "a part number is empty"
+  stray_mark        | `put the ! first for a warning, or write \! to print it`
   empty_row         | "the row has no text"
   too_many_cells    | "the row has more cells than its heading"
   too_few_cells     | "the row has fewer cells than its heading"
