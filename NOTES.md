@@ -30,7 +30,7 @@
 - A part number that's wider than its line refuses the notice, even if the margin or a list's indent would have made room.
 - A screen holds the terminal's height, less the row for its number.
 - A warning that's longer than a screen starts a new one, below any title or heading that moves with it, or heading that's repeated. It's divided between its paragraphs or table rows where it can be, but a paragraph is divided sooner than leave its title.
-- A list item whose text begins with `!` or `！`, once or repeated, is a warning. That mark and all the spaces after it are taken out, and a line with a mark in both places prints neither. An escaped `!`, or one later in the text, is punctuation.
+- A list item whose text begins with `!` or `！`, once or repeated, is a warning. That mark and all the spaces after it are taken out, and a line with a mark in both places prints neither. Any later `!` on a warning's line is punctuation.
 - A warning ends at a line with no mark in either place.
 - One space after a mark at the start of a line belongs to the mark. A blank `!` line is only part of a warning if it's inside it. A line of only spaces and zero-width characters is blank.
 - Blank lines are kept, except at the top of a screen. A blank notice prints nothing.
@@ -49,7 +49,7 @@
 - If such a warning follows one title and ends with another, and they can't all share a screen with the second one's text, the first title has the first claim on the room.
 - A heading never leaves its first row to join a title, even if the two would fit on a screen without that row. The owner has settled this.
 - If moving titles would add so many screens that their numbers are wider than the terminal, none is moved, so that the notice isn't refused.
-- A notice with several faults is refused for its first mistake in markup, which includes a row with no text or the wrong number of cells. With none, it's refused for the first thing that doesn't fit.
+- A notice with several faults is refused for its first mistake in markup, which includes a row with no text or the wrong number of cells. With none, it's refused for the first thing that doesn't fit. A misplaced `!` is only reported if its line has no other mistake.
 - The emoji selector (U+FE0F) is dropped, because some terminals widen the character before it. So ⚠ is printed as a plain sign.
 - Input and output are UTF-8. README.md's command for a Shift JIS terminal sends the whole screen, or else nothing and a failing exit code.
 - Terminals are taken not to wrap as soon as their last column is written.

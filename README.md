@@ -81,6 +81,8 @@ Each line is a paragraph or a table's row. `!`, the braces, the bar, and a numbe
 | `{AB-12 X}` | A part number, or anything else that must stay on one line. Spaces just inside a brace count as outside it, and are dropped at either end of a paragraph's, item's or cell's text. |
 | `\{`, `\}`, `\!`, `\-`, `\\`, or `\` and a bar | That character itself. |
 
+A `!` only makes a warning in the places above. So that one in another place can't go unnoticed, a notice is refused if a line that's neither a warning nor a table's row has a `!` with no letter anywhere before it, and a letter or digit somewhere after it. Kanji and kana count as letters. For `(1) ! 高温` or `■ ! 安全`, put the `!` first for a warning, or write `\!` or `{!}` to print it. After a letter, as in `(a) ! text`, a `!` is punctuation, so that line is neither a warning nor refused.
+
 A backslash before a mark is always an escape, even where it looks like a yen sign, so `\-500` prints `-500`. For that amount in yen, write `￥-500`.
 
 ## Words and numbers
@@ -175,7 +177,7 @@ The proofs take these on trust, and they're only tested:
 | **Part numbers.** What's visible between a pair of braces is all on one line, clear of the margin. | |
 | **Numbered items.** An item's number gains one space just if its dot would otherwise touch a digit. | |
 | **Wrapping.** Wrapping only puts closing punctuation, including ＞ and ≫, at the start of a line if every break that fits would have. Only closing punctuation enters the margin. | That punctuation is allowed to hang, and which other rule gives way first when a line has no permitted break. |
-| **Warnings.** A line is a warning just if `!` is its first visible character, or the first after its bullet or number. Neighboring warning lines are one warning, less any blank ones at its ends. A warning that fits on one screen is never divided. In a longer one, a paragraph that fits on a screen is only divided to keep a title with its text. | That a longer warning starts a new screen, and fills each as far as it can. |
+| **Warnings.** A line is a warning just if `!` is its first visible character, or the first after its bullet or number. Neighboring warning lines are one warning, less any blank ones at its ends. A warning that fits on one screen is never divided. In a longer one, a paragraph that fits on a screen is only divided to keep a title with its text. No other line outside a table is accepted with a `!` that has a letter or digit after it, and no letter, backslash or brace before it. | Whether a `!` that has a backslash or a brace somewhere before it is refused. That a longer warning starts a new screen, and fills each as far as it can. |
 | **Cells.** All of a cell's visible text is in its own column, from its row's first line down, and only wraps at permitted breaks. Every row of a table has the same columns, two spaces apart and clear of the margin. | How wide each column is, which edge it's aligned to, and that no line ends in spaces. |
 | **Rows and headings.** A table's row is never divided, and has its heading above it on its screen. A heading stays with the row below it. The heading gives way only to keep whole a warning that fits on one screen. | That a heading which can't stay with its row isn't moved. |
 | **Titles.** A line outside a list or a table is a title just if `■` is its first visible character. All of a title shares a screen with the first line of its text, unless there's no room, or that would break a rule for warnings or tables, or part an earlier title from its text. This isn't promised on a terminal too narrow for the screens' numbers once titles have moved. | That a title which is too tall is paged like other text, and that no notice is refused because of a title. |

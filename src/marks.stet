@@ -173,11 +173,13 @@ spec fn looks_like_mark(line: [Char], at: Int) -> Bool {
     and any c in line[at + 1..] { unicode.is_letter(c) or unicode.is_digit(c) }
 }
 
-// No backslash or brace comes before the mark, so its author can't have asked for it to be printed.
 spec fn seems_meant_as_warning(line: [Char]) -> Bool {
-  any at in 0..line.size {
-    looks_like_mark(line, at) and every c in line[..at] { c is not '\\' | '{' | '\u{ff5b}' }
-  }
+  any at in 0..line.size { looks_like_mark(line, at) and is_unquoted(line, at) }
+}
+
+// No backslash or brace comes before line[at], so its author can't have asked for it to be printed.
+spec fn is_unquoted(line: [Char], at: Int) -> Bool {
+  every before, c in line { before >= at or c is not '\\' | '{' | '\u{ff5b}' }
 }
 
 spec fn is_bullet(chars: [Char]) -> Bool {

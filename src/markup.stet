@@ -202,6 +202,10 @@ fn parse_line(line: [Char], line_number: Int) -> Paragraph {
       and holds_line(result, line)
   }
 
+  claim if fails :stray_mark {
+    not is_marked(line) and any at in 0..line.size { looks_like_mark(line, at) }
+  }
+
   warning = warning_text(line)
   if after_first_bar(warning else line) is some(row) {
     cells = parse_cells(row)
@@ -215,12 +219,26 @@ fn parse_line(line: [Char], line_number: Int) -> Paragraph {
   }
 
   spans = parse_spans(text)
+  if warning is none and has_stray_mark(line) { fail Problem.stray_mark }
+
   Paragraph {
     line_number,
     is_warning: warning is not none,
     label: label_before(spans, label),
     spans,
   }
+}
+
+// A mark that follows (1), ■ or anything else with no letter was probably meant to begin a warning.
+fn has_stray_mark(line: [Char]) -> Bool {
+  claim if seems_meant_as_warning(line) { result }
+  claim if result {
+    any at in 0..line.size { looks_like_mark(line, at) }
+  }
+
+  (before_letters, _) = split_run(line, c => not unicode.is_letter(c))
+  at = size_before(:warning, before_letters)
+  at < before_letters.size and line[at + 1..].any(c => unicode.is_letter(c) or unicode.is_digit(c))
 }
 
 // If only marks stood between an item's dot and a digit, they'd be printed as one number.
@@ -266,7 +284,7 @@ fn parse_cells(row: [Char]) -> List<Cell> {
     invariant cells.size <= cells_of(row).size and cells_of(rest) == cells_of(row)[cells.size..]
     invariant every at, cell in cells { holds_text(cell, after_spaces(cells_of(row)[at])) }
 
-    size = cell_size(rest)
+    size = size_before(:bar, rest)
     cells.push(parse_spans(split_spaces(rest[..size]).1))
 
     // The closing bar is optional.
@@ -278,16 +296,28 @@ fn parse_cells(row: [Char]) -> List<Cell> {
   cells
 }
 
-// A cell ends at the first bar that's neither escaped nor inside braces.
-fn cell_size(chars: [Char]) -> Size {
-  claim result == size_before_bar(chars, false)
+// Finds the first such mark that's neither escaped nor inside braces, or else the end.
+fn size_before(wanted: Mark, chars: [Char]) -> Size {
+  claim if wanted == :bar { result == size_before_bar(chars, false) }
+  claim result == chars.size or (result < chars.size and mark_of(chars[result]) == wanted)
+  claim every skipped in 0..result {
+    mark_of(chars[skipped]) != wanted or not is_unquoted(chars, skipped)
+  }
 
   var at = 0, is_in_braces = false
   while at < chars.size {
-    invariant at + size_before_bar(chars[at..], is_in_braces) == size_before_bar(chars, false)
+    invariant 0 <= at <= chars.size
+    invariant if wanted == :bar {
+      at + size_before_bar(chars[at..], is_in_braces) == size_before_bar(chars, false)
+    }
+
+    invariant if is_in_braces { not is_unquoted(chars, at) }
+    invariant every skipped in 0..at {
+      mark_of(chars[skipped]) != wanted or not is_unquoted(chars, skipped)
+    }
 
     match mark_of(chars[at]) {
-      some(:bar) if not is_in_braces => return at
+      some(mark) if mark == wanted and not is_in_braces => return at
       some(:open_part) => is_in_braces = true
       some(:close_part) => is_in_braces = false
       some(:escape) if chars.get(at + 1) is some(next) and can_escape(next) => at += 1

@@ -119,9 +119,17 @@ test "a mark after a bullet or a number is read as if it had come first" {
   expect parse(each("", "! ") + label + mark + text) == parse("! {label}{text}")
 }
 
-test "an exclamation mark is text unless it begins a line or an item" {
-  source = each("-! 甲", "・・! 甲", "①②! 甲", "1.5! 甲", "1 ! 甲", "- 1. ! 甲", `1. {!}`)
-  expect not parse(source)[0].is_warning and label_and_text(source).has('!')
+test "an exclamation mark before all of a line's letters is a mistake, unless it makes a warning" {
+  start =
+    each("-", "・・", "①②", "1.5", "1 ", "- 1. ", "100%", "「", `{12}`, `\\`, `\!`, `\{`, "1|")
+  rest = each("! 甲", "！ｱ", "!!ー", "!５", `!{A}`, "! … é")
+  expect parse(start + rest) fails Mistake { line_number: 1, problem: :stray_mark }
+  expect parse("! {start}{rest}")[0].is_warning
+}
+
+test "it's text in braces, after a letter, or with no letter or digit to follow" {
+  source = each(`1. {!}`, `{1!}甲`, "(a) ! 甲", "(ア) ! 甲", `{A}!甲`, "100%！", "■ !!…")
+  expect not parse(source)[0].is_warning and label_and_text(source).replace("！", "!").has('!')
 }
 
 test "what follows a mark isn't read as another mark, or as a second label" {
