@@ -28,3 +28,8 @@ expect_text err 'no such file or folder'
 
 expect_exit 0 "$PROGRAM" --help
 expect_text out usage
+
+on_full_disk() { "$@" > /dev/full; }
+
+expect_exit 3 on_full_disk "$PROGRAM" --help
+expect_text err 'the output is incomplete'
