@@ -153,6 +153,11 @@ claim before io.write_stdout(output) {
 }
 
 fn main() -> u8 {
+  // All output goes through the one call that reports a loss, and a loss always exits with 3.
+  claim before cli.read<Options>(_, _, _, _, prints_help) { not prints_help }
+  claim before cli.report(error) { error.reason != :help }
+  claim if io.write_stdout failed { result == 3 }
+
   options = cli.read<Options>("notices") catch e { return cli.report(e) }
   highlights = match options.highlight {
     :auto => Terminal.is_terminal(:output)

@@ -575,8 +575,10 @@ test "a wrong option or a missing file exits with 2" with scenarios {
 
 test "lost output exits with 3" with scenarios {
   with_tool(() => {
-    process = start_command("notice")
-    process.close_output()
-    expect process.wait_for_exit(1m) == 3
+    for arguments in ["notice", "notice -s 1", "--help", "-h"] {
+      process = start_command(arguments)
+      process.close_output()
+      expect process.wait_for_exit(1m) == 3
+    }
   })
 }
