@@ -170,7 +170,7 @@ The proofs take these on trust, and they're only tested:
 
 | What's proved | What's only tested |
 |-|-|
-| **Output.** Standard output gets nothing but the help, the notice's screens, or the one that was asked for. Only warnings are highlighted, and `--highlight on` highlights all their lines. | That anything is printed, which file is read, and `--highlight auto`. |
+| **Output.** Standard output gets nothing but the help, the notice's screens, or the one that was asked for. Only warnings are highlighted, and `--highlight on` highlights all their lines. If writing any of it fails, the exit code is 3. | That anything is printed, which file is read, and `--highlight auto`. |
 | **Size.** No line is wider than the terminal. Every screen has exactly the terminal's height, and ends with its own number and the total. Control characters and emoji selectors, which could undo that, are never read in as text. | Centering the number. |
 | **Marks.** A warning's mark, braces and escaping backslashes take up no columns. Nor does a character that the Unicode library calls zero-width. Taking out braces and backslashes removes no space between two pieces of text. | That the library says so of every combining mark, and that a space just inside a brace moves outside it. |
 | **Nothing is lost.** Every visible character but a mark is shown once, in order, with `・` for a list's hyphen. A table's cells are read down their columns. Its heading gains a line of hyphens, and may be repeated at the top of a screen where the table continues. | What happens to indents, spaces at a line's end, tabs, line endings, invisible characters and combining marks, such as a separate dakuten. |
@@ -182,7 +182,7 @@ The proofs take these on trust, and they're only tested:
 | **Rows and headings.** A table's row is never divided, and has its heading above it on its screen. A heading stays with the row below it. The heading gives way only to keep whole a warning that fits on one screen. | That a heading which can't stay with its row isn't moved. |
 | **Titles.** A line outside a list or a table is a title just if `■` is its first visible character. All of a title shares a screen with the first line of its text, unless there's no room, or that would break a rule for warnings or tables, or part an earlier title from its text. This isn't promised on a terminal too narrow for the screens' numbers once titles have moved. | That a title which is too tall is paged like other text, and that no notice is refused because of a title. |
 | **Full screens.** A screen only ends early to avoid dividing a warning or a table's row, or parting a row from its heading or a title from its text. | |
-| **Refusals.** A notice with no table and no mistake in its markup is refused just if a character or a part number is wider than its line, or a screen's number is wider than the terminal. In the first case, the refusal has that line's number. | Just when a table is refused, the refusals for bad markup and control characters, the messages and the exit codes. |
+| **Refusals.** A notice with no table and no mistake in its markup is refused just if a character or a part number is wider than its line, or a screen's number is wider than the terminal. In the first case, the refusal has that line's number. | Just when a table is refused, the refusals for bad markup and control characters, the messages and their exit codes. |
 
 The claims run from `markup.parse` through `layout.lay_out` to `main`. Their terms are in src/marks.stet, src/rules.stet, src/cell_rules.stet and src/pages.stet.
 

@@ -139,17 +139,29 @@ fn output_for(source: [u8], options: Options, highlights: Bool) -> Text {
 
 fn read_notice(options: Options) -> List<u8> { io.reader_or_stdin(options.file?.path()).read_all() }
 
+fn help_text(request: cli.Error) -> Text { request.help.map(line => "{line}\n").join("") }
+
+// Returns the exit code.
+fn print(output: Str) -> u8 {
+  io.write_stdout(output) catch e { return report(:output_lost, "the output is incomplete: {e}") }
+
+  0
+}
+
 // Apart from --help, all that's printed is the output for the notice and options that were read.
 claim never uses Stdout except [io.write_stdout, cli.read, cli.report]
 claim before io.write_stdout(_) { not io.write_stdout called }
 
 claim before io.write_stdout(output) {
-  any cli.read<Options>(_, _, _, _, _) returned options {
-    any io.Reader.read_all returned source {
-      (options.highlight != :off and is_output_for(source, options, true, output))
-        or (options.highlight != :on and is_output_for(source, options, false, output))
+  (any cli.read<Options>(_, _, _, _, _) failed request {
+    request.reason == :help and output == help_text(request)
+  })
+    or any cli.read<Options>(_, _, _, _, _) returned options {
+      any io.Reader.read_all returned source {
+        (options.highlight != :off and is_output_for(source, options, true, output))
+          or (options.highlight != :on and is_output_for(source, options, false, output))
+      }
     }
-  }
 }
 
 fn main() -> u8 {
@@ -158,7 +170,10 @@ fn main() -> u8 {
   claim before cli.report(error) { error.reason != :help }
   claim if io.write_stdout failed { result == 3 }
 
-  options = cli.read<Options>("notices") catch e { return cli.report(e) }
+  options = cli.read<Options>("notices", prints_help: false) catch e {
+    return if e.reason == :help { print(help_text(e)) } else { cli.report(e) }
+  }
+
   highlights = match options.highlight {
     :auto => Terminal.is_terminal(:output)
     :on => true
@@ -175,7 +190,5 @@ fn main() -> u8 {
     }
   }
 
-  io.write_stdout(output) catch e { return report(:output_lost, "the output is incomplete: {e}") }
-
-  0
+  print(output)
 }
