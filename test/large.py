@@ -83,6 +83,20 @@ def a_huge_paragraph_is_laid_out_in_time():
         screens_for("!か" + run * 500_000 + "終")
 
 
+def huge_lists_and_padding_are_laid_out_in_time():
+    for run in ["1,", "100，", "{ A }", "▲5"]:
+        screens_for(" " * 500_000 + run * 500_000)
+    screens_for("1" * 500_000 + "," + "2" * 500_000)
+
+
+def a_long_list_keeps_its_numbers_whole():
+    rng = random.Random(1)
+    items = rng.choices(["1520", "1,200", "▲500", "10⁻³Pa", "CO₂", "500mℓ", "{L2401}"], k=200_000)
+    rows = run_program("，".join(items))
+    shown = [item for at, row in enumerate(rows, 1) if at % HEIGHT for item in row.split("，") if item]
+    assert shown == [item.strip("{}") for item in items]
+
+
 def a_long_table_keeps_its_columns():
     rng = random.Random(1)
     phrases = ["点検する。", "「停止」を", "80℃で", "ﾎﾞﾙﾄの", "※チェック", "（3.5MPa）"]
@@ -136,6 +150,8 @@ every_jis_character_is_wide()
 unicode_widths_are_followed()
 a_long_notice_keeps_the_rules()
 a_huge_paragraph_is_laid_out_in_time()
+huge_lists_and_padding_are_laid_out_in_time()
+a_long_list_keeps_its_numbers_whole()
 a_long_table_keeps_its_columns()
 a_huge_table_is_narrowed_in_time()
 every_title_stays_with_its_text()
