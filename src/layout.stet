@@ -118,6 +118,7 @@ fn fill_screens(rows: [Row], display: Display) -> List<Screen> {
 
   var screens = List<Screen>()
   for at, page in pages {
+    // Each page so far has its screen.
     invariant screens.size == at
     invariant every done, screen in screens { shows_page(screen, rows, pages, done, display) }
     invariant if all_fit(rows, display) {
@@ -179,6 +180,7 @@ fn paragraph_rows(paragraph: Paragraph, display: Display) -> List<Row> {
   is_title = paragraph.is_title()
   var rows = List<Row>()
   for at, line in lines {
+    // Each line so far has its row, unless it only held a dropped indent.
     invariant all_fit(rows, display)
     invariant every row in rows { is_flagged_for(row, paragraph) and row.place is none }
     invariant rows.size == at or (rows.size == at - 1 and only_holds_indent(body, lines[0]))

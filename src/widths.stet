@@ -91,7 +91,6 @@ pub fn split_padding(text: Str) -> (Text, Text, Text) {
   chars = text.char_list()
   start = chars.find_where(c => not c.is_space()) else return (text, "", "")
   end = (chars.find_last_where(c => not c.is_space()) else start) + 1
-  prove chars == chars[..start] + chars[start..end] + chars[end..]
   prove chars[..start].filter(c => has_ink(c)).is_empty()
   prove chars[end..].filter(c => has_ink(c)).is_empty()
   (from_chars(chars[..start]), from_chars(chars[start..end]), from_chars(chars[end..]))

@@ -38,12 +38,4 @@ proof fn blank_start_is_skipped(spans: [Span], blank: Str, rest: [Char]) {
   if is_inked(spans) { return }
 
   prove every c in chars_in(spans) { not has_ink(c) }
-  prove every c in chars_of(blank) { not has_ink(c) }
-  no_ink_is_skipped(chars_in(spans), rest)
-  no_ink_is_skipped(chars_in(spans) + chars_of(blank), rest)
-}
-
-proof fn no_ink_is_skipped(blank: [Char], rest: [Char]) {
-  require every c in blank { not has_ink(c) }
-  claim from_first_ink(blank + rest) == from_first_ink(rest)
 }
