@@ -87,7 +87,7 @@ A backslash before a mark is always an escape, even where it looks like a yen si
 
 ## Words and numbers
 
-A Latin word or a number, such as `φ12.5mm` or `１０：３０`, stays whole if its line can break anywhere else. If it has to be divided, that's after its last comma or colon that fits, if there is one. In a cell, it's never divided.
+A Latin word or a number, such as `φ12.5mm` or `１０：３０`, stays whole if its line has a permitted break. If it has to be divided, that's after its last comma or colon that fits, if there is one. In a cell, it's never divided.
 
 - A line may end after a comma, unless a digit is printed directly before it and exactly three directly after, as in `1,200`. Digits and commas may be of either width. So `100，200，300` counts as one number, and doesn't wrap in a cell. Write `100、200、300`, or put a space after each comma.
 - Superscripts, subscripts, `ℓ`, `’` and the non-breaking hyphen (U+2011) are parts of a word, as in `10⁻³Pa`, `CO₂`, `500mℓ` and `don’t`.
@@ -165,18 +165,18 @@ The rules below are proved for every notice and terminal, from the notice's text
 The proofs take these on trust, and they're only tested:
 
 - **How wide each character is,** and where one ends and the next begins.
-- **Which breaks are permitted:** what counts as punctuation, a word or a number. So it isn't proved that words and numbers stay whole, and REVIEWS.md shows some that don't, such as `10⁵`.
+- **Which breaks are permitted:** what counts as punctuation, a word or a number. So it's only tested that `1,200`, `10⁵Pa` and the like have no permitted break inside them.
 - **Which lines are list items,** unless a warning's mark follows the bullet or number.
 
 | What's proved | What's only tested |
 |-|-|
 | **Output.** Standard output gets nothing but the help, the notice's screens, or the one that was asked for. Only warnings are highlighted, and `--highlight on` highlights all their lines. If writing any of it fails, the exit code is 3. | That anything is printed, which file is read, and `--highlight auto`. |
 | **Size.** No line is wider than the terminal. Every screen has exactly the terminal's height, and ends with its own number and the total. Control characters and emoji selectors, which could undo that, are never read in as text. | Centering the number. |
-| **Marks.** A warning's mark, braces and escaping backslashes take up no columns. Nor does a character that the Unicode library calls zero-width. Taking out braces and backslashes removes no space between two pieces of text. | That the library says so of every combining mark, and that a space just inside a brace moves outside it. |
-| **Nothing is lost.** Every visible character but a mark is shown once, in order, with `・` for a list's hyphen. A table's cells are read down their columns. Its heading gains a line of hyphens, and may be repeated at the top of a screen where the table continues. | What happens to indents, spaces at a line's end, tabs, line endings, invisible characters and combining marks, such as a separate dakuten. |
+| **Marks.** A warning's mark, braces and escaping backslashes take up no columns. Nor does a character that the Unicode library calls zero-width. Taking out braces and backslashes removes no space between two pieces of text, though a line may end there. | That the library says so of every combining mark, and that a space just inside a brace moves outside it. |
+| **Nothing is lost.** Every visible character but a mark is shown once, in order, with `・` for a list's hyphen. A table's cells are read down their columns. Its heading gains a line of hyphens, and may be repeated at the top of a screen where the table continues. | What else happens to spaces, and what happens to tabs, line endings, invisible characters and combining marks, such as a separate dakuten. |
 | **Part numbers.** What's visible between a pair of braces is all on one line, clear of the margin. | |
-| **Numbered items.** An item's number gains one space just if its dot would otherwise touch a digit. | |
-| **Wrapping.** Wrapping only puts closing punctuation, including ＞ and ≫, at the start of a line if every break that fits would have. Only closing punctuation enters the margin. | That punctuation is allowed to hang, and which other rule gives way first when a line has no permitted break. |
+| **Numbered items.** An item's number gains one space just if it ends with its dot and the first visible character of its text is a digit. | |
+| **Wrapping.** A line ends at a permitted break whenever one fits. Wrapping only puts closing punctuation, including ＞ and ≫, at the start of a line if every break that fits would have. Only closing punctuation enters the margin. | That punctuation is allowed to hang, and which other rule gives way first when a line has no permitted break. |
 | **Warnings.** A line is a warning just if `!` is its first visible character, or the first after its bullet or number. Neighboring warning lines are one warning, less any blank ones at its ends. A warning that fits on one screen is never divided. In a longer one, a paragraph that fits on a screen is only divided to keep a title with its text. No other line outside a table is accepted with a `!` that has a letter or digit after it, and no letter, backslash or brace before it. | Whether a `!` that has a backslash or a brace somewhere before it is refused. That a longer warning starts a new screen, and fills each as far as it can. |
 | **Cells.** All of a cell's visible text is in its own column, from its row's first line down, and only wraps at permitted breaks. Every row of a table has the same columns, two spaces apart and clear of the margin. | How wide each column is, which edge it's aligned to, and that no line ends in spaces. |
 | **Rows and headings.** A table's row is never divided, and has its heading above it on its screen. A heading stays with the row below it. The heading gives way only to keep whole a warning that fits on one screen. | That a heading which can't stay with its row isn't moved. |
@@ -186,4 +186,4 @@ The proofs take these on trust, and they're only tested:
 
 The claims run from `markup.parse` through `layout.lay_out` to `main`. Their terms are in src/marks.stet, src/rules.stet, src/cell_rules.stet and src/pages.stet.
 
-Generated notices, with every kind of mark and with tables and titles, are compared row for row with a slow model, which also says which ones are refused. Random jumbles may only be refused for a reason that a separate reader finds. test/large.py checks the built command on large notices, tables and titles, and its widths against Shift JIS and Python's Unicode tables. test/shift_jis.py runs the Shift JIS command as it's given above.
+Generated notices, with every kind of mark and with tables and titles, are compared row for row with a slow model, which also says which ones are refused. Generated lists of words and numbers must show each one whole, in paragraphs and in cells. Random jumbles may only be refused for a reason that a separate reader finds. test/large.py checks the built command on large notices, tables and titles, and its widths against Shift JIS and Python's Unicode tables. test/shift_jis.py runs the Shift JIS command as it's given above.

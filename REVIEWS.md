@@ -1,5 +1,7 @@
 # Reviews
 
+Each review describes the commit that it names. Both bugs below have since been fixed, and README.md and NOTES.md give today's rules.
+
 ## 2027-01-08, of e3211ef
 
 One bug, in wrapping. None was found in titles, warnings or the paging of tables.
