@@ -1,8 +1,5 @@
 # Notes
 
-## Open questions about the spec
-- Should `①! 5分` gain a space, as `1.! 5分` does? It prints `①5分`, since the rule is for a dot, and a circled number can't be misread as part of the quantity.
-
 ## Rules that must always hold
 1. No line is wider than the terminal.
 2. Marks take up no columns: neither an author's markup, nor combining marks such as a separate dakuten. A list's bullet or number is printed, so it counts as text.
@@ -14,7 +11,7 @@
 8. All of a cell's text is shown, in order, within its own column and row, and a column is in the same place on every line of every screen.
 9. A table's row is never divided between screens, and has its heading above it on its screen unless that would divide a warning that fits on one.
 10. A title is never left at the foot of a screen when it could be shown with what follows it. The rules above come first.
-11. Taking out a mark never joins an item's number to a digit, or closes up a space between two pieces of text.
+11. Taking out a mark never joins an item's dot to a digit, or closes up a space between two pieces of text. The added space is for a dot alone, so `①! 5分` prints `①5分`.
 12. A word or number, as README.md describes them, is never divided when its line has a permitted break.
 
 ## Other rules
