@@ -9,6 +9,9 @@ fn refusal(message: Str) -> CommandResult {
   CommandResult { exit_code: 1, stderr: "notices: {message}\n" }
 }
 
+// The lines in reverse video, each with its newline.
+fn highlighted(lines: [Str]) -> Text { lines.map(line => "\u{1b}[7m{line}\u{1b}[0m\n").join("") }
+
 test "a terminal has 80 columns and 24 rows, unless the user says otherwise" with scenarios {
   with_tool(() => {
     line = "A".repeat(78)
@@ -186,8 +189,7 @@ test "neighboring lines are one warning, wherever their marks stand" with scenar
   with_tool(() => {
     input =
       "連絡\n点検済み\n! 【警告】\n  - ! 高温\n②！！\u{3000}手袋を着用\n! 3. ! 換気する\n以上\n"
-    rows = ["【警告】", "  ・高温", "②手袋を着用", "3. 換気する"]
-    warning = rows.map(row => "\u{1b}[7m{row}\u{1b}[0m\n").join("")
+    warning = highlighted(["【警告】", "  ・高温", "②手袋を着用", "3. 換気する"])
     stdout = "連絡\n点検済み\n\n\n\n          1/2\n{warning}以上\n          2/2\n"
     expect run_command("-w 24 -H 6 --highlight on", input) == CommandResult { stdout }
   })
@@ -196,7 +198,7 @@ test "neighboring lines are one warning, wherever their marks stand" with scenar
 test "an item's exclamation mark is text if it's escaped or comes later" with scenarios {
   with_tool(() => {
     input = "1. \\! は警告の印\n- 止まれ! 確認\n・！油漏れ\n"
-    stdout = "1. ! は警告の印\n・止まれ! 確認\n\u{1b}[7m・油漏れ\u{1b}[0m\n          1/1\n"
+    stdout = "1. ! は警告の印\n・止まれ! 確認\n{highlighted(["・油漏れ"])}          1/1\n"
     expect run_command("-w 24 -H 4 --highlight on", input) == CommandResult { stdout }
   })
 }
@@ -236,7 +238,7 @@ test "warnings are in reverse video on a terminal, or on request" with scenarios
   with_tool(() => {
     input = "連絡\n!火気厳禁"
     plain = "連絡\n火気\n厳禁\n 1/1\n"
-    bright = "連絡\n\u{1b}[7m火気\u{1b}[0m\n\u{1b}[7m厳禁\u{1b}[0m\n 1/1\n"
+    bright = "連絡\n{highlighted(["火気", "厳禁"])} 1/1\n"
     expect run_command("-w 6 -H 4", input).stdout == plain
     expect run_command("-w 6 -H 4", input, has_terminal: true).stdout == bright
     expect run_command("-w 6 -H 4 --highlight on", input).stdout == bright
@@ -247,7 +249,7 @@ test "warnings are in reverse video on a terminal, or on request" with scenarios
 test "a sign that Shift JIS lacks is printed in UTF-8" with scenarios {
   with_tool(() => {
     expect run_command("-w 24 -H 3 --highlight on", input: "連絡\n! ⚠ 高温注意\n")
-      == CommandResult { stdout: "連絡\n\u{1b}[7m⚠ 高温注意\u{1b}[0m\n          1/1\n" }
+      == CommandResult { stdout: "連絡\n{highlighted(["⚠ 高温注意"])}          1/1\n" }
   })
 }
 
@@ -399,8 +401,6 @@ test "a heading moves with the row below it, and is repeated on later screens" w
       == CommandResult { stdout }
   })
 }
-
-fn highlighted(rows: [Str]) -> Text { rows.map(row => "\u{1b}[7m{row}\u{1b}[0m\n").join("") }
 
 test "a marked row joins the warning after its table" with scenarios {
   with_tool(() => {
