@@ -1,5 +1,5 @@
 // These tests run the real main on a simulated machine.
-import server/scenarios { CommandResult, run_command, start_command }
+import server/scenarios { CommandResult, run_command, start_command, write_file }
 
 fn with_tool(scene: fn()) {
   scenarios.run(main, autostart: false, files: [("notice", "点検する。以上")], scene)
@@ -135,6 +135,20 @@ test "ambiguous characters are wide unless the user says otherwise" with scenari
   })
 }
 
+test "narrow ambiguous characters leave room for more text" with scenarios {
+  with_tool(() => {
+    expect run_command("-w 12 -H 3 --ambiguous narrow", input: "※①→②の順に点検\n")
+      == CommandResult { stdout: "※①→②の順に\n点検\n    1/1\n" }
+  })
+}
+
+test "a file from Windows is printed with its separate dakuten" with scenarios {
+  with_tool(() => {
+    expect run_command("-w 14 -H 4", input: "\u{feff}連絡\r\nA\tB\r\nカ\u{3099}スを止める。\r\n")
+      == CommandResult { stdout: "連絡\nA B\nカ\u{3099}スを止める。\n     1/1\n" }
+  })
+}
+
 test "an emoji selector takes no columns" with scenarios {
   with_tool(() => {
     expect run_command("-w 8 -H 2 -m 0", input: "\{⛔\u{fe0f}停止⛔\u{fe0f}}")
@@ -166,6 +180,16 @@ test "one screen can be printed alone, without scrolling the terminal" with scen
         stderr: "notices: there's no screen {number}: the notice has 2\n",
       }
     }
+  })
+}
+
+test "a screen of a file can be chosen, up to its last" with scenarios {
+  with_tool(() => {
+    write_file("notice.txt", "連絡\n点検済み\n! 高温注意\n! 火気厳禁\n")
+    expect run_command("notice.txt -w 20 -H 4 -s 2")
+      == CommandResult { stdout: "高温注意\n火気厳禁\n\n        2/2" }
+    expect run_command("notice.txt -w 20 -H 4 -s 3")
+      == CommandResult { exit_code: 2, stderr: "notices: there's no screen 3: the notice has 2\n" }
   })
 }
 
@@ -281,6 +305,15 @@ test "a space keeps a step's number from joining a quantity" with scenarios {
     stdout = highlighted(["2. 5MPa以下に保っ", "   てから開ける。", "３． ５分待つ。"])
       + "4. 5MPaを確認\n{highlighted(["5.高温"])}2.5MPaです。\n\n        1/1\n"
     expect run_command("-w 20 -H 8 --highlight on", input) == CommandResult { stdout }
+  })
+}
+
+test "a circled number gains no space, and two backslashes print as one" with scenarios {
+  with_tool(() => {
+    input = ["①! 5分待つ。", `保存先は\\fs01\日報`, `保存先は\\\\fs01\日報`, `￥-500と\-500`, ""]
+    plain = [`保存先は\fs01\日報`, `保存先は\\fs01\日報`, "￥-500と-500", "          1/1", ""]
+    expect run_command("-w 24 -H 5 --highlight on", input: input.join("\n"))
+      == CommandResult { stdout: highlighted(["①5分待つ。"]) + plain.join("\n") }
   })
 }
 
@@ -413,6 +446,14 @@ test "a marked row joins the warning after its table" with scenarios {
   })
 }
 
+test "a warning's line between two rows starts a new table" with scenarios {
+  with_tool(() => {
+    stdout = "品番  数量\n----  ----\nA        5\n高温注意\nB  6\n-  -\n        1/1\n"
+    expect run_command("-w 20 -H 7", input: "|品番|数量|\n|A|5|\n! 高温注意\n|B|6|\n")
+      == CommandResult { stdout }
+  })
+}
+
 test "a screen goes without the heading rather than divide a warning" with scenarios {
   with_tool(() => {
     input = "|炉|状態|\n|A|停止|\n!|B|高温|\n!|C|高温|\n!|D|高温|\n!|E|高温|\n|F|停止|\n"
@@ -538,6 +579,18 @@ test "a title that's too tall to share a screen with its text isn't moved" with 
   })
 }
 
+test "a title only moves with a warning if a screen has room for both" with scenarios {
+  with_tool(() => {
+    input = "連絡\n■ 設備\n! 電源を切る\n! 施錠する\n! 札を掛ける\n以上\n"
+      + "■ 安全\n! 高温注意\n! 火気厳禁\n"
+    stdout = "連絡\n■ 設備\n\n        1/4\n"
+      + "電源を切る\n施錠する\n札を掛ける\n        2/4\n"
+      + "以上\n\n\n        3/4\n"
+      + "■ 安全\n高温注意\n火気厳禁\n        4/4\n"
+    expect run_command("-w 20 -H 4", input) == CommandResult { stdout }
+  })
+}
+
 test "a warning that's longer than a screen follows its title, which is plain" with scenarios {
   with_tool(() => {
     input = "連絡\n■ 安全\n! 高温注意\n! 火気厳禁\n! 手袋着用\n! 換気する\n"
@@ -560,6 +613,13 @@ test "a notice that's refused prints nothing" with scenarios {
       == refusal("line 1: the list's indent leaves no room for text")
     expect run_command("-w 4 -H 2", input: "甲".repeat(10))
       == refusal("the screen number 10/10 is wider than the terminal")
+  })
+}
+
+test "a part number that's wider than its line is refused, despite the margin" with scenarios {
+  with_tool(() => {
+    expect run_command("-w 12 -H 4", input: "連絡\n\{BRG-6204 ZZ}\n")
+      == refusal(`line 2: "BRG-6204 ZZ" needs 11 columns, but a line has room for 10`)
   })
 }
 
