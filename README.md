@@ -184,6 +184,6 @@ The proofs take these on trust, and they're only tested:
 | **Full screens.** A screen only ends early to avoid dividing a warning or a table's row, or parting a row from its heading or a title from its text. | |
 | **Refusals.** A notice with no table and no mistake in its markup is refused just if a character or a part number is wider than its line, or a screen's number is wider than the terminal. In the first case, the refusal has that line's number. | Just when a table is refused, the refusals for bad markup and control characters, the messages and their exit codes. |
 
-The claims run from `markup.parse` through `layout.lay_out` to `main`. Their terms are in src/marks.stet, src/rules.stet, src/cell_rules.stet and src/pages.stet.
+The claims run from `markup.parse` through `layout.lay_out` to `main`. Their terms are in src/terms/, under each module's name.
 
 Generated notices, with every kind of mark and with tables and titles, are compared row for row with a slow model, which also says which ones are refused. Generated lists of words and numbers must show each one whole, in paragraphs and in cells. Random jumbles may only be refused for a reason that a separate reader finds. test/large.py checks the built command on large notices, tables and titles, and its widths against Shift JIS and Python's Unicode tables. test/shift_jis.py runs the Shift JIS command as it's given above.

@@ -5,7 +5,7 @@ import ./sizing { Column, is_grid }
 import ./widths { Ambiguous, columns, text_width, visible }
 import ./wrap { Line, Room }
 
-part cell_rules
+part terms/cells
 
 pub fn wrap_row(row: [Cell], grid: [Column], ambiguous: Ambiguous) -> List<List<Text>> {
   require row.size == grid.size

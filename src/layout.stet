@@ -8,7 +8,7 @@ import ./sizing { Column }
 import ./widths { Ambiguous, columns, visible }
 import ./wrap { Line, Room }
 
-part rules, proofs/layout
+part terms/layout, proofs/layout
 
 // A terminal reports its size in 16 bits.
 pub type Width = Int where 1 <= it <= 65_535

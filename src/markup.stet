@@ -3,7 +3,7 @@ import unicode
 import ./pieces { Span }
 import ./widths { Ambiguous, chars_of, columns, has_ink, visible }
 
-part marks, proofs/markup
+part terms/markup, proofs/markup
 
 // One line of the source. A warning is a run of paragraphs with `is_warning`, and a table is a run
 // of those with cells.

@@ -1,5 +1,5 @@
 // Chooses where screens end.
-part pages, proofs/paging
+part terms/paging, proofs/paging
 
 pub data Row {
   text: Text,                    // Empty if the row is blank.

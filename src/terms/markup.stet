@@ -1,4 +1,4 @@
-// What the marks mean, for the parser's claims. None of this is compiled.
+// The terms in which the parser's claims say what the marks mean. None of this is compiled.
 part of markup
 
 // There's a paragraph for each line of the source.
