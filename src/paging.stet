@@ -79,8 +79,8 @@ fn repeated_heading(rows: [Row], start: Size, capacity: Size) -> Run {
 }
 
 // Where that screen ends if it's full.
-fn full_end(rows: [Row], start: Size, capacity: Size) -> Int {
-  claim result == furthest_end(rows, start, capacity)
+fn find_full_end(rows: [Row], start: Size, capacity: Size) -> Int {
+  claim result == full_end(rows, start, capacity)
 
   start + capacity - repeated_heading(rows, start, capacity).size()
 }
@@ -131,9 +131,9 @@ fn page_end(rows: [Row], start: Size, earliest: Size, capacity: Size) -> Size {
   require start < rows.size and capacity >= 1
   proved require are_placed(rows, capacity) and may_start_screen(rows, start, capacity)
   proved require earliest == start + 1
-    or (start < earliest <= min(furthest_end(rows, start, capacity), rows.size)
+    or (start < earliest <= min(full_end(rows, start, capacity), rows.size)
       and may_end(rows, earliest, capacity))
-  claim earliest <= result <= min(furthest_end(rows, start, capacity), rows.size)
+  claim earliest <= result <= min(full_end(rows, start, capacity), rows.size)
   claim spares_tables(rows, result, capacity)
   claim not divides_short_warning(rows, result, capacity)
   claim if earliest == start + 1 {
@@ -141,18 +141,18 @@ fn page_end(rows: [Row], start: Size, earliest: Size, capacity: Size) -> Size {
   }
 
   claim if divides_paragraph(rows, result) {
-    every at in earliest..=furthest_end(rows, start, capacity) {
+    every at in earliest..=full_end(rows, start, capacity) {
       if spares_tables(rows, at, capacity) { divides_paragraph(rows, at) }
     }
   }
 
   claim result == rows.size
-    or (furthest_end(rows, start, capacity) < rows.size
-      and every at in result + 1..=furthest_end(rows, start, capacity) {
+    or (full_end(rows, start, capacity) < rows.size
+      and every at in result + 1..=full_end(rows, start, capacity) {
         not divides_nothing(rows, at, capacity)
       })
 
-  full = full_end(rows, start, capacity)
+  full = find_full_end(rows, start, capacity)
   if rows.size <= full { return rows.size }
 
   var best = full, least = divided_at(rows, full, capacity)
@@ -230,7 +230,8 @@ fn must_part_heading(rows: [Row], at: Size, capacity: Size) -> Bool {
   }
 
   warning = short_warning(rows, at - 1, capacity) else return false
-  rows[at].place is some(place) and place.table_row.end > full_end(rows, warning.start, capacity)
+  rows[at].place is some(place)
+    and place.table_row.end > find_full_end(rows, warning.start, capacity)
 }
 
 // Where the screen ends, once any title that it would part from its text has moved to the next.
@@ -266,9 +267,7 @@ fn kept_with_title(rows: [Row], start: Size, end: Size, capacity: Size) -> Run? 
   claim if result is some(kept) {
     parts_title(rows, start, end)
       and start <= kept.start < end
-      and text_start(rows, end)
-        < kept.end
-        <= min(furthest_end(rows, kept.start, capacity), rows.size)
+      and text_start(rows, end) < kept.end <= min(full_end(rows, kept.start, capacity), rows.size)
       and may_end(rows, kept.end, capacity)
       and (kept.start == start or may_move_from(rows, start, kept.start, capacity))
       and is_unbroken(rows, kept.start, kept.end, capacity)
@@ -281,7 +280,7 @@ fn kept_with_title(rows: [Row], start: Size, end: Size, capacity: Size) -> Run? 
 
   top = screen_top_for(rows, start, title, capacity)
   bottom = next_allowed_end(rows, text + 1, capacity)
-  if bottom <= full_end(rows, top, capacity) { Run { start: top, end: bottom } } else { none }
+  if bottom <= find_full_end(rows, top, capacity) { Run { start: top, end: bottom } } else { none }
 }
 
 // The first row that has to move with the title at rows[title]. That may be in a warning, which may

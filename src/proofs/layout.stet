@@ -141,17 +141,6 @@ proof fn short_run_is_on_one_screen(
   }
 }
 
-// The block is one row of a table, and fits on a screen with the heading, if it's below one.
-spec fn is_placed_below(block: [Row], heading: Run?, start: Int, capacity: Int) -> Bool {
-  block.size + (heading?.size() else 0) <= capacity and every row in block {
-    paging.is_text(row)
-      and row.warning_line == block[0].warning_line
-      and row.place is some(place)
-      and is_run(place.table_row, start, block.size)
-      and place.heading == (heading else place.table_row)
-  }
-}
-
 proof fn block_is_placed(rows: [Row], block: [Row], capacity: Int) {
   require paging.are_placed(rows, capacity)
   require (every row in block { row.place is none })
@@ -203,13 +192,6 @@ proof fn block_is_a_run(blocks: [List<Row>], at: Int) {
   spec top = joined(blocks[..at]).size
   claim top + blocks[at].size <= joined(blocks).size
   claim joined(blocks)[top..top + blocks[at].size] == blocks[at]
-}
-
-// The rows that have to be above a table's row on its screen.
-spec fn owed_heading(rows: [Row], heading: Run, own: Run, display: Display) -> [Row] {
-  is_owed = heading.start <= heading.end <= min(own.start, rows.size)
-    and not paging.crowds_out_heading(rows, own.start, display.height - 1)
-  if is_owed { rows[heading.start..heading.end] } else { [] }
 }
 
 proof fn place_is_on_one_screen(

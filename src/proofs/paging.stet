@@ -4,7 +4,7 @@ part of paging
 // A screen can always end after its first row, or after the heading and row that it begins with.
 proof fn tables_can_be_spared(rows: [Row], start: Int, capacity: Int) {
   require capacity >= 1 and are_placed(rows, capacity) and may_start_screen(rows, start, capacity)
-  claim any end in start + 1..=furthest_end(rows, start, capacity) {
+  claim any end in start + 1..=full_end(rows, start, capacity) {
     spares_tables(rows, end, capacity)
       and (rows[start].place is none or not divides_paragraph(rows, end))
   }
@@ -15,16 +15,12 @@ proof fn tables_can_be_spared(rows: [Row], start: Int, capacity: Int) {
   }
 }
 
-spec fn divides_nothing(rows: [Row], at: Int, capacity: Int) -> Bool {
-  spares_tables(rows, at, capacity) and not divides_warning(rows, at)
-}
-
 // The screen can end before the warning or its heading, or else after the warning or the row below.
 proof fn short_warning_can_be_spared(rows: [Row], start: Int, at: Int, capacity: Int) {
   require are_placed(rows, capacity) and may_start_screen(rows, start, capacity)
-  require start < at <= furthest_end(rows, start, capacity)
+  require start < at <= full_end(rows, start, capacity)
   require divides_warning(rows, at) and warning_size(rows, at) <= capacity
-  claim any end in start + 1..=furthest_end(rows, start, capacity) {
+  claim any end in start + 1..=full_end(rows, start, capacity) {
     divides_nothing(rows, end, capacity)
   }
 
@@ -56,19 +52,6 @@ proof fn short_by_size(rows: [Row], at: Int, capacity: Int) {
     == (divides_warning(rows, at) and warning_size(rows, at) <= capacity)
 }
 
-spec fn divides_paragraph(rows: [Row], at: Int) -> Bool {
-  divides_warning(rows, at)
-    and rows[at - 1].warning_line == rows[at].warning_line
-    and rows[at - 1].place == rows[at].place
-}
-
-spec fn is_divided(rows: [Row], at: Int, capacity: Int, divided: Divided) -> Bool {
-  (divided == :nothing) == divides_nothing(rows, at, capacity)
-    and (divided is :heading_and_row | :table_row) == not spares_tables(rows, at, capacity)
-    and (divided == :warning_paragraph)
-      == (spares_tables(rows, at, capacity) and divides_paragraph(rows, at))
-}
-
 proof fn paragraph_fills_screen(rows: [Row], start: Int, full: Int, capacity: Int) {
   require are_placed(rows, capacity) and 0 <= start <= full < rows.size
   require rows[start].place is none
@@ -97,46 +80,6 @@ proof fn short_warning_can_move(rows: [Row], earliest: Int, at: Int, capacity: I
   } else if heading_for(rows, top) is some(heading) {
     prove divides_nothing(rows, heading.start, capacity)  // Its heading moves with it.
   }
-}
-
-// The screen keeps every rule but the ones for its heading and its titles.
-spec fn is_good_end(rows: [Row], start: Size, end: Size, capacity: Int) -> Bool {
-  full = furthest_end(rows, start, capacity)
-  start < end <= min(full, rows.size)
-    and may_end(rows, end, capacity)
-    and spares_paragraphs(rows, Page { start, end }, capacity)
-    and (end == rows.size
-      or (full < rows.size and every at in end + 1..=full {
-        not divides_nothing(rows, at, capacity)
-          or (parts_title(rows, end, at) and text_start(rows, at) < end + capacity)
-      }))
-}
-
-spec fn is_last_clean_end(rows: [Row], start: Int, end: Int, capacity: Int) -> Bool {
-  every at in end + 1..=furthest_end(rows, start, capacity) {
-    not divides_nothing(rows, at, capacity)
-  }
-}
-
-// No screen can end inside rows[start..end] without parting one of its titles from its text.
-spec fn is_unbroken(rows: [Row], start: Int, end: Int, capacity: Int) -> Bool {
-  every at in start + 1..end {
-    not may_end(rows, at, capacity) or parts_title(rows, start, at)
-  }
-}
-
-// The rows from rows[top] on can leave the screen that starts with rows[start].
-spec fn may_move_from(rows: [Row], start: Int, top: Int, capacity: Int) -> Bool {
-  may_end(rows, top, capacity)
-    and is_paragraph_start(rows, top)
-    and not parts_title(rows, start, top)
-}
-
-// This is true anywhere in a table, whose rows have their own rule.
-spec fn is_paragraph_start(rows: [Row], at: Int) -> Bool {
-  not divides_paragraph(rows, at)
-    or rows[at].place is not none
-    or rows[at - 1].is_title != rows[at].is_title
 }
 
 pub proof fn title_is_shared(rows: [Row], at: Int) {

@@ -140,6 +140,17 @@ spec fn is_grid_for(paragraphs: [Paragraph], grid: [Column], display: Display) -
     and sizing.is_grid(grid, display.width - display.margin)
 }
 
+// The block is one row of a table, and fits on a screen with the heading, if it's below one.
+spec fn is_placed_below(block: [Row], heading: Run?, start: Int, capacity: Int) -> Bool {
+  block.size + (heading?.size() else 0) <= capacity and every row in block {
+    paging.is_text(row)
+      and row.warning_line == block[0].warning_line
+      and row.place is some(place)
+      and is_run(place.table_row, start, block.size)
+      and place.heading == (heading else place.table_row)
+  }
+}
+
 spec fn is_run(run: Run, start: Int, size: Int) -> Bool {
   run.start == start and run.end == start + size
 }
@@ -234,6 +245,13 @@ spec fn is_under_heading(
   any screen in screens {
     has_runs(screen, if is_excused { [] } else { blocks[first] }, blocks[at])
   }
+}
+
+// The rows that have to be above a table's row on its screen.
+spec fn owed_heading(rows: [Row], heading: Run, own: Run, display: Display) -> [Row] {
+  is_owed = heading.start <= heading.end <= min(own.start, rows.size)
+    and not paging.crowds_out_heading(rows, own.start, display.height - 1)
+  if is_owed { rows[heading.start..heading.end] } else { [] }
 }
 
 spec fn has_runs(screen: [Row], upper: [Row], lower: [Row]) -> Bool {

@@ -34,11 +34,24 @@ pub spec fn spares_paragraphs(rows: [Row], page: Page, capacity: Int) -> Bool {
 // text.
 spec fn is_divided_for_title(rows: [Row], page: Page, capacity: Int) -> Bool {
   (any at in page.start + 1..page.end { parts_title(rows, page.start, at) })
-    and every at in page.start + 1..=furthest_end(rows, page.start, capacity) {
+    and every at in page.start + 1..=full_end(rows, page.start, capacity) {
       if may_end(rows, at, capacity) {
         divides_paragraph(rows, at) or parts_title(rows, page.start, at)
       }
     }
+}
+
+spec fn divides_paragraph(rows: [Row], at: Int) -> Bool {
+  divides_warning(rows, at)
+    and rows[at - 1].warning_line == rows[at].warning_line
+    and rows[at - 1].place == rows[at].place
+}
+
+// This is true anywhere in a table, whose rows have their own rule.
+spec fn is_paragraph_start(rows: [Row], at: Int) -> Bool {
+  not divides_paragraph(rows, at)
+    or rows[at].place is not none
+    or rows[at - 1].is_title != rows[at].is_title
 }
 
 // Every row with text is on exactly one screen, in order, and no screen starts with a blank row.
@@ -126,9 +139,51 @@ pub spec fn may_end(rows: [Row], at: Int, capacity: Int) -> Bool {
   spares_tables(rows, at, capacity) and not divides_short_warning(rows, at, capacity)
 }
 
+spec fn divides_nothing(rows: [Row], at: Int, capacity: Int) -> Bool {
+  spares_tables(rows, at, capacity) and not divides_warning(rows, at)
+}
+
+spec fn is_divided(rows: [Row], at: Int, capacity: Int, divided: Divided) -> Bool {
+  (divided == :nothing) == divides_nothing(rows, at, capacity)
+    and (divided is :heading_and_row | :table_row) == not spares_tables(rows, at, capacity)
+    and (divided == :warning_paragraph)
+      == (spares_tables(rows, at, capacity) and divides_paragraph(rows, at))
+}
+
+spec fn is_last_clean_end(rows: [Row], start: Int, end: Int, capacity: Int) -> Bool {
+  every at in end + 1..=full_end(rows, start, capacity) { not divides_nothing(rows, at, capacity) }
+}
+
+// The screen keeps every rule but the ones for its heading and its titles.
+spec fn is_good_end(rows: [Row], start: Size, end: Size, capacity: Int) -> Bool {
+  full = full_end(rows, start, capacity)
+  start < end <= min(full, rows.size)
+    and may_end(rows, end, capacity)
+    and spares_paragraphs(rows, Page { start, end }, capacity)
+    and (end == rows.size
+      or (full < rows.size and every at in end + 1..=full {
+        not divides_nothing(rows, at, capacity)
+          or (parts_title(rows, end, at) and text_start(rows, at) < end + capacity)
+      }))
+}
+
 // Ending a screen before rows[at] would part a title that begins in rows[start..] from its text.
 pub spec fn parts_title(rows: [Row], start: Int, at: Int) -> Bool {
   start <= title_start(rows, at) < at and text_start(rows, at) < rows.size
+}
+
+// No screen can end inside rows[start..end] without parting one of its titles from its text.
+spec fn is_unbroken(rows: [Row], start: Int, end: Int, capacity: Int) -> Bool {
+  every at in start + 1..end {
+    not may_end(rows, at, capacity) or parts_title(rows, start, at)
+  }
+}
+
+// The rows from rows[top] on can leave the screen that starts with rows[start].
+spec fn may_move_from(rows: [Row], start: Int, top: Int, capacity: Int) -> Bool {
+  may_end(rows, top, capacity)
+    and is_paragraph_start(rows, top)
+    and not parts_title(rows, start, top)
 }
 
 // Neither blank nor part of a title.
@@ -195,7 +250,7 @@ spec fn is_parted_by_warning(rows: [Row], at: Int, capacity: Int) -> Bool {
     or (rows[at - 1].is_warning()
       and warning_size(rows, at - 1) <= capacity
       and rows[at].place is some(place)
-      and place.table_row.end > furthest_end(rows, warning_start(rows, at - 1), capacity))
+      and place.table_row.end > full_end(rows, warning_start(rows, at - 1), capacity))
 }
 
 // The row is in a warning that fits on a screen, but not together with the row's heading.
@@ -205,7 +260,8 @@ pub spec fn crowds_out_heading(rows: [Row], at: Int, capacity: Int) -> Bool {
     and warning_size(rows, at) <= capacity < heading.size() + warning_size(rows, at)
 }
 
-spec fn furthest_end(rows: [Row], start: Int, capacity: Int) -> Int {
+// Where a screen that starts with rows[start] ends if it's full.
+spec fn full_end(rows: [Row], start: Int, capacity: Int) -> Int {
   if heading_for(rows, start) is some(heading) and not crowds_out_heading(rows, start, capacity) {
     start + capacity - heading.size()
   } else {
