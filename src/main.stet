@@ -7,6 +7,8 @@ import ./markup { Mistake }
 import ./paging { Row }
 import ./widths { Ambiguous }
 
+part terms/main
+
 // Lays out a marked-up Japanese notice as numbered screens for a fixed-width terminal.
 data Options {
   file: cli.FileOrDash?,  // the notice, in UTF-8 (default: standard input)
@@ -66,15 +68,6 @@ fn explain(misfit: Misfit, ambiguous: Ambiguous) -> Text {
 const reverse_video = "\u{1b}[7m"
 const normal_video = "\u{1b}[0m"
 
-// A row is printed as it was laid out, and a warning's may have the two codes around it.
-spec fn drawn_row(row: Row, highlights: Bool) -> [u8] {
-  if highlights and row.is_warning() { "\u{1b}[7m" + row.text + "\u{1b}[0m" } else { row.text }
-}
-
-spec fn drawn(screen: [Row], highlights: Bool) -> [u8] {
-  screen.map(row => drawn_row(row, highlights)).join("\n")
-}
-
 fn draw(screen: layout.Screen, highlights: Bool) -> Text {
   claim result == drawn(screen, highlights)
 
@@ -87,24 +80,6 @@ fn draw(screen: layout.Screen, highlights: Bool) -> Text {
   })
 
   lines.join("\n")
-}
-
-// The output is the notice's screens, or the one that was asked for, on the user's terminal.
-spec fn is_output_for(source: [u8], options: Options, highlights: Bool, output: [u8]) -> Bool {
-  display = Display {
-    width: options.width,
-    height: options.height,
-    margin: options.margin,
-    ambiguous: options.ambiguous,
-  }
-
-  markup.parse(source) returns paragraphs
-    and layout.lay_out(paragraphs, display) returns screens
-    and match options.screen {
-      some(number) =>
-        1 <= number <= screens.size and output == drawn(screens[number - 1], highlights)
-      none => output == screens.flat_map(screen => drawn(screen, highlights) + "\n")
-    }
 }
 
 // The whole notice is laid out first, so that one that's refused prints nothing.

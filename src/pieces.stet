@@ -3,6 +3,8 @@ import unicode
 import ./kinsoku { Spacing }
 import ./widths { has_ink, visible }
 
+part terms/pieces
+
 pub data Span { text: Text, is_part_number: Bool = false }
 
 // A part number, or one character with its combining marks.
@@ -22,34 +24,6 @@ pub type Piece {
 // it would keep the first word from fitting.
 fn line_start() -> Piece {
   Piece { gap: "", text: "", first: ' ', last: ' ', may_hang: false }
-}
-
-pub spec fn visible_in_spans(spans: [Span]) -> [Char] { spans.flat_map(span => visible(span.text)) }
-
-pub spec fn visible_in(pieces: [Piece]) -> [Char] { pieces.flat_map(piece => visible(piece.text)) }
-
-// These include spaces and combining marks.
-pub spec fn text_in_spans(spans: [Span]) -> [u8] { spans.flat_map(span => span.text.bytes) }
-
-pub spec fn text_in(pieces: [Piece]) -> [u8] {
-  pieces.flat_map(piece => piece.gap.bytes + piece.text.bytes)
-}
-
-// One piece holds all of spans[at], stays out of the margin, and has the same text before it.
-pub spec fn is_kept_whole(spans: [Span], at: Int, pieces: [Piece]) -> Bool {
-  0 <= at < spans.size and any place, piece in pieces {
-    spans[at].text.bytes.is_prefix_of(piece.text)
-      and not piece.may_hang
-      and visible_in(pieces[..place]) == visible_in_spans(spans[..at])
-  }
-}
-
-pub spec fn keeps_part_numbers(spans: [Span], pieces: [Piece]) -> Bool {
-  every at, span in spans {
-    if span.is_part_number and not visible(span.text).is_empty() {
-      is_kept_whole(spans, at, pieces)
-    }
-  }
 }
 
 pub fn split(spans: [Span], keeps_indent: Bool = true) -> List<Piece> {
@@ -97,15 +71,6 @@ pub fn split(spans: [Span], keeps_indent: Bool = true) -> List<Piece> {
   }
 
   pieces
-}
-
-// Each of the pieces is still there, though something invisible may have joined it.
-spec fn grew(before: [Piece], after: [Piece]) -> Bool {
-  before.size <= after.size and every at, piece in before {
-    piece.text.bytes.is_prefix_of(after[at].text)
-      and visible(piece.text) == visible(after[at].text)
-      and piece.may_hang == after[at].may_hang
-  }
 }
 
 fn add_characters(edit pieces: List<Piece>, edit gap: Text, text: Str) {

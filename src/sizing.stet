@@ -5,28 +5,14 @@ import ./pieces { Piece }
 import ./widths { Ambiguous, text_width }
 import ./wrap
 
+part terms/sizing
+
 // It starts this many columns from the terminal's left edge.
 pub data Column { start: Size, width: Size, is_right_aligned: Bool }
 
 pub data TableTooWide { needed: Int }
 
 const spaces_between = 2
-
-// The columns go from left to right with two spaces between them, and none runs past the room.
-pub spec fn is_grid(grid: [Column], room: Int) -> Bool {
-  every at, column in grid {
-    column.start == (if at == 0 { 0 } else { grid[at - 1].start + grid[at - 1].width + 2 })
-      and column.width >= 1
-      and column.start + column.width <= room
-  }
-}
-
-// The cell can be wrapped to that width at permitted breaks alone.
-pub spec fn has_room(cell: Cell, width: Int, ambiguous: Ambiguous) -> Bool {
-  if not (pieces.split(cell, keeps_indent: false) returns _) { return false }
-
-  wrap.stretches_fit(pieces.split(cell, keeps_indent: false), width, ambiguous)
-}
 
 // The first row is the heading.
 pub fn choose_columns(rows: [Paragraph], room: Int, ambiguous: Ambiguous) -> List<Column> {

@@ -1,6 +1,8 @@
 // Measures text in terminal columns.
 import unicode
 
+part terms/widths, proofs/widths
+
 // How a terminal draws the characters whose width Unicode leaves open, such as ※, ① and ℃.
 // Japanese terminals draw them wide.
 pub type Ambiguous = wide | narrow
@@ -29,24 +31,6 @@ pub fn text_width(text: Str, ambiguous: Ambiguous) -> Int {
   }
 
   width
-}
-
-pub spec fn columns(text: Str, ambiguous: Ambiguous) -> Int {
-  claim result >= 0
-
-  text.chars.remaining().sum(c => char_width(c, ambiguous))
-}
-
-pub spec fn chars_of(text: Str) -> [Char] { text.chars.remaining() }
-
-pub spec fn has_ink(c: Char) -> Bool { unicode.char_width(c) != 0 and not c.is_space() }
-
-// What a reader sees of a text: all but its spaces, combining marks and zero-width characters.
-pub spec fn visible(text: Str) -> [Char] { chars_of(text).filter(c => has_ink(c)) }
-
-pub proof fn ascii_is_narrow(text: Str, ambiguous: Ambiguous) {
-  require every byte in text.bytes { byte is ' '..='~' }
-  claim columns(text, ambiguous) == text.size
 }
 
 // Joining texts adds up their widths.
