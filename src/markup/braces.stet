@@ -1,7 +1,36 @@
 // Reads the braces and escapes in a text.
 part of markup
 
-fn can_escape(c: Char) -> Bool { c == '-' or mark_of(c) is not none }
+// One character of a text. It's only a mark if it wasn't escaped.
+data Token {
+  character: Char,
+  mark: Mark?,
+  is_in_braces: Bool,  // This goes by what came before, so it's true of a closing brace.
+}
+
+// Walks through a text. It's for the caller to refuse braces that aren't in pairs.
+data Scanner { at: Size = 0, is_in_braces: Bool = false }
+
+fn Scanner.read(edit self, chars: [Char]) -> Token {
+  require @at < chars.size
+
+  c = chars[@at]
+  @at += 1
+
+  // Any other backslash is text, since Japanese terminals draw it as the yen sign.
+  if c == '\\' and chars.get(@at) is some(next) and can_escape(next) {
+    @at += 1
+    return Token { character: next, mark: none, is_in_braces: @is_in_braces }
+  }
+
+  token = Token { character: c, mark: mark_of(c), is_in_braces: @is_in_braces }
+  if token.mark == :open_part { @is_in_braces = true }
+  if token.mark == :close_part { @is_in_braces = false }
+
+  token
+}
+
+fn can_escape(c: Char) -> Bool { c is '\\' | '-' or mark_of(c) is not none }
 
 // Finds the first such mark that's neither escaped nor inside braces, or else the end.
 fn size_before(wanted: Mark, chars: [Char]) -> Size {
@@ -11,30 +40,25 @@ fn size_before(wanted: Mark, chars: [Char]) -> Size {
     mark_of(chars[skipped]) != wanted or not is_unquoted(chars, skipped)
   }
 
-  var at = 0, is_in_braces = false
-  while at < chars.size {
-    invariant 0 <= at <= chars.size
+  var scanner = Scanner {}
+  while scanner.at < chars.size {
+    invariant scanner.at <= chars.size
     invariant if wanted == :bar {
-      at + size_before_bar(chars[at..], is_in_braces) == size_before_bar(chars, false)
+      scanner.at + size_before_bar(chars[scanner.at..], scanner.is_in_braces)
+        == size_before_bar(chars, false)
     }
 
-    invariant if is_in_braces { not is_unquoted(chars, at) }
-    invariant every skipped in 0..at {
+    invariant if scanner.is_in_braces { not is_unquoted(chars, scanner.at) }
+    invariant every skipped in 0..scanner.at {
       mark_of(chars[skipped]) != wanted or not is_unquoted(chars, skipped)
     }
 
-    match mark_of(chars[at]) {
-      some(mark) if mark == wanted and not is_in_braces => return at
-      some(:open_part) => is_in_braces = true
-      some(:close_part) => is_in_braces = false
-      some(:escape) if chars.get(at + 1) is some(next) and can_escape(next) => at += 1
-      else => {}
-    }
-
-    at += 1
+    at = scanner.at
+    token = scanner.read(chars)
+    if token.mark == wanted and not token.is_in_braces { return at }
   }
 
-  at
+  chars.size
 }
 
 fn parse_spans(chars: [Char]) -> List<Span> {
@@ -43,46 +67,42 @@ fn parse_spans(chars: [Char]) -> List<Span> {
     every span in result { not (span.is_part_number and visible(span.text).is_empty()) }
   }
 
-  var spans = List<Span>(), span = Span { text: "" }, at = 0
-  while at < chars.size {
-    invariant 0 <= at <= chars.size
-    invariant symbols_in(spans) + opening(span) + inked(symbols_of(chars[at..]))
+  var spans = List<Span>(), text = "", scanner = Scanner {}
+  while scanner.at < chars.size {
+    invariant scanner.at <= chars.size
+    invariant symbols_in(spans)
+        + opening(Span { text, is_part_number: scanner.is_in_braces })
+        + inked(symbols_of(chars[scanner.at..]))
       == inked(symbols_of(chars))
     invariant from_first_ink(
-      chars_in(spans) + chars_of(span.text) + without_braces(symbols_of(chars[at..]))
+      chars_in(spans) + chars_of(text) + without_braces(symbols_of(chars[scanner.at..]))
     ) == from_first_ink(without_braces(symbols_of(chars)))
     invariant every ambiguous: Ambiguous {
       spans_width(spans, ambiguous)
-          + columns(span.text, ambiguous)
-          + width_of(symbols_of(chars[at..]), ambiguous)
+          + columns(text, ambiguous)
+          + width_of(symbols_of(chars[scanner.at..]), ambiguous)
         <= width_of(symbols_of(chars), ambiguous)
     }
 
-    proof reads_one_symbol(chars, at)
-    match mark_of(chars[at]) {
+    proof reads_one_symbol(chars, scanner.at)
+    token = scanner.read(chars)
+    match token.mark {
       some(:open_part) => {
-        if span.is_part_number { fail Problem.nested_part }
-        if not span.text.is_empty() { spans.push(span) }
-        span = Span { text: "", is_part_number: true }
+        if token.is_in_braces { fail Problem.nested_part }
+        if not text.is_empty() { spans.push(Span { text }) }
+        text = ""
       }
       some(:close_part) => {
-        if not span.is_part_number { fail Problem.unopened_part }
-        if not span.text.chars.any(pieces.is_visible) { fail Problem.empty_part }
-        span = Span { text: push_part_number(edit spans, span.text) }
+        if not token.is_in_braces { fail Problem.unopened_part }
+        if not text.chars.any(pieces.is_visible) { fail Problem.empty_part }
+        text = push_part_number(edit spans, text)
       }
-      // Any other backslash is text, since Japanese terminals draw it as the yen sign.
-      some(:escape) if chars.get(at + 1) is some(next) and can_escape(next) => {
-        at += 1
-        widths.push(edit span.text, chars[at])
-      }
-      else => widths.push(edit span.text, chars[at])
+      else => widths.push(edit text, token.character)
     }
-
-    at += 1
   }
 
-  if span.is_part_number { fail Problem.unclosed_part }
-  if not span.text.is_empty() { spans.push(span) }
+  if scanner.is_in_braces { fail Problem.unclosed_part }
+  if not text.is_empty() { spans.push(Span { text }) }
 
   spans
 }
