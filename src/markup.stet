@@ -1,7 +1,7 @@
 // Reads a notice's marks. None of them is left in the text, so they can't take up columns.
 import unicode
 import ./pieces { Span }
-import ./widths { Ambiguous, chars_of, columns, has_ink, visible }
+import ./widths { Ambiguous, chars_of, columns, has_ink, is_visible, shows_something, visible }
 
 part markup/characters, markup/warnings, markup/labels, markup/rows, markup/braces
 part terms/markup, proofs/markup
@@ -24,24 +24,35 @@ pub fn Paragraph.is_table_row(self) -> Bool { not @cells.is_empty() }
 pub fn Paragraph.is_title(self) -> Bool {
   claim result == is_title_line(self)
 
-  not @is_table_row() and @label.is_empty() and first_visible(@spans) == '■'
+  not @is_table_row() and @label.is_empty() and first_visible(@spans)?.character == '■'
 }
 
-fn first_visible(spans: [Span]) -> Char? {
-  claim result == pieces.visible_in_spans(spans).first()
+pub data VisibleCharacter { character: Char, is_in_part_number: Bool }
+
+pub fn first_visible(spans: [Span]) -> VisibleCharacter? {
+  claim result?.character == pieces.visible_in_spans(spans).first()
 
   for at, span in spans {
     invariant pieces.visible_in_spans(spans[..at]).is_empty()
 
     prove spans == spans[..at] + [span] + spans[at + 1..]
-    for c in span.text.chars {
+    for character in span.text.chars {
       invariant visible(_rest) == visible(span.text)
 
-      if pieces.is_visible(c) { return c }
+      if is_visible(character) {
+        return VisibleCharacter { character, is_in_part_number: span.is_part_number }
+      }
     }
   }
 
   none
+}
+
+pub fn shows_text(spans: [Span]) -> Bool {
+  claim result == is_inked(spans)
+
+  // Searching from the end keeps a line quick if it has a long indent and many part numbers.
+  spans.find_last_where(span => shows_something(span.text)) is not none
 }
 
 pub data Mistake { line_number: Int, problem: Problem }
@@ -109,12 +120,6 @@ pub fn parse(source: [u8]) -> List<Paragraph> {
   trim_warnings(edit paragraphs)
   prove holds_lines(paragraphs, lines)
   paragraphs
-}
-
-pub fn shows_text(spans: [Span]) -> Bool {
-  claim result == is_inked(spans)
-
-  spans.any(span => span.text.chars.any(pieces.is_visible))
 }
 
 fn parse_line(line: [Char], line_number: Int) -> Paragraph {

@@ -1,7 +1,7 @@
 // Cuts a paragraph into the pieces that a line break can never divide.
 import unicode
 import ./kinsoku { Spacing }
-import ./widths { has_ink, visible }
+import ./widths { is_visible, visible }
 
 part terms/pieces
 
@@ -144,12 +144,6 @@ fn visible_ends(text: Str) -> (Char, Char)? {
   }
 
   (try first, last)
-}
-
-pub fn is_visible(c: Char) -> Bool {
-  claim result == has_ink(c)
-
-  not c.is_space() and unicode.char_width(c) > 0
 }
 
 fn spacing_of(gap: Str) -> Spacing {

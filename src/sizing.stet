@@ -57,12 +57,8 @@ fn holds_numbers(rows: [Paragraph], column: Size) -> Bool {
 }
 
 fn begins_with_digit(cell: Cell) -> Bool {
-  for span in cell {
-    first = span.text.chars.first_where(pieces.is_visible) else continue
-    return not span.is_part_number and kinsoku.is_digit(first)
-  }
-
-  false
+  first = markup.first_visible(cell) else return false
+  not first.is_in_part_number and kinsoku.is_digit(first.character)
 }
 
 // How narrow a column may be made, and how wide it starts.

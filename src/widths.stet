@@ -33,6 +33,18 @@ pub fn text_width(text: Str, ambiguous: Ambiguous) -> Int {
   width
 }
 
+pub fn is_visible(c: Char) -> Bool {
+  claim result == has_ink(c)
+
+  not c.is_space() and unicode.char_width(c) > 0
+}
+
+pub fn shows_something(text: Str) -> Bool {
+  claim result == not visible(text).is_empty()
+
+  text.chars.any(is_visible)
+}
+
 // Joining texts adds up their widths.
 pub fn append(edit text: Text, more: Str) {
   claim text == old text + more

@@ -94,7 +94,7 @@ fn parse_spans(chars: [Char]) -> List<Span> {
       }
       some(:close_part) => {
         if not token.is_in_braces { fail Problem.unopened_part }
-        if not text.chars.any(pieces.is_visible) { fail Problem.empty_part }
+        if not shows_something(text) { fail Problem.empty_part }
         text = push_part_number(edit spans, text)
       }
       else => widths.push(edit text, token.character)
@@ -128,10 +128,7 @@ fn push_part_number(edit spans: List<Span>, in_braces: Str) -> Text {
 
   (before, number, after) = widths.split_padding(in_braces)
   spec rest = chars_of(number) + chars_of(after)
-
-  // Searching from the end keeps a line of many part numbers quick.
-  follows_text = spans.find_last_where(span => span.text.chars.any(pieces.is_visible)) is not none
-  prove follows_text == is_inked(spans)
+  follows_text = shows_text(spans)
   proof blank_start_is_skipped(spans, before, rest)
   if follows_text and not before.is_empty() { spans.push(Span { text: before }) }
   spans.push(Span { text: number, is_part_number: true })

@@ -64,7 +64,7 @@ fn label_before(spans: [Span], take label: Text) -> Text {
     == chars_of(old label) + if reads_as_decimal(chars_of(old label), spans) { [' '] } else { [] }
 
   if label.char_list().last() is some('.' | '．')
-      and first_visible(spans) is some(c)
+      and first_visible(spans)?.character is some(c)
       and unicode.is_digit(c) {
     widths.push(edit label, ' ')
   }

@@ -14,7 +14,7 @@ fn parse_cells(row: [Char]) -> List<Cell> {
   claim if succeeds { holds_cells(result, row) }
 
   var cells = List<Cell>(), rest = row
-  while rest.any(pieces.is_visible) {
+  while rest.any(is_visible) {
     invariant cells.size <= cells_of(row).size and cells_of(rest) == cells_of(row)[cells.size..]
     invariant every at, cell in cells { holds_text(cell, after_spaces(cells_of(row)[at])) }
 

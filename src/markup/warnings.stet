@@ -6,7 +6,7 @@ fn warning_text(line: [Char]) -> [Char]? {
   claim (result is not none) == begins_with_mark(line)
   claim if result is some(text) { text == after_warning_mark(line) }
 
-  (_, unindented) = split_run(line, c => not pieces.is_visible(c))
+  (_, unindented) = split_run(line, c => not is_visible(c))
   (marks, rest) = split_run(unindented, c => mark_of(c) is some(:warning))
   if marks.is_empty() { return none }
 
