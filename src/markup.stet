@@ -133,27 +133,23 @@ fn parse_line(line: [Char], line_number: Int) -> Paragraph {
     not is_marked(line) and any at in 0..line.size { looks_like_mark(line, at) }
   }
 
-  warning = warning_text(line)
-  if after_first_bar(warning else line) is some(row) {
-    cells = parse_cells(row)
-    return Paragraph { line_number, is_warning: warning is not none, spans: [], cells }
+  after_mark = warning_text(line)
+  content = after_mark else line
+  var paragraph = Paragraph { line_number, is_warning: after_mark is not none, spans: [] }
+  if after_first_bar(content) is some(row) {
+    paragraph.cells = parse_cells(row)
+  } else {
+    Item { label, has_mark, text } = take split_item(content)
+    if has_mark { paragraph.is_warning = true }
+    paragraph.spans = parse_spans(text)
+    paragraph.label = with_space_before_digit(label, paragraph.spans)
   }
 
-  (label, text) = split_label(warning else line)
-  if not label.is_empty() and warning_text(text) is some(rest) {
-    spans = parse_spans(split_spaces(rest).1)
-    return Paragraph { line_number, is_warning: true, label: label_before(spans, label), spans }
-  }
+  // This comes last, so that any other mistake in the line is the one that's reported.
+  is_plain = not paragraph.is_warning and not paragraph.is_table_row()
+  if is_plain and has_stray_mark(line) { fail Problem.stray_mark }
 
-  spans = parse_spans(text)
-  if warning is none and has_stray_mark(line) { fail Problem.stray_mark }
-
-  Paragraph {
-    line_number,
-    is_warning: warning is not none,
-    label: label_before(spans, label),
-    spans,
-  }
+  paragraph
 }
 
 fn split_spaces(text: [Char]) -> ([Char], [Char]) { split_run(text, c => c.is_space()) }

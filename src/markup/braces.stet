@@ -62,6 +62,7 @@ fn size_before(wanted: Mark, chars: [Char]) -> Size {
 }
 
 fn parse_spans(chars: [Char]) -> List<Span> {
+  claim if fails problem { problem != :stray_mark }
   claim if succeeds { holds_text(result, chars) }
   claim if succeeds {
     every span in result { not (span.is_part_number and visible(span.text).is_empty()) }

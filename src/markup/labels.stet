@@ -1,6 +1,20 @@
 // Reads a list item's bullet or number.
 part of markup
 
+// A warning's mark may stand between a label and its text. Any other line has only text.
+data Item { label: Text, has_mark: Bool, text: [Char] }
+
+fn split_item(line: [Char]) -> Item {
+  claim result.has_mark == is_marked_item(line)
+
+  (label, text) = split_label(line)
+  if not label.is_empty() and warning_text(text) is some(rest) {
+    return Item { label, has_mark: true, text: split_spaces(rest).1 }
+  }
+
+  Item { label, has_mark: false, text }
+}
+
 // The label is empty unless the line is a list item.
 fn split_label(line: [Char]) -> (Text, [Char]) {
   claim result.1.size <= line.size and result.1 == line[line.size - result.1.size..]
@@ -58,8 +72,8 @@ fn after_number(item: [Char]) -> [Char]? {
   if rest.first() is some(c) and unicode.is_digit(c) { none } else { rest }
 }
 
-// If only marks stood between an item's dot and a digit, they'd be printed as one number.
-fn label_before(spans: [Span], take label: Text) -> Text {
+// Adds a space to the label if its dot would touch a digit, since they'd be read as one number.
+fn with_space_before_digit(take label: Text, spans: [Span]) -> Text {
   claim chars_of(result)
     == chars_of(old label) + if reads_as_decimal(chars_of(old label), spans) { [' '] } else { [] }
 

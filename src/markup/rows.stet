@@ -11,6 +11,7 @@ fn after_first_bar(line: [Char]) -> [Char]? {
 }
 
 fn parse_cells(row: [Char]) -> List<Cell> {
+  claim if fails problem { problem != :stray_mark }
   claim if succeeds { holds_cells(result, row) }
 
   var cells = List<Cell>(), rest = row
