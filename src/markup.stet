@@ -70,7 +70,7 @@ pub table Problem   | message: Str {
   too_few_cells     | "the row has fewer cells than its heading"
 }
 
-type Mark = warning | open_part | close_part | bar
+type Mark = warning | open_part | close_part | bar | escape
 
 // A Japanese keyboard types the full-width forms, so they're marks too.
 table mark_of(c: Char) -> Mark? {
@@ -78,6 +78,7 @@ table mark_of(c: Char) -> Mark? {
   '{' or '\u{ff5b}' => :open_part
   '}' or '\u{ff5d}' => :close_part
   '|' or '｜'       => :bar
+  '\\'              => :escape
   else              => none
 }
 

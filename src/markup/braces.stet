@@ -1,9 +1,9 @@
 // Reads the braces and escapes in a text.
 part of markup
 
-// One character of a text. It's only a mark if it wasn't escaped.
+// One character of a text, or a backslash and the character that it escapes.
 data Token {
-  character: Char,
+  character: Char,  // What's printed, if the mark has no effect here.
   mark: Mark?,
   is_in_braces: Bool,  // This goes by what came before, so it's true of a closing brace.
 }
@@ -15,22 +15,24 @@ fn Scanner.read(edit self, chars: [Char]) -> Token {
   require @at < chars.size
 
   c = chars[@at]
+  var token = Token { character: c, mark: mark_of(c), is_in_braces: @is_in_braces }
   @at += 1
+  match token.mark {
+    some(:open_part) => @is_in_braces = true
+    some(:close_part) => @is_in_braces = false
 
-  // Any other backslash is text, since Japanese terminals draw it as the yen sign.
-  if c == '\\' and chars.get(@at) is some(next) and can_escape(next) {
-    @at += 1
-    return Token { character: next, mark: none, is_in_braces: @is_in_braces }
+    // Any other backslash is text, since Japanese terminals draw it as the yen sign.
+    some(:escape) if chars.get(@at) is some(next) and can_escape(next) => {
+      token.character = next
+      @at += 1
+    }
+    else => {}
   }
-
-  token = Token { character: c, mark: mark_of(c), is_in_braces: @is_in_braces }
-  if token.mark == :open_part { @is_in_braces = true }
-  if token.mark == :close_part { @is_in_braces = false }
 
   token
 }
 
-fn can_escape(c: Char) -> Bool { c is '\\' | '-' or mark_of(c) is not none }
+fn can_escape(c: Char) -> Bool { c == '-' or mark_of(c) is not none }
 
 // Finds the first such mark that's neither escaped nor inside braces, or else the end.
 fn size_before(wanted: Mark, chars: [Char]) -> Size {
