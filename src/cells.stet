@@ -1,4 +1,5 @@
 // Wraps the cells of a table's row, and sets them side by side.
+import ./kinsoku
 import ./markup { Cell }
 import ./pieces { Piece, visible_in, visible_in_spans }
 import ./sizing { Column, is_grid }

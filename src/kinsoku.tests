@@ -1,4 +1,16 @@
-import unicode
+import ./markup
+import ./pieces { Span, split }
+
+// Judges a break between two characters that have nothing else around them.
+fn fault_between(before: Char, after: Char, spacing: Spacing) -> Fault {
+  gap = match spacing {
+    :touching => ""
+    :no_break_space => "\u{a0}"
+    :space => " "
+  }
+
+  fault_at(split([Span { text: "{before}{gap}" }, Span { text: "{after}" }]), 1)
+}
 
 test "Japanese text may break between any two ordinary characters" {
   expect fault_between(each('安', 'の', '。', '」', 'ー', 'A'), each('全', 'ネ', '「'), :touching)
@@ -43,6 +55,53 @@ test "accented and full-width letters are parts of words, and so are a date's se
 }
 
 test "a line may end after a long dash" { expect fault_between('―', '安', :touching) == :no_fault }
+
+// The text as it's printed, with a slash at each permitted break.
+fn with_breaks(source: Str) -> Text {
+  cut = split(markup.parse(source)[0].spans)
+  var text = ""
+  for at, piece in cut {
+    if at > 0 and fault_at(cut, at) == :no_fault { text.add("/") }
+    text.add(piece.gap + piece.text)
+  }
+
+  text
+}
+
+test "a line may end after a comma, unless that's between a digit and just three more" {
+  expect with_breaks("1,20,3000，A,400,B") == "1,/20,/3000，/A,/400,/B"
+  expect with_breaks("１，２００,300kg") == "１，２００,300kg"
+  expect with_breaks("1 ,200 1,20 0 1,200 0") == "1 ,/200/ 1,/20/ 0/ 1,200/ 0"
+  expect with_breaks("100、200") == "100、/200"
+}
+
+test "those digits are counted as they're printed" {
+  expect with_breaks(each(`{1},{200}`, `{1,}200`, `1,{20}0`, `1,2{00}`)) == "1,200"
+  expect with_breaks(each(`1,{2000}`, `1,{200}0`, `1,200{0}`)) == "1,/2000"
+  expect with_breaks(`1,{20 0}`) == "1,/20 0"
+  expect with_breaks(`{1 ,}200`) == "1 ,/200"
+  expect with_breaks("1\u{332},2\u{332}00") == "1\u{332},2\u{332}00"
+}
+
+test "braces, a no-break space and what may not begin a line still hold after a comma" {
+  text = each("A,\u{a0}B", "1，\u{a0}20", "A,)", "A，…")
+  expect with_breaks(text) == text
+  expect with_breaks(`{A,B}`) == "A,B"
+}
+
+test "a sign only belongs to a number whose digit directly follows it" {
+  sign = each("▲", "△", "＋")
+  expect with_breaks("差{sign}５{sign}\{20}") == "差/{sign}５/{sign}20"
+  expect with_breaks("{sign}注{sign}A{sign} 5") == "{sign}/注/{sign}/A/{sign}/ 5"
+}
+
+test "the rarer parts of a word keep their rules on beginning and ending a line" {
+  expect with_breaks("甲’乙\u{2011}丙⁻丁⁽戊⁾ℓ己") == "甲’/乙\u{2011}/丙/⁻丁/⁽戊⁾ℓ/己"
+}
+
+test "another script's digits don't make a number that a comma or a sign joins" {
+  expect with_breaks("٣,200 1,٣00 ▲٣") == "٣,/200/ 1,/٣/00/ ▲/٣"
+}
 
 test "every bracket and quotation mark that Unicode lists opens or closes" {
   for code in 0..=0x10ffff {

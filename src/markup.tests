@@ -106,6 +106,12 @@ test "an item's dot gains a space only where it would touch a digit" {
   expect label_and_text("2.! -5") == "2.|-5"
 }
 
+test "the parser takes any script's digits for digits" {
+  expect label_and_text("٣. 点検") == "٣. |点検"
+  expect label_and_text("2.!٣") == "2. |٣"
+  expect parse("(1) ! ٣") fails Mistake { line_number: 1, problem: :stray_mark }
+}
+
 test "a measurement isn't a list item, and nor is an escaped hyphen" {
   text = each("-5℃", "1.5mm", "１．５ｍｍ", "10時", "---", "・・・", "①②は中止")
   expect label_and_text(text) == "|{text}"

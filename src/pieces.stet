@@ -121,7 +121,7 @@ fn add(edit pieces: List<Piece>, edit gap: Text, text: Str, is_part_number: Bool
   }
 
   may_hang = not is_part_number and kinsoku.class_of(first) == :closing
-  spacing = spacing_of(gap)
+  spacing = kinsoku.spacing_of(gap)
   pieces.push(Piece { gap: replace(edit gap, ""), spacing, text, first, last, may_hang })
 }
 
@@ -144,14 +144,4 @@ fn visible_ends(text: Str) -> (Char, Char)? {
   }
 
   (try first, last)
-}
-
-fn spacing_of(gap: Str) -> Spacing {
-  if gap.is_empty() { return :touching }
-
-  if gap.chars.any(is_breaking_space) { :space } else { :no_break_space }
-}
-
-fn is_breaking_space(c: Char) -> Bool {
-  c.is_space() and c is not '\u{a0}' | '\u{2007}' | '\u{202f}'
 }

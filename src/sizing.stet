@@ -58,7 +58,7 @@ fn holds_numbers(rows: [Paragraph], column: Size) -> Bool {
 
 fn begins_with_digit(cell: Cell) -> Bool {
   first = markup.first_visible(cell) else return false
-  not first.is_in_part_number and kinsoku.is_digit(first.character)
+  not first.is_in_part_number and kinsoku.is_plain_digit(first.character)
 }
 
 // How narrow a column may be made, and how wide it starts.
@@ -91,10 +91,10 @@ fn widest_stretch(cut: [Piece], ambiguous: Ambiguous) -> Int {
   var widest = 0, start = 0
   for end in 1..cut.size + 1 {
     invariant 0 <= start < end
-      and every at in start + 1..end { wrap.fault_at(cut, at) != :no_fault }
+      and every at in start + 1..end { kinsoku.fault_at(cut, at) != :no_fault }
     invariant every done in 0..start { wrap.stretch_fits(cut, done, widest, ambiguous) }
 
-    if wrap.fault_at(cut, end) != :no_fault { continue }
+    if kinsoku.fault_at(cut, end) != :no_fault { continue }
     widest = max(widest, unbroken_width(cut, start, end, ambiguous))
     start = end
   }

@@ -1,6 +1,5 @@
 // Chooses where a paragraph's lines end.
-import unicode
-import ./kinsoku { Fault }
+import ./kinsoku { fault_at }
 import ./pieces { Piece, visible_in }
 import ./widths { Ambiguous, columns, text_width, visible }
 
@@ -24,7 +23,7 @@ pub fn break_lines(pieces: [Piece], room: Room) -> List<Line> {
 
   claim if succeeds {
     every line in result {
-      if is_closing_at(pieces, line.end) { must_strand_closing(pieces, line.start, room) }
+      if kinsoku.is_closing_at(pieces, line.end) { must_strand_closing(pieces, line.start, room) }
     }
   }
 
@@ -118,60 +117,6 @@ fn furthest_end(pieces: [Piece], start: Size, room: Room) -> Size {
   }
 
   pieces.size
-}
-
-// What's wrong with ending a line before pieces[end].
-pub fn fault_at(pieces: [Piece], end: Int) -> Fault {
-  require 0 < end <= pieces.size
-  claim (result == :strands_closing) == is_closing_at(pieces, end)
-
-  next = pieces.get(end) else return :no_fault
-  if pieces[end - 1].text.is_empty() { return :no_fault }  // This only drops an indent.
-
-  kinsoku.fault_between(
-    pieces[end - 1].last,
-    next.first,
-    next.spacing,
-    follows_thousands_comma(pieces, end),
-  )
-}
-
-// Such a comma has a digit directly before it and just three directly after, as in 1,200. That goes
-// by what's printed, so any of them may be in a part number.
-fn follows_thousands_comma(pieces: [Piece], at: Int) -> Bool {
-  require 0 < at < pieces.size
-
-  kinsoku.is_comma(pieces[at - 1].last)
-    and kinsoku.is_digit(next_to_last(pieces[..at]))
-    and starts_with_just_three_digits(pieces[at..])
-}
-
-// Combining marks don't count, and it's a space if there's only one character.
-fn next_to_last(pieces: [Piece]) -> Char {
-  var before: Char = ' ', last: Char = ' '
-  for piece in pieces.last_items(2) {
-    if piece.spacing != :touching { last = ' ' }
-    for c in piece.text.chars {
-      if unicode.char_width(c) > 0 { before = replace(edit last, c) }
-    }
-  }
-
-  before
-}
-
-fn starts_with_just_three_digits(pieces: [Piece]) -> Bool {
-  var digits = 0
-  for piece in pieces {
-    if piece.spacing != :touching { break }
-    for c in piece.text.chars {
-      if unicode.char_width(c) == 0 { continue }
-      if not kinsoku.is_digit(c) { return digits == 3 }
-      if digits == 3 { return false }
-      digits += 1
-    }
-  }
-
-  digits == 3
 }
 
 pub fn line_text(pieces: [Piece], line: Line) -> Text {

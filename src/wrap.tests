@@ -1,4 +1,3 @@
-import ./markup
 import ./pieces { Span, split }
 
 fn wrapped(text: Str, width: Int, margin: u16 = 0) -> List<Text> {
@@ -47,49 +46,6 @@ test "a no-break space joins words, and doesn't hide the punctuation after it" {
   space = each("\u{a0}", "\u{2007}", "\u{202f}")
   expect wrapped("A 10{space}kg", 6) == ["A", "10{space}kg"]
   expect wrapped("点検する{space}。", 8) == ["点検す", "る{space}。"]
-}
-
-// The text as it's printed, with a slash at each permitted break.
-fn with_breaks(source: Str) -> Text {
-  cut = split(markup.parse(source)[0].spans)
-  var text = ""
-  for at, piece in cut {
-    if at > 0 and fault_at(cut, at) == :no_fault { text.add("/") }
-    text.add(piece.gap + piece.text)
-  }
-
-  text
-}
-
-test "a line may end after a comma, unless that's between a digit and just three more" {
-  expect with_breaks("1,20,3000，A,400,B") == "1,/20,/3000，/A,/400,/B"
-  expect with_breaks("１，２００,300kg") == "１，２００,300kg"
-  expect with_breaks("1 ,200 1,20 0 1,200 0") == "1 ,/200/ 1,/20/ 0/ 1,200/ 0"
-  expect with_breaks("100、200") == "100、/200"
-}
-
-test "those digits are counted as they're printed" {
-  expect with_breaks(each(`{1},{200}`, `{1,}200`, `1,{20}0`, `1,2{00}`)) == "1,200"
-  expect with_breaks(each(`1,{2000}`, `1,{200}0`, `1,200{0}`)) == "1,/2000"
-  expect with_breaks(`1,{20 0}`) == "1,/20 0"
-  expect with_breaks(`{1 ,}200`) == "1 ,/200"
-  expect with_breaks("1\u{332},2\u{332}00") == "1\u{332},2\u{332}00"
-}
-
-test "braces, a no-break space and what may not begin a line still hold after a comma" {
-  text = each("A,\u{a0}B", "1，\u{a0}20", "A,)", "A，…")
-  expect with_breaks(text) == text
-  expect with_breaks(`{A,B}`) == "A,B"
-}
-
-test "a sign only belongs to a number whose digit directly follows it" {
-  sign = each("▲", "△", "＋")
-  expect with_breaks("差{sign}５{sign}\{20}") == "差/{sign}５/{sign}20"
-  expect with_breaks("{sign}注{sign}A{sign} 5") == "{sign}/注/{sign}/A/{sign}/ 5"
-}
-
-test "the rarer parts of a word keep their rules on beginning and ending a line" {
-  expect with_breaks("甲’乙\u{2011}丙⁻丁⁽戊⁾ℓ己") == "甲’/乙\u{2011}/丙/⁻丁/⁽戊⁾ℓ/己"
 }
 
 test "a word that has to be divided is divided after its last comma or colon that fits" {

@@ -25,7 +25,7 @@ spec fn is_wrapped(cell: Cell, texts: [Text], column: Column, ambiguous: Ambiguo
 spec fn shows_lines(texts: [Text], cut: [Piece], lines: [Line], room: Room) -> Bool {
   texts.size == lines.size and wrap.covers(cut, lines) and every at, line in lines {
     wrap.is_best(cut, line.start, line.end, room)
-      and (wrap.fault_at(cut, line.end) == :no_fault
+      and (kinsoku.fault_at(cut, line.end) == :no_fault
         or not wrap.stretches_fit(cut, room.text, room.ambiguous))
       and texts[at] == wrap.text_of(cut, line.start, line.end)
   }

@@ -35,13 +35,6 @@ pub spec fn is_best(pieces: [Piece], start: Int, end: Int, room: Room) -> Bool {
   }
 }
 
-// A break before pieces[at] would part closing punctuation from the text before it.
-pub spec fn is_closing_at(pieces: [Piece], at: Int) -> Bool {
-  0 < at < pieces.size
-    and not pieces[at - 1].text.is_empty()
-    and kinsoku.class_of(pieces[at].first) == :closing
-}
-
 // Every piece is on exactly one line, in order.
 pub spec fn covers(pieces: [Piece], lines: [Line]) -> Bool {
   (lines.last()?.end else 0) == pieces.size and every at, line in lines {
@@ -52,7 +45,7 @@ pub spec fn covers(pieces: [Piece], lines: [Line]) -> Bool {
 // Wherever this line had ended, the next one would have started with closing punctuation.
 pub spec fn must_strand_closing(pieces: [Piece], start: Int, room: Room) -> Bool {
   every other in start + 1..=pieces.size {
-    if fits(pieces, start, other, room) { is_closing_at(pieces, other) }
+    if fits(pieces, start, other, room) { kinsoku.is_closing_at(pieces, other) }
   }
 }
 
