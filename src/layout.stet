@@ -2,11 +2,11 @@
 import ./cells
 import ./kinsoku
 import ./markup { Paragraph }
-import ./paging { Page, Place, Row, Run }
+import ./paging { Page, Place, ScreenLine, Run }
 import ./pieces { Piece, visible_in, visible_in_spans }
 import ./sizing { Column }
 import ./widths { Ambiguous, columns, visible }
-import ./wrap { Line, Room }
+import ./wrap { Room }
 
 part terms/layout, proofs/layout
 
@@ -14,10 +14,10 @@ part terms/layout, proofs/layout
 pub type Width = Int where 1 <= it <= 65_535
 pub type Height = Int where 2 <= it <= 65_535
 
-// The margin is part of the width, and the row with the screen's number is part of the height.
+// The margin is part of the width, and the line with the screen's number is part of the height.
 pub data Display { width: Width, height: Height, margin: u16, ambiguous: Ambiguous }
 
-pub type Screen = List<Row>
+pub type Screen = List<ScreenLine>
 
 pub type Misfit =
   | text(line_number: Int, text: Text, room: Int)
@@ -54,92 +54,92 @@ pub fn lay_out(paragraphs: [Paragraph], display: Display) -> List<Screen> {
   }
 
   claim if fails :screen_number(_) {
-    any wrapped: List<List<Row>> {
+    any wrapped: List<List<ScreenLine>> {
       are_wrapped(paragraphs, wrapped, display) and has_too_many_screens(joined(wrapped), display)
     }
   }
 
-  spec var blocks: [List<Row>] = []
-  var rows = List<Row>(), grid = List<Column>()
+  spec var blocks: [List<ScreenLine>] = []
+  var lines = List<ScreenLine>(), grid = List<Column>()
   for at, paragraph in paragraphs {
     invariant every block in blocks { block.size <= Size.max_items() }
-    invariant blocks.size == at and rows == joined(blocks)
+    invariant blocks.size == at and lines == joined(blocks)
     invariant every done in 0..at { is_block(paragraphs, blocks[..done], blocks[done], display) }
     invariant every done in 0..at { not has_misfit(paragraphs[done], display) }
-    invariant visible_in_rows(rows) == visible_in_prose(paragraphs[..at])
-    invariant all_fit(rows, display) and paging.are_placed(rows, display.height - 1)
+    invariant visible_in_lines(lines) == visible_in_prose(paragraphs[..at])
+    invariant all_fit(lines, display) and paging.are_placed(lines, display.height - 1)
     invariant if at > 0 and paragraphs[at - 1].is_table_row() {
       is_grid_for(paragraphs[heading_of(paragraphs, at)..], grid, display)
     }
 
-    proof last_row_gives_heading(paragraphs, blocks, display)
+    proof last_line_gives_heading(paragraphs, blocks, display)
 
     if starts_table(paragraphs, at) { grid = table_grid(paragraphs[at..], display) }
     block = if paragraph.is_table_row() {
-      table_rows(paragraph, grid, rows.last()?.place?.heading, rows.size, display)
+      table_row_lines(paragraph, grid, lines.last()?.place?.heading, lines.size, display)
     } else {
-      paragraph_rows(paragraph, display)
+      paragraph_lines(paragraph, display)
     }
 
     prove is_block(paragraphs, blocks, block, display)
-    proof block_is_placed(rows, block, display.height - 1)
+    proof block_is_placed(lines, block, display.height - 1)
     prove every done in 0..=at { (blocks + [block])[..done] == blocks[..done] }
     spec blocks += [block]
-    rows.append(block)
+    lines.append(block)
   }
 
   prove are_wrapped(paragraphs, blocks, display)
-  screens = fill_screens(rows, display)
+  screens = fill_screens(lines, display)
   proof warnings_stay_whole(paragraphs, blocks, screens, display)
   proof rows_stay_under_headings(paragraphs, blocks, screens, display)
-  proof titles_stay_with_text(rows, screens, display)
+  proof titles_stay_with_text(lines, screens, display)
   screens
 }
 
-fn fill_screens(rows: [Row], display: Display) -> List<Screen> {
-  proved require paging.are_placed(rows, display.height - 1)
-  claim if succeeds and all_fit(rows, display) {
+fn fill_screens(lines: [ScreenLine], display: Display) -> List<Screen> {
+  proved require paging.are_placed(lines, display.height - 1)
+  claim if succeeds and all_fit(lines, display) {
     every screen in result { screen.size == display.height and all_fit(screen, display) }
   }
 
-  claim if succeeds { is_paged(rows, result, display) }
-  claim if succeeds { visible_on(result) == visible_in_rows(rows) }
+  claim if succeeds { is_paged(lines, result, display) }
+  claim if succeeds { visible_on(result) == visible_in_lines(lines) }
   claim if fails misfit {
-    misfit is :screen_number(_) and has_too_many_screens(rows, display)
+    misfit is :screen_number(_) and has_too_many_screens(lines, display)
   }
 
   capacity = display.height - 1
-  var pages = paging.paginate(rows, capacity)
+  var pages = paging.paginate(lines, capacity)
 
   // Moving titles can add screens, and no notice may be refused for that.
   if "{pages.size}/{pages.size}".size > display.width {
-    pages = paging.paginate(rows, capacity, moves_titles: false)
+    pages = paging.paginate(lines, capacity, moves_titles: false)
   }
 
   var screens = List<Screen>()
   for at, page in pages {
     // Each page so far has its screen.
     invariant screens.size == at
-    invariant every done, screen in screens { shows_page(screen, rows, pages, done, display) }
-    invariant if all_fit(rows, display) {
+    invariant every done, screen in screens { shows_page(screen, lines, pages, done, display) }
+    invariant if all_fit(lines, display) {
       every screen in screens { all_fit(screen, display) }
     }
 
-    var screen = List<Row>()
+    var screen = List<ScreenLine>()
     screen.reserve(display.height)
-    screen.extend(rows[page.heading.start..page.heading.end])
-    screen.extend(rows[page.start..page.end])
-    screen.grow_to(capacity, Row { text: "" })
+    screen.extend(lines[page.heading.start..page.heading.end])
+    screen.extend(lines[page.start..page.end])
+    screen.grow_to(capacity, ScreenLine { text: "" })
     screen.push(footer(at + 1, pages.size, display))
     screens.push(screen)
   }
 
-  proof nothing_is_left_off(rows, pages, screens, display, pages.size)
+  proof nothing_is_left_off(lines, pages, screens, display, pages.size)
   screens
 }
 
 // It's centered, since some terminals scroll when their bottom right corner is written to.
-fn footer(number: Int, total: Int, display: Display) -> Row {
+fn footer(number: Int, total: Int, display: Display) -> ScreenLine {
   claim if succeeds { columns(result.text, display.ambiguous) <= display.width }
   claim if succeeds { is_footer(result, number, total) }
   claim fails == (screen_label(number, total).size > display.width)
@@ -151,14 +151,14 @@ fn footer(number: Int, total: Int, display: Display) -> Row {
 
   var centered = widths.spaces(spare / 2)
   widths.append(edit centered, text)
-  Row { text: centered }
+  ScreenLine { text: centered }
 }
 
-fn warning_line_of(paragraph: Paragraph) -> Int? {
+fn warning_paragraph_of(paragraph: Paragraph) -> Int? {
   if paragraph.is_warning { paragraph.line_number } else { none }
 }
 
-fn paragraph_rows(paragraph: Paragraph, display: Display) -> List<Row> {
+fn paragraph_lines(paragraph: Paragraph, display: Display) -> List<ScreenLine> {
   proved require not paragraph.is_table_row()
   claim if succeeds {
     all_fit(result, display) and is_wrapped(paragraph, result, display)
@@ -169,45 +169,45 @@ fn paragraph_rows(paragraph: Paragraph, display: Display) -> List<Row> {
     misfit is :text(line_number, _, _) and line_number == paragraph.line_number
   }
 
-  warning_line = warning_line_of(paragraph)
+  warning_paragraph = warning_paragraph_of(paragraph)
   body = cut_up(paragraph, display)
-  if body.pieces.is_empty() { return [Row { text: "", warning_line }] }
+  if body.pieces.is_empty() { return [ScreenLine { text: "", warning_paragraph }] }
 
-  lines = wrap.break_lines(body.pieces, body.room) catch too_wide {
+  ranges = wrap.break_lines(body.pieces, body.room) catch too_wide {
     fail Misfit.text(paragraph.line_number, too_wide.text, body.room.text)
   }
 
   is_title = paragraph.is_title()
-  var rows = List<Row>()
-  for at, line in lines {
-    // Each line so far has its row, unless it only held a dropped indent.
-    invariant all_fit(rows, display)
-    invariant every row in rows { is_flagged_for(row, paragraph) and row.place is none }
-    invariant rows.size == at or (rows.size == at - 1 and only_holds_indent(body, lines[0]))
-    invariant every done, row in rows { shows_line(row, body, lines[done + at - rows.size]) }
-    invariant every done, row in rows { starts_well(row, body, lines, done + at - rows.size) }
+  var lines = List<ScreenLine>()
+  for at, range in ranges {
+    // Each range of pieces so far has its line, unless it only held a dropped indent.
+    invariant all_fit(lines, display)
+    invariant every line in lines { is_flagged_for(line, paragraph) and line.place is none }
+    invariant lines.size == at or (lines.size == at - 1 and only_holds_indent(body, ranges[0]))
+    invariant every done, line in lines { shows_line(line, body, ranges[done + at - lines.size]) }
+    invariant every done, line in lines { starts_well(line, body, ranges, done + at - lines.size) }
 
-    invariant visible_in_rows(rows)
+    invariant visible_in_lines(lines)
       == if at == 0 {
         []
       } else {
-        visible(body.label) + visible_in(body.pieces[..lines[at - 1].end])
+        visible(body.label) + visible_in(body.pieces[..ranges[at - 1].end])
       }
 
-    text = row_text(body, line)
-    prove if at > 0 { visible(text).first() == body.pieces[line.start].first } by {
-      prove body.pieces[line.start..line.end]
-        == [body.pieces[line.start]] + body.pieces[line.start + 1..line.end]
+    text = text_with_lead(body, range)
+    prove if at > 0 { visible(text).first() == body.pieces[range.start].first } by {
+      prove body.pieces[range.start..range.end]
+        == [body.pieces[range.start]] + body.pieces[range.start + 1..range.end]
     }
 
-    prove starts_well(Row { text, warning_line, is_title }, body, lines, at)
+    prove starts_well(ScreenLine { text, warning_paragraph, is_title }, body, ranges, at)
 
     // A line is empty if it only held an indent that had to be dropped.
-    if not text.is_empty() { rows.push(Row { text, warning_line, is_title }) }
+    if not text.is_empty() { lines.push(ScreenLine { text, warning_paragraph, is_title }) }
   }
 
-  prove shows_lines(rows, body, lines)
-  rows
+  prove shows_lines(lines, body, ranges)
+  lines
 }
 
 // A paragraph that's ready to wrap. Its label goes before the first line, and indents the others.
@@ -251,19 +251,19 @@ fn cut_up(paragraph: Paragraph, display: Display) -> Body {
   Body { label, indent, pieces: cut, room }
 }
 
-fn row_text(body: Body, line: Line) -> Text {
-  require line.start < line.end <= body.pieces.size
-  claim result == lead_of(body, line) + wrap.text_of(body.pieces, line.start, line.end)
+fn text_with_lead(body: Body, range: wrap.Line) -> Text {
+  require range.start < range.end <= body.pieces.size
+  claim result == lead_of(body, range) + wrap.text_of(body.pieces, range.start, range.end)
   claim visible(result)
-    == (if line.start == 0 { visible(body.label) } else { [] })
-      + visible_in(body.pieces[line.start..line.end])
+    == (if range.start == 0 { visible(body.label) } else { [] })
+      + visible_in(body.pieces[range.start..range.end])
   claim if body.indent == columns(body.label, body.room.ambiguous) {
     columns(result, body.room.ambiguous)
-      == body.indent + wrap.line_width(body.pieces, line.start, line.end, body.room.ambiguous)
+      == body.indent + wrap.line_width(body.pieces, range.start, range.end, body.room.ambiguous)
   }
 
-  var text = if line.start == 0 { copy body.label } else { widths.spaces(body.indent) }
-  widths.append(edit text, wrap.line_text(body.pieces, line))
+  var text = if range.start == 0 { copy body.label } else { widths.spaces(body.indent) }
+  widths.append(edit text, wrap.line_text(body.pieces, range))
   text
 }
 
@@ -295,15 +295,15 @@ fn table_grid(paragraphs: [Paragraph], display: Display) -> List<Column> {
   }
 }
 
-// One row of a table, which will follow the notice's first `start` rows. If there's no heading
-// above it, it's the heading.
-fn table_rows(
+// The lines of one row of a table, which will follow the notice's first `start` lines. If there's
+// no heading above the row, it's the heading.
+fn table_row_lines(
   paragraph: Paragraph,
   grid: [Column],
   heading: Run?,
   start: Size,
   display: Display,
-) -> List<Row> {
+) -> List<ScreenLine> {
   require paragraph.cells.any(cell => markup.shows_text(cell))
   proved require sizing.is_grid(grid, display.width - display.margin)
   claim if succeeds {
@@ -327,12 +327,17 @@ fn table_rows(
     fail Misfit.tall_row(paragraph.line_number, needed, room)
   }
 
-  var lines = cells.side_by_side(wrapped, grid, display.ambiguous)
-  if heading is none { lines.append(cells.underline(grid, display.ambiguous)) }
+  var texts = cells.side_by_side(wrapped, grid, display.ambiguous)
+  if heading is none { texts.append(cells.underline(grid, display.ambiguous)) }
 
-  table_row = Run { start, end: start + lines.size }
+  table_row = Run { start, end: start + texts.size }
   place = Frozen.of(Place { heading: heading else table_row, table_row })
-  rows = lines.map(text => Row { text, warning_line: warning_line_of(paragraph), place })
-  prove rows.map(row => row.text) == lines
-  rows
+  lines = texts.map(text => ScreenLine {
+    text,
+    warning_paragraph: warning_paragraph_of(paragraph),
+    place,
+  })
+
+  prove lines.map(line => line.text) == texts
+  lines
 }

@@ -335,30 +335,30 @@ fn model_is_warning(notice: [Written], at: Int) -> Bool {
   })
 }
 
-// Adds rows that go on one screen if they can.
-fn place(edit screens: List<Screen>, rows: [Row], capacity: Int) {
-  var needs_screen = (screens.last()?.size else capacity) + rows.size > capacity
-  for row in rows {
-    if needs_screen and row.text.is_empty() { continue }
+// Adds lines that go on one screen if they can.
+fn place(edit screens: List<Screen>, lines: [ScreenLine], capacity: Int) {
+  var needs_screen = (screens.last()?.size else capacity) + lines.size > capacity
+  for line in lines {
+    if needs_screen and line.text.is_empty() { continue }
     if needs_screen { screens.push([]) }
     edit screen = screens[screens.size - 1]
-    screen.push(row)
+    screen.push(line)
     needs_screen = screen.size == capacity
   }
 }
 
-// Rows that are placed together. `table_line` and `heading` are for those that begin below a
-// heading.
+// Lines that are placed together. If they begin below a heading, `heading` has that heading's
+// lines, and `heading_number` its paragraph's number.
 data Group {
-  rows: List<Row>,
-  table_line: Int? = none,
-  heading: List<Row> = [],
+  lines: List<ScreenLine>,
+  heading_number: Int? = none,
+  heading: List<ScreenLine> = [],
   is_prose: Bool = false,
   ends_with_heading: Bool = false,
   starts_screen: Bool = false,
 }
 
-// There's a group for each line of the notice.
+// There's a group for each line of the source.
 fn model_blocks(notice: [Written], display: Display) -> List<Group> {
   var blocks = List<Group>()
   for run in notice.chunks_by(written => written.cells.is_empty()) {
@@ -366,13 +366,14 @@ fn model_blocks(notice: [Written], display: Display) -> List<Group> {
     is_prose = run[0].cells.is_empty()
     texts = if is_prose { [] } else { model_table(run, first + 1, display) }
     for at in first..first + run.size {
-      lines = if is_prose { model_lines(notice[at], at + 1, display) } else { texts[at - first] }
-      warning_line = if model_is_warning(notice, at) { some(at + 1) } else { none }
-      rows = lines.map(text => Row { text, warning_line, is_title: notice[at].is_title() })
+      own = if is_prose { model_lines(notice[at], at + 1, display) } else { texts[at - first] }
+      warning_paragraph = if model_is_warning(notice, at) { some(at + 1) } else { none }
+      lines =
+        own.map(text => ScreenLine { text, warning_paragraph, is_title: notice[at].is_title() })
       if is_prose or at == first {
-        blocks.push(Group { rows, is_prose, ends_with_heading: not is_prose })
+        blocks.push(Group { lines, is_prose, ends_with_heading: not is_prose })
       } else {
-        blocks.push(Group { rows, table_line: first + 1, heading: blocks[first].rows })
+        blocks.push(Group { lines, heading_number: first + 1, heading: blocks[first].lines })
       }
     }
   }
@@ -383,17 +384,17 @@ fn model_blocks(notice: [Written], display: Display) -> List<Group> {
 // A warning that fits on a screen is one group, and a longer one starts a screen.
 fn group_warnings(blocks: [Group], capacity: Int) -> List<Group> {
   var groups = List<Group>()
-  for run in blocks.chunks_by(block => block.rows[0].is_warning()) {
-    rows = run.flat_map(block => block.rows)
-    if rows[0].is_warning() and rows.size <= capacity {
+  for run in blocks.chunks_by(block => block.lines[0].is_warning()) {
+    lines = run.flat_map(block => block.lines)
+    if lines[0].is_warning() and lines.size <= capacity {
       groups.push(Group {
-        rows,
-        table_line: run[0].table_line,
-        heading: if run[0].heading.size + rows.size <= capacity { run[0].heading } else { [] },
+        lines,
+        heading_number: run[0].heading_number,
+        heading: if run[0].heading.size + lines.size <= capacity { run[0].heading } else { [] },
         ends_with_heading: run[run.size - 1].ends_with_heading,
       })
     } else {
-      groups.push(Group { ..run[0], starts_screen: rows[0].is_warning() })
+      groups.push(Group { ..run[0], starts_screen: lines[0].is_warning() })
       groups.extend(run[1..])
     }
   }
@@ -407,9 +408,9 @@ fn group_headings(loose: [Group], capacity: Int) -> List<Group> {
   for group in loose {
     if edit groups.last() is some(above)
         and above.ends_with_heading
-        and group.table_line is not none
-        and above.heading.size + above.rows.size + group.rows.size <= capacity {
-      above.rows.extend(group.rows)
+        and group.heading_number is not none
+        and above.heading.size + above.lines.size + group.lines.size <= capacity {
+      above.lines.extend(group.lines)
       above.ends_with_heading = group.ends_with_heading
       above.starts_screen = above.starts_screen or group.starts_screen
     } else {
@@ -421,11 +422,11 @@ fn group_headings(loose: [Group], capacity: Int) -> List<Group> {
 }
 
 fn Group.ends_with_title(self) -> Bool {
-  @rows.last_where(row => not row.text.is_empty())?.is_title == true
+  @lines.last_where(line => not line.text.is_empty())?.is_title == true
 }
 
 fn Group.has_text(self) -> Bool {
-  @rows.any(row => not row.is_title and not row.text.is_empty())
+  @lines.any(line => not line.is_title and not line.text.is_empty())
 }
 
 // A title's group takes in all down to the next one with text, if a screen has room for them. A
@@ -435,20 +436,20 @@ fn group_titles(loose: [Group], capacity: Int) -> List<Group> {
   for group in loose {
     groups.push(group)
     if group.has_text() and title_at.take() is some(first) {
-      title = groups[first..groups.size - 1].flat_map(above => above.rows)
-      needed = if group.is_prose { 1 } else { group.rows.size }
+      title = groups[first..groups.size - 1].flat_map(above => above.lines)
+      needed = if group.is_prose { 1 } else { group.lines.size }
       if groups[first].heading.size + title.size + needed <= capacity {
-        taken = if group.rows[0].is_warning() { group.rows.size } else { needed }
+        taken = if group.lines[0].is_warning() { group.lines.size } else { needed }
         together = Group {
           ..groups[first],
-          rows: title + group.rows[..taken],
+          lines: title + group.lines[..taken],
           is_prose: false,
           starts_screen: groups[first..].any(member => member.starts_screen),
         }
 
         groups.truncate(first)
         groups.push(together)
-        if taken < group.rows.size { groups.push(Group { ..group, rows: group.rows[taken..] }) }
+        if taken < group.lines.size { groups.push(Group { ..group, lines: group.lines[taken..] }) }
       }
     }
 
@@ -468,32 +469,32 @@ fn model_screens(groups: [Group], display: Display) -> List<Screen> {
   capacity = display.height - 1
   var screens = List<Screen>(), without_heading: Int? = none
   for group in groups {
-    if group.is_prose and not group.rows[0].is_warning() {
-      for row in group.rows { place(edit screens, [row], capacity) }
+    if group.is_prose and not group.lines[0].is_warning() {
+      for line in group.lines { place(edit screens, [line], capacity) }
       continue
     }
 
     needs_screen = group.starts_screen
-      or (screens.last()?.size else capacity) + group.rows.size > capacity
-      or (group.table_line is not none and group.table_line == without_heading)
+      or (screens.last()?.size else capacity) + group.lines.size > capacity
+      or (group.heading_number is not none and group.heading_number == without_heading)
     if needs_screen and edit screens.last() is some(screen) {
-      screen.grow_to(capacity, Row { text: "" })
+      screen.grow_to(capacity, ScreenLine { text: "" })
     }
 
     place(
       edit screens,
-      if needs_screen { group.heading + group.rows } else { group.rows },
+      if needs_screen { group.heading + group.lines } else { group.lines },
       capacity,
     )
-    without_heading = if group.heading.is_empty() { group.table_line } else { none }
+    without_heading = if group.heading.is_empty() { group.heading_number } else { none }
   }
 
   total = screens.size
   for at, edit screen in screens {
     number = "{at + 1}/{total}"
     if number.size > display.width { fail Misfit.screen_number(number) }
-    screen.grow_to(capacity, Row { text: "" })
-    screen.push(Row { text: number.pad_start((display.width + number.size) / 2) })
+    screen.grow_to(capacity, ScreenLine { text: "" })
+    screen.push(ScreenLine { text: number.pad_start((display.width + number.size) / 2) })
   }
 
   screens
@@ -550,7 +551,7 @@ fn compare_with_model(notice: [Written], display: Display) {
   }
 
   screens = lay_out(paragraphs, display)
-  expect screens.map(screen => screen.map(row => Row { ..row, place: none })) == expected
+  expect screens.map(screen => screen.map(line => ScreenLine { ..line, place: none })) == expected
 }
 
 test "whole notices match the model, and are refused just when it refuses them" (seed: u64) {
@@ -651,10 +652,10 @@ test "notices with titles match the model too" (seed: u64) {
 // left out, as they're marks.
 const bracket_pairs = "‘’“”（）〔〕［］〈〉《》『』【】＜＞≪≫"
 
-fn rows_for(source: Str, display: Display) -> List<Text>? {
+fn lines_for(source: Str, display: Display) -> List<Text>? {
   paragraphs = markup.parse(source)
   screens = lay_out(paragraphs, display) catch _ { return none }
-  screens.flat_map(screen => screen.map(row => row.text))
+  screens.flat_map(screen => screen.map(line => line.text))
 }
 
 fn with_brackets(text: Str, pair: [Char]) -> Text {
@@ -680,9 +681,9 @@ test "a notice is laid out the same way, whichever brackets its author chose" (s
   for pair in bracket_pairs.char_list().chunks(2) {
     notice = if pair[1] == '’' { drawn.map(apart_from_words) } else { drawn }
     source = notice.map(written => written.source()).join("\n")
-    usual = rows_for(source, display)
-    expect rows_for(with_brackets(source, pair), display)
-      == usual.map(rows => rows.map(row => with_brackets(row, pair)))
+    usual = lines_for(source, display)
+    expect lines_for(with_brackets(source, pair), display)
+      == usual.map(lines => lines.map(line => with_brackets(line, pair)))
   }
 }
 
@@ -723,8 +724,8 @@ test "no word or number in a list is divided, in a paragraph or in a cell" (seed
   widest = items.map(item => widths.text_width(item, :wide)).max() else 0
   display = Display { width: widest + 2 + rng.below(12), height: 40, margin: 2, ambiguous: :wide }
   for bar in ["", "|"] {
-    rows = rows_for(bar + items.join(""), display) else panic("every item fits on a line")
-    var rest = rows.join("\n")
+    lines = lines_for(bar + items.join(""), display) else panic("every item fits on a line")
+    var rest = lines.join("\n")
     for item in items {
       word = item.trim_suffix("と")
       expect rest.starts_with(word)
@@ -903,7 +904,7 @@ test "a jumble fits with all its text, unless something in it is too wide" (
 
   expect misfit is none
 
-  lines = screens.flat_map(screen => screen[..3].map(row => row.text))
+  lines = screens.flat_map(screen => screen[..3].map(line => line.text))
   expect lines.all(line => unicode.display_width(line) <= display.width)
   expect without_marks_or_space(lines.join("")) == without_marks_or_space(source)
 }
@@ -932,7 +933,7 @@ test "a jumble in a table fits with all its text, unless the table is too wide" 
     return
   }
 
-  lines = screens.flat_map(screen => screen[..screen.size - 1].map(row => row.text))
+  lines = screens.flat_map(screen => screen[..screen.size - 1].map(line => line.text))
   expect lines.all(line => unicode.display_width(line) <= display.width - 2)
   expect not lines.any(line => line.char_list().last() is some(c) and c.is_space())
   expect without_marks_or_space(lines.join("")).sorted()

@@ -4,7 +4,7 @@ import io
 import system
 import ./layout { Display, Misfit }
 import ./markup { Mistake }
-import ./paging { Row }
+import ./paging { ScreenLine }
 import ./widths { Ambiguous }
 
 part terms/main
@@ -71,11 +71,11 @@ const normal_video = "\u{1b}[0m"
 fn draw(screen: layout.Screen, highlights: Bool) -> Text {
   claim result == drawn(screen, highlights)
 
-  lines = screen.map(row => {
-    if highlights and row.is_warning() {
-      "{reverse_video}{row.text}{normal_video}"
+  lines = screen.map(line => {
+    if highlights and line.is_warning() {
+      "{reverse_video}{line.text}{normal_video}"
     } else {
-      row.text
+      line.text
     }
   })
 
@@ -97,7 +97,7 @@ fn output_for(source: [u8], options: Options, highlights: Bool) -> Text {
   if options.screen is some(number) {
     if not (1 <= number <= screens.size) { fail NoSuchScreen { number, total: screens.size } }
 
-    // A newline after the last row would scroll the first off the terminal.
+    // A newline after the last line would scroll the first off the terminal.
     return draw(screens[number - 1], highlights)
   }
 

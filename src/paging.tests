@@ -1,14 +1,14 @@
 import ./layout { Display }
 import ./markup
 
-// Each character is a row. A digit is from that line of a warning, and _ is blank.
+// Each character is a line. A digit is from that paragraph of a warning, and _ is blank.
 fn paged(sketch: Str, capacity: Size) -> List<Text> {
-  rows = sketch.char_list().map(c => Row {
+  lines = sketch.char_list().map(c => ScreenLine {
     text: if c == '_' { "" } else { "{c}" },
-    warning_line: if c.is_digit() { Int(c) } else { none },
+    warning_paragraph: if c.is_digit() { Int(c) } else { none },
   })
 
-  paginate(rows, capacity).map(page => copy sketch[page.start..page.end])
+  paginate(lines, capacity).map(page => copy sketch[page.start..page.end])
 }
 
 test "text fills each screen" {
@@ -16,7 +16,7 @@ test "text fills each screen" {
   expect paged("ab", 1) == ["a", "b"]
 }
 
-test "no screen starts with a blank row" {
+test "no screen starts with a blank line" {
   expect paged("_ab__cd___", 2) == ["ab", "cd"]
   expect paged(each("", "__"), 2) == []
 }
@@ -34,11 +34,11 @@ test "a longer warning starts a screen, and is divided between its paragraphs if
   expect paged("a1111b", 3) == ["a", "111", "1b"]
 }
 
-// Each word is a line of a notice. Each screen's rows are run together.
+// Each word is a line of the source. Each screen's lines are run together.
 fn screens_for(notice: Str, capacity: Int) -> List<Text> {
   display = Display { width: 3, height: capacity + 1, margin: 0, ambiguous: :wide }
   screens = layout.lay_out(markup.parse(notice.replace(" ", "\n")), display)
-  screens.map(screen => screen[..capacity].map(row => row.text).join(""))
+  screens.map(screen => screen[..capacity].map(line => line.text).join(""))
 }
 
 test "a heading only moves with a warning that fits under it" {

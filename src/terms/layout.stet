@@ -1,8 +1,8 @@
 // The terms in which the layout's claims are stated. None of this is compiled.
 part of layout
 
-pub spec fn all_fit(rows: [Row], display: Display) -> Bool {
-  every row in rows { columns(row.text, display.ambiguous) <= display.width }
+pub spec fn all_fit(lines: [ScreenLine], display: Display) -> Bool {
+  every line in lines { columns(line.text, display.ambiguous) <= display.width }
 }
 
 pub spec fn visible_in_paragraph(paragraph: Paragraph) -> [Char] {
@@ -18,64 +18,64 @@ pub spec fn visible_in_prose(paragraphs: [Paragraph]) -> [Char] {
   })
 }
 
-pub spec fn visible_in_rows(rows: [Row]) -> [Char] {
-  rows.flat_map(row => if row.place is none { visible(row.text) } else { [] })
+pub spec fn visible_in_lines(lines: [ScreenLine]) -> [Char] {
+  lines.flat_map(line => if line.place is none { visible(line.text) } else { [] })
 }
 
-// These are the paragraph's rows. Even a blank paragraph has one, so two warnings never touch.
-pub spec fn is_wrapped(paragraph: Paragraph, rows: [Row], display: Display) -> Bool {
+// These are the paragraph's lines. Even a blank paragraph has one, so two warnings never touch.
+pub spec fn is_wrapped(paragraph: Paragraph, lines: [ScreenLine], display: Display) -> Bool {
   if not (cut_up(paragraph, display) returns _) { return false }
 
   body = cut_up(paragraph, display)
-  rows.size >= 1
-    and (every row in rows { is_flagged_for(row, paragraph) and row.place is none })
-    and visible_in_rows(rows) == visible_in_paragraph(paragraph)
+  lines.size >= 1
+    and (every line in lines { is_flagged_for(line, paragraph) and line.place is none })
+    and visible_in_lines(lines) == visible_in_paragraph(paragraph)
     and if body.pieces.is_empty() {
-      rows.size == 1 and rows[0].text.is_empty()
+      lines.size == 1 and lines[0].text.is_empty()
     } else {
-      any lines: List<Line> { shows_lines(rows, body, lines) }
+      any ranges: List<wrap.Line> { shows_lines(lines, body, ranges) }
     }
 }
 
-spec fn is_flagged_for(row: Row, paragraph: Paragraph) -> Bool {
-  row.is_title == markup.is_title_line(paragraph)
+spec fn is_flagged_for(line: ScreenLine, paragraph: Paragraph) -> Bool {
+  line.is_title == markup.is_title_line(paragraph)
     and if paragraph.is_warning {
-      row.warning_line == paragraph.line_number
+      line.warning_paragraph == paragraph.line_number
     } else {
-      row.warning_line is none
+      line.warning_paragraph is none
     }
 }
 
-// The lines end at the best breaks, and each has a row, unless it only holds a dropped indent.
-spec fn shows_lines(rows: [Row], body: Body, lines: [Line]) -> Bool {
-  dropped = lines.size - rows.size
-  wrap.covers(body.pieces, lines)
-    and (every line in lines { wrap.is_best(body.pieces, line.start, line.end, body.room) })
-    and (dropped == 0 or (dropped == 1 and only_holds_indent(body, lines[0])))
-    and (every at, row in rows { shows_line(row, body, lines[at + dropped]) })
-    and (every at, row in rows { starts_well(row, body, lines, at + dropped) })
+// The ranges end at the best breaks, and each has a line, unless it only holds a dropped indent.
+spec fn shows_lines(lines: [ScreenLine], body: Body, ranges: [wrap.Line]) -> Bool {
+  dropped = ranges.size - lines.size
+  wrap.covers(body.pieces, ranges)
+    and (every range in ranges { wrap.is_best(body.pieces, range.start, range.end, body.room) })
+    and (dropped == 0 or (dropped == 1 and only_holds_indent(body, ranges[0])))
+    and (every at, line in lines { shows_line(line, body, ranges[at + dropped]) })
+    and (every at, line in lines { starts_well(line, body, ranges, at + dropped) })
 }
 
-spec fn only_holds_indent(body: Body, line: Line) -> Bool {
-  body.label.is_empty() and wrap.text_of(body.pieces, line.start, line.end).is_empty()
+spec fn only_holds_indent(body: Body, range: wrap.Line) -> Bool {
+  body.label.is_empty() and wrap.text_of(body.pieces, range.start, range.end).is_empty()
 }
 
-spec fn shows_line(row: Row, body: Body, line: Line) -> Bool {
-  row.text == lead_of(body, line) + wrap.text_of(body.pieces, line.start, line.end)
+spec fn shows_line(line: ScreenLine, body: Body, range: wrap.Line) -> Bool {
+  line.text == lead_of(body, range) + wrap.text_of(body.pieces, range.start, range.end)
 }
 
-spec fn lead_of(body: Body, line: Line) -> [u8] {
-  if line.start == 0 { body.label } else { repeated_byte(' ', body.indent) }
+spec fn lead_of(body: Body, range: wrap.Line) -> [u8] {
+  if range.start == 0 { body.label } else { repeated_byte(' ', body.indent) }
 }
 
-// If the row for lines[at] is seen to start with closing punctuation, no break could avoid that,
-// unless it's the first row after a dropped indent.
-spec fn starts_well(row: Row, body: Body, lines: [Line], at: Int) -> Bool {
-  is_closing = visible(row.text).first() is some(c) and kinsoku.class_of(c) == :closing
-  if not (0 < at < lines.size and is_closing) { return true }
+// If the line for ranges[at] is seen to start with closing punctuation, no break could avoid that,
+// unless it's the first line after a dropped indent.
+spec fn starts_well(line: ScreenLine, body: Body, ranges: [wrap.Line], at: Int) -> Bool {
+  is_closing = visible(line.text).first() is some(c) and kinsoku.class_of(c) == :closing
+  if not (0 < at < ranges.size and is_closing) { return true }
 
-  only_holds_indent(body, lines[at - 1])
-    or wrap.must_strand_closing(body.pieces, lines[at - 1].start, body.room)
+  only_holds_indent(body, ranges[at - 1])
+    or wrap.must_strand_closing(body.pieces, ranges[at - 1].start, body.room)
 }
 
 // A character or a part number is wider than one of the paragraph's lines.
@@ -112,8 +112,8 @@ pub spec fn heading_of(paragraphs: [Paragraph], at: Int) -> Int {
 // for its whole table.
 spec fn is_table_block(
   paragraphs: [Paragraph],
-  above: [List<Row>],
-  block: [Row],
+  above: [List<ScreenLine>],
+  block: [ScreenLine],
   display: Display,
 ) -> Bool {
   at = above.size
@@ -124,8 +124,8 @@ spec fn is_table_block(
     is_grid_for(paragraphs[first..], grid, display)
       and shows_cells(block, paragraph, grid, first == at, display.ambiguous)
   })
-    and every row in block {
-      row.place is some(place)
+    and every line in block {
+      line.place is some(place)
         and is_run(place.table_row, joined(above).size, block.size)
         and is_run(place.heading, joined(above[..first]).size, heading_size)
     }
@@ -141,11 +141,11 @@ spec fn is_grid_for(paragraphs: [Paragraph], grid: [Column], display: Display) -
 }
 
 // The block is one row of a table, and fits on a screen with the heading, if it's below one.
-spec fn is_placed_below(block: [Row], heading: Run?, start: Int, capacity: Int) -> Bool {
-  block.size + (heading?.size() else 0) <= capacity and every row in block {
-    paging.is_text(row)
-      and row.warning_line == block[0].warning_line
-      and row.place is some(place)
+spec fn is_placed_below(block: [ScreenLine], heading: Run?, start: Int, capacity: Int) -> Bool {
+  block.size + (heading?.size() else 0) <= capacity and every line in block {
+    paging.is_text(line)
+      and line.warning_paragraph == block[0].warning_paragraph
+      and line.place is some(place)
       and is_run(place.table_row, start, block.size)
       and place.heading == (heading else place.table_row)
   }
@@ -155,28 +155,28 @@ spec fn is_run(run: Run, start: Int, size: Int) -> Bool {
   run.start == start and run.end == start + size
 }
 
-// The rows have the paragraph's cells side by side, and then a heading's line of hyphens.
+// The lines have the paragraph's cells side by side, and then a heading's line of hyphens.
 spec fn shows_cells(
-  rows: [Row],
+  lines: [ScreenLine],
   paragraph: Paragraph,
   grid: [Column],
   is_heading: Bool,
   ambiguous: Ambiguous,
 ) -> Bool {
-  lines = rows.map(row => row.text)
-  size = if is_heading { rows.size - 1 } else { rows.size }
+  texts = lines.map(line => line.text)
+  size = if is_heading { lines.size - 1 } else { lines.size }
   size >= 1
-    and (every row in rows { is_flagged_for(row, paragraph) })
-    and (not is_heading or cells.is_underline(lines[size..], grid, ambiguous))
+    and (every line in lines { is_flagged_for(line, paragraph) })
+    and (not is_heading or cells.is_underline(texts[size..], grid, ambiguous))
     and any wrapped: List<List<Text>> {
       cells.are_wrapped(paragraph.cells, wrapped, grid, ambiguous)
-        and cells.is_side_by_side(lines[..size], wrapped, grid, ambiguous)
+        and cells.is_side_by_side(texts[..size], wrapped, grid, ambiguous)
     }
 }
 
-// The screens are the notice's layout. Each block holds the rows of one paragraph.
+// The screens are the notice's layout. Each block holds the lines of one paragraph.
 pub spec fn is_layout(paragraphs: [Paragraph], screens: [Screen], display: Display) -> Bool {
-  any blocks: List<List<Row>> {
+  any blocks: List<List<ScreenLine>> {
     are_wrapped(paragraphs, blocks, display)
       and is_paged(joined(blocks), screens, display)
       and keeps_warnings_whole(paragraphs, blocks, screens, display)
@@ -188,39 +188,41 @@ pub spec fn is_layout(paragraphs: [Paragraph], screens: [Screen], display: Displ
 
 // One screen shows all of a title and the first line of its text, if a screen could start with that
 // title and end below that line.
-spec fn keeps_titles_with_text(rows: [Row], screens: [Screen], display: Display) -> Bool {
-  every top in 0..rows.size {
-    every text in top + 1..rows.size {
-      if is_title_over(rows, top, text) and has_room_for_title(rows, top, text, display) {
-        any screen in screens { has_run(screen, rows[top..text + 1]) }
+spec fn keeps_titles_with_text(lines: [ScreenLine], screens: [Screen], display: Display) -> Bool {
+  every top in 0..lines.size {
+    every text in top + 1..lines.size {
+      if is_title_over(lines, top, text) and has_room_for_title(lines, top, text, display) {
+        any screen in screens { has_run(screen, lines[top..text + 1]) }
       }
     }
   }
 }
 
-// A title begins at rows[top], with text between it and any above, and its own text at rows[text].
-spec fn is_title_over(rows: [Row], top: Int, text: Int) -> Bool {
-  0 <= top < text < rows.size
-    and rows[top].is_title
-    and not rows[top].text.is_empty()
-    and paging.is_text(rows[text])
-    and (every at in top..text { not paging.is_text(rows[at]) })
+// A title begins at lines[top], with text between it and any above, and its own text at
+// lines[text].
+spec fn is_title_over(lines: [ScreenLine], top: Int, text: Int) -> Bool {
+  0 <= top < text < lines.size
+    and lines[top].is_title
+    and not lines[top].text.is_empty()
+    and paging.is_text(lines[text])
+    and (every at in top..text { not paging.is_text(lines[at]) })
     and every above in 0..top {
-      not rows[above].is_title or any between in above..top { paging.is_text(rows[between]) }
+      not lines[above].is_title or any between in above..top { paging.is_text(lines[between]) }
     }
 }
 
-spec fn has_room_for_title(rows: [Row], top: Int, text: Int, display: Display) -> Bool {
+spec fn has_room_for_title(lines: [ScreenLine], top: Int, text: Int, display: Display) -> Bool {
   capacity = display.height - 1
-  paging.may_end(rows, top, capacity)
-    and any end in text + 1..=min(top + capacity, rows.size) { paging.may_end(rows, end, capacity) }
+  paging.may_end(lines, top, capacity) and any end in text + 1..=min(top + capacity, lines.size) {
+    paging.may_end(lines, end, capacity)
+  }
 }
 
 // One screen shows all of a table's row, and all of its heading higher up, unless the row is in a
 // warning that only fits on a screen without that.
 spec fn keeps_rows_under_headings(
   paragraphs: [Paragraph],
-  blocks: [List<Row>],
+  blocks: [List<ScreenLine>],
   screens: [Screen],
   display: Display,
 ) -> Bool {
@@ -232,7 +234,7 @@ spec fn keeps_rows_under_headings(
 }
 
 spec fn is_under_heading(
-  blocks: [List<Row>],
+  blocks: [List<ScreenLine>],
   at: Int,
   first: Int,
   screens: [Screen],
@@ -247,24 +249,29 @@ spec fn is_under_heading(
   }
 }
 
-// The rows that have to be above a table's row on its screen.
-spec fn owed_heading(rows: [Row], heading: Run, own: Run, display: Display) -> [Row] {
-  is_owed = heading.start <= heading.end <= min(own.start, rows.size)
-    and not paging.crowds_out_heading(rows, own.start, display.height - 1)
-  if is_owed { rows[heading.start..heading.end] } else { [] }
+// The lines that have to be above a table's row on its screen.
+spec fn owed_heading(
+  lines: [ScreenLine],
+  heading: Run,
+  own: Run,
+  display: Display,
+) -> [ScreenLine] {
+  is_owed = heading.start <= heading.end <= min(own.start, lines.size)
+    and not paging.crowds_out_heading(lines, own.start, display.height - 1)
+  if is_owed { lines[heading.start..heading.end] } else { [] }
 }
 
-spec fn has_runs(screen: [Row], upper: [Row], lower: [Row]) -> Bool {
+spec fn has_runs(screen: [ScreenLine], upper: [ScreenLine], lower: [ScreenLine]) -> Bool {
   any at in 0..screen.size - lower.size {
     screen[at..at + lower.size] == lower
       and any top in 0..=at - upper.size { screen[top..top + upper.size] == upper }
   }
 }
 
-// If a warning's rows fit above a screen's number, one screen shows them all together.
+// If a warning's lines fit above a screen's number, one screen shows them all together.
 spec fn keeps_warnings_whole(
   paragraphs: [Paragraph],
-  blocks: [List<Row>],
+  blocks: [List<ScreenLine>],
   screens: [Screen],
   display: Display,
 ) -> Bool {
@@ -285,28 +292,28 @@ spec fn is_one_warning(paragraphs: [Paragraph], start: Int, end: Int) -> Bool {
     and (end == paragraphs.size or not paragraphs[end].is_warning)
 }
 
-// Only blank rows at the top may be left out.
-spec fn is_on_one_screen(rows: [Row], screens: [Screen]) -> Bool {
-  every top, row in rows {
-    row.text.is_empty() or any screen in screens { has_run(screen, rows[top..]) }
+// Only blank lines at the top may be left out.
+spec fn is_on_one_screen(lines: [ScreenLine], screens: [Screen]) -> Bool {
+  every top, line in lines {
+    line.text.is_empty() or any screen in screens { has_run(screen, lines[top..]) }
   }
 }
 
-spec fn has_run(screen: [Row], run: [Row]) -> Bool {
+spec fn has_run(screen: [ScreenLine], run: [ScreenLine]) -> Bool {
   any at in 0..screen.size - run.size { screen[at..at + run.size] == run }
 }
 
-spec fn joined(blocks: [List<Row>]) -> [Row] { blocks.flat_map(block => block) }
+spec fn joined(blocks: [List<ScreenLine>]) -> [ScreenLine] { blocks.flat_map(block => block) }
 
-spec fn are_wrapped(paragraphs: [Paragraph], blocks: [List<Row>], display: Display) -> Bool {
+spec fn are_wrapped(paragraphs: [Paragraph], blocks: [List<ScreenLine>], display: Display) -> Bool {
   blocks.size == paragraphs.size
     and every at, block in blocks { is_block(paragraphs, blocks[..at], block, display) }
 }
 
 spec fn is_block(
   paragraphs: [Paragraph],
-  above: [List<Row>],
-  block: [Row],
+  above: [List<ScreenLine>],
+  block: [ScreenLine],
   display: Display,
 ) -> Bool {
   paragraph = paragraphs.get(above.size) else return false
@@ -317,28 +324,34 @@ spec fn is_block(
   }
 }
 
-spec fn is_paged(rows: [Row], screens: [Screen], display: Display) -> Bool {
+spec fn is_paged(lines: [ScreenLine], screens: [Screen], display: Display) -> Bool {
   any pages: List<Page> {
-    paging.is_paging(rows, pages, display.height - 1)
-      and (paging.keeps_titles(rows, pages, display.height - 1)
-        or titles_need_too_many_screens(rows, display))
+    paging.is_paging(lines, pages, display.height - 1)
+      and (paging.keeps_titles(lines, pages, display.height - 1)
+        or titles_need_too_many_screens(lines, display))
       and screens.size == pages.size
-      and every at, screen in screens { shows_page(screen, rows, pages, at, display) }
+      and every at, screen in screens { shows_page(screen, lines, pages, at, display) }
   }
 }
 
-// The screen has the heading and rows of pages[at], then blank rows, and then its number.
-spec fn shows_page(screen: [Row], rows: [Row], pages: [Page], at: Int, display: Display) -> Bool {
+// The screen has the heading and lines of pages[at], then blank lines, and then its number.
+spec fn shows_page(
+  screen: [ScreenLine],
+  lines: [ScreenLine],
+  pages: [Page],
+  at: Int,
+  display: Display,
+) -> Bool {
   page = pages.get(at) else return false
   top = page.heading.size()
   size = top + page.end - page.start
   0 <= top <= size < screen.size
     and screen.size == display.height
-    and page.heading.end <= page.end <= rows.size
-    and screen[..top] == rows[page.heading.start..page.heading.end]
-    and screen[top..size] == rows[page.start..page.end]
-    and (every row in screen[size..screen.size - 1] {
-      row.text.is_empty() and not row.is_warning()
+    and page.heading.end <= page.end <= lines.size
+    and screen[..top] == lines[page.heading.start..page.heading.end]
+    and screen[top..size] == lines[page.start..page.end]
+    and (every line in screen[size..screen.size - 1] {
+      line.text.is_empty() and not line.is_warning()
     })
     and is_footer(screen[screen.size - 1], at + 1, pages.size)
 }
@@ -347,30 +360,30 @@ spec fn screen_label(number: Int, total: Int) -> [u8] {
   signed_decimal(number) + "/" + signed_decimal(total)
 }
 
-// The rows need so many screens that one's number would be wider than the terminal.
-spec fn has_too_many_screens(rows: [Row], display: Display) -> Bool {
+// The lines need so many screens that one's number would be wider than the terminal.
+spec fn has_too_many_screens(lines: [ScreenLine], display: Display) -> Bool {
   any pages: List<Page> {
-    paging.is_paging(rows, pages, display.height - 1)
+    paging.is_paging(lines, pages, display.height - 1)
       and any number in 1..=pages.size { screen_label(number, pages.size).size > display.width }
   }
 }
 
-spec fn titles_need_too_many_screens(rows: [Row], display: Display) -> Bool {
+spec fn titles_need_too_many_screens(lines: [ScreenLine], display: Display) -> Bool {
   any pages: List<Page> {
-    paging.is_paging(rows, pages, display.height - 1)
-      and paging.keeps_titles(rows, pages, display.height - 1)
+    paging.is_paging(lines, pages, display.height - 1)
+      and paging.keeps_titles(lines, pages, display.height - 1)
       and screen_label(pages.size, pages.size).size > display.width
   }
 }
 
-spec fn is_footer(row: Row, number: Int, total: Int) -> Bool {
+spec fn is_footer(line: ScreenLine, number: Int, total: Int) -> Bool {
   label = screen_label(number, total)
-  not row.is_warning()
-    and row.text.size >= label.size
-    and row.text == repeated_byte(' ', row.text.size - label.size) + label
+  not line.is_warning()
+    and line.text.size >= label.size
+    and line.text == repeated_byte(' ', line.text.size - label.size) + label
 }
 
 // All that a reader sees on the screens, apart from their numbers and tables.
 pub spec fn visible_on(screens: [Screen]) -> [Char] {
-  screens.flat_map(screen => visible_in_rows(screen[..max(screen.size - 1, 0)]))
+  screens.flat_map(screen => visible_in_lines(screen[..max(screen.size - 1, 0)]))
 }

@@ -1,13 +1,13 @@
 // The terms in which the command's claims are stated. None of this is compiled.
 part of main
 
-// A row is printed as it was laid out, and a warning's may have the two codes around it.
-spec fn drawn_row(row: Row, highlights: Bool) -> [u8] {
-  if highlights and row.is_warning() { "\u{1b}[7m" + row.text + "\u{1b}[0m" } else { row.text }
+// A line is printed as it was laid out, and a warning's may have the two codes around it.
+spec fn drawn_line(line: ScreenLine, highlights: Bool) -> [u8] {
+  if highlights and line.is_warning() { "\u{1b}[7m" + line.text + "\u{1b}[0m" } else { line.text }
 }
 
-spec fn drawn(screen: [Row], highlights: Bool) -> [u8] {
-  screen.map(row => drawn_row(row, highlights)).join("\n")
+spec fn drawn(screen: [ScreenLine], highlights: Bool) -> [u8] {
+  screen.map(line => drawn_line(line, highlights)).join("\n")
 }
 
 // The output is the notice's screens, or the one that was asked for, on the user's terminal.
