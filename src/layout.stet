@@ -2,7 +2,7 @@
 import ./cells
 import ./kinsoku
 import ./markup { Paragraph }
-import ./paging { Page, Place, ScreenLine, Run }
+import ./paging { Page, Place, Run, ScreenLine }
 import ./pieces { Piece, visible_in, visible_in_spans }
 import ./sizing { Column }
 import ./widths { Ambiguous, columns, visible }

@@ -1,57 +1,19 @@
 // The terms in which the paging's claims are stated. None of this is compiled.
 part of paging
 
-pub spec fn is_whole_warning(lines: [ScreenLine], start: Int, end: Int) -> Bool {
-  0 <= start < end <= lines.size
-    and (every at in start..end { lines[at].is_warning() })
-    and (start == 0 or not lines[start - 1].is_warning())
-    and (end == lines.size or not lines[end].is_warning())
+// Screens.
+
+pub spec fn is_paging(lines: [ScreenLine], pages: [Page], capacity: Int) -> Bool {
+  covers(lines, pages, capacity) and every page in pages { keeps_rules(lines, page, capacity) }
 }
 
-// Whether ending a screen before lines[at] would divide a warning that fits on one.
-pub spec fn divides_short_warning(lines: [ScreenLine], at: Int, capacity: Int) -> Bool {
-  any start in 0..at {
-    any end in at + 1..=lines.size {
-      is_whole_warning(lines, start, end) and end - start <= capacity
-    }
-  }
-}
-
-// A screen only ends inside a warning's paragraph if that paragraph overfills the screen, by itself
-// or below its title.
-pub spec fn spares_paragraphs(lines: [ScreenLine], page: Page, capacity: Int) -> Bool {
-  paragraph = lines.get(page.end)?.warning_paragraph else return true
-  if lines.get(page.end - 1)?.warning_paragraph != paragraph { return true }
-  if lines[page.end - 1].place != lines[page.end].place { return true }
-  if lines[page.end - 1].is_title != lines[page.end].is_title { return true }
-  if is_divided_for_title(lines, page, capacity) { return true }
-
-  page.start + capacity < lines.size
-    and every at in page.start..=page.start + capacity { lines[at].warning_paragraph == paragraph }
-}
-
-// The screen has a title, and could only have ended between paragraphs by parting one from its
-// text.
-spec fn is_divided_for_title(lines: [ScreenLine], page: Page, capacity: Int) -> Bool {
-  (any at in page.start + 1..page.end { parts_title(lines, page.start, at) })
-    and every at in page.start + 1..=full_end(lines, page.start, capacity) {
-      if may_end(lines, at, capacity) {
-        divides_paragraph(lines, at) or parts_title(lines, page.start, at)
-      }
-    }
-}
-
-spec fn divides_paragraph(lines: [ScreenLine], at: Int) -> Bool {
-  divides_warning(lines, at)
-    and lines[at - 1].warning_paragraph == lines[at].warning_paragraph
-    and lines[at - 1].place == lines[at].place
-}
-
-// This is true anywhere in a table, whose rows have their own rule.
-spec fn is_paragraph_start(lines: [ScreenLine], at: Int) -> Bool {
-  not divides_paragraph(lines, at)
-    or lines[at].place is not none
-    or lines[at - 1].is_title != lines[at].is_title
+pub spec fn keeps_rules(lines: [ScreenLine], page: Page, capacity: Int) -> Bool {
+  is_filled(lines, page, capacity)
+    and not divides_short_warning(lines, page.end, capacity)
+    and spares_paragraphs(lines, page, capacity)
+    and not divides_table_row(lines, page.start)
+    and spares_tables(lines, page.end, capacity)
+    and shows_headings(lines, page, capacity)
 }
 
 // Every line with text is on exactly one screen, in order, and no screen starts with a blank line.
@@ -82,57 +44,20 @@ pub spec fn is_filled(lines: [ScreenLine], page: Page, capacity: Int) -> Bool {
       and heading_for(lines, page.end) == heading_for(lines, page.start))
 }
 
-// Each of a table's rows has its heading above it, unless that would divide a warning that fits on
-// a screen. Nothing is repeated but the heading of the table that the screen continues.
-pub spec fn shows_headings(lines: [ScreenLine], page: Page, capacity: Int) -> Bool {
-  (page.heading.size() == 0 or heading_for(lines, page.start) == page.heading)
-    and every at in page.start..page.end {
-      if heading_for(lines, at) is some(heading) {
-        page.start <= heading.start
-          or page.heading == heading
-          or crowds_out_heading(lines, at, capacity)
-      }
-    }
-}
-
-pub spec fn is_paging(lines: [ScreenLine], pages: [Page], capacity: Int) -> Bool {
-  covers(lines, pages, capacity) and every page in pages { keeps_rules(lines, page, capacity) }
-}
-
-pub spec fn keeps_rules(lines: [ScreenLine], page: Page, capacity: Int) -> Bool {
-  is_filled(lines, page, capacity)
-    and not divides_short_warning(lines, page.end, capacity)
-    and spares_paragraphs(lines, page, capacity)
-    and not divides_table_row(lines, page.start)
-    and spares_tables(lines, page.end, capacity)
-    and shows_headings(lines, page, capacity)
-}
-
-pub spec fn keeps_titles(lines: [ScreenLine], pages: [Page], capacity: Int) -> Bool {
-  every page in pages { keeps_title(lines, page, capacity) }
-}
-
-// If a screen parts one of its titles from the first line of its text, then any screen that could
-// show them together would have parted an earlier one.
-pub spec fn keeps_title(lines: [ScreenLine], page: Page, capacity: Int) -> Bool {
-  if not parts_title(lines, page.start, page.end) { return true }
-
-  every other: Page {
-    if is_possible(lines, other, capacity)
-        and other.start <= title_start(lines, page.end)
-        and text_start(lines, page.end) < other.end {
-      parts_title(lines, page.start, other.start)
-    }
+// Where a screen that starts with lines[start] ends if it's full.
+spec fn full_end(lines: [ScreenLine], start: Int, capacity: Int) -> Int {
+  if heading_for(lines, start) is some(heading) and not crowds_out_heading(lines, start, capacity) {
+    start + capacity - heading.size()
+  } else {
+    start + capacity
   }
 }
 
-// The rules for tables and warnings would allow this screen.
-pub spec fn is_possible(lines: [ScreenLine], page: Page, capacity: Int) -> Bool {
-  page.end <= lines.size
-    and page.heading.size() + page.end - page.start <= capacity
-    and may_end(lines, page.start, capacity)
-    and may_end(lines, page.end, capacity)
-    and shows_headings(lines, page, capacity)
+// A screen may start inside a short warning only by leaving out blank lines, which no table has.
+spec fn may_start_screen(lines: [ScreenLine], at: Int, capacity: Int) -> Bool {
+  0 <= at < lines.size
+    and not divides_table_row(lines, at)
+    and (heading_for(lines, at) is none or not divides_short_warning(lines, at, capacity))
 }
 
 pub spec fn may_end(lines: [ScreenLine], at: Int, capacity: Int) -> Bool {
@@ -169,110 +94,35 @@ spec fn is_good_end(lines: [ScreenLine], start: Size, end: Size, capacity: Int) 
       }))
 }
 
-// Ending a screen before lines[at] would part a title that begins in lines[start..] from its text.
-pub spec fn parts_title(lines: [ScreenLine], start: Int, at: Int) -> Bool {
-  start <= title_start(lines, at) < at and text_start(lines, at) < lines.size
+// The rules for tables and warnings would allow this screen.
+pub spec fn is_possible(lines: [ScreenLine], page: Page, capacity: Int) -> Bool {
+  page.end <= lines.size
+    and page.heading.size() + page.end - page.start <= capacity
+    and may_end(lines, page.start, capacity)
+    and may_end(lines, page.end, capacity)
+    and shows_headings(lines, page, capacity)
 }
 
-// No screen can end inside lines[start..end] without parting one of its titles from its text.
-spec fn is_unbroken(lines: [ScreenLine], start: Int, end: Int, capacity: Int) -> Bool {
-  every at in start + 1..end {
-    not may_end(lines, at, capacity) or parts_title(lines, start, at)
-  }
-}
+// Warnings.
 
-// The lines from lines[top] on can leave the screen that starts with lines[start].
-spec fn may_move_from(lines: [ScreenLine], start: Int, top: Int, capacity: Int) -> Bool {
-  may_end(lines, top, capacity)
-    and is_paragraph_start(lines, top)
-    and not parts_title(lines, start, top)
-}
-
-// Neither blank nor part of a title.
-pub spec fn is_text(line: ScreenLine) -> Bool { not line.is_title and not line.text.is_empty() }
-
-// The first line of the titles that have no text between them and lines[at], or else `at`.
-pub spec fn title_start(lines: [ScreenLine], at: Int) -> Int {
-  claim if 0 <= at <= lines.size {
-    0 <= result <= at
-      and (every other in result..at { not is_text(lines[other]) })
-      and (result == at or lines[result].is_title)
-      and (result == 0 or not lines[result - 1].is_title)
-  }
-
-  if not (0 < at <= lines.size) or is_text(lines[at - 1]) { return at }
-
-  above = title_start(lines, at - 1)
-  if above < at - 1 or lines[at - 1].is_title { above } else { at }
-}
-
-// The first line of text from lines[at] on, or else the end of the notice.
-pub spec fn text_start(lines: [ScreenLine], at: Int) -> Int {
-  claim if 0 <= at <= lines.size {
-    at <= result <= lines.size
-      and (every other in at..result { not is_text(lines[other]) })
-      and (result == lines.size or is_text(lines[result]))
-  }
-
-  decreases lines.size - at
-
-  if 0 <= at < lines.size and not is_text(lines[at]) { text_start(lines, at + 1) } else { at }
-}
-
-// Ending a screen before lines[at] divides no row of a table, and only parts a heading from the row
-// below it for a warning's sake.
-pub spec fn spares_tables(lines: [ScreenLine], at: Int, capacity: Int) -> Bool {
-  not divides_table_row(lines, at)
-    and (not parts_heading(lines, at) or is_parted_by_warning(lines, at, capacity))
-}
-
-pub spec fn divides_table_row(lines: [ScreenLine], at: Int) -> Bool {
-  0 <= at < lines.size and lines[at].place is some(place) and place.table_row.start < at
-}
-
-spec fn parts_heading(lines: [ScreenLine], at: Int) -> Bool {
-  heading_for(lines, at) is some(heading) and heading.end == at
-}
-
-// The heading that lines[at] is read against, if it's in a table and isn't the heading itself.
-pub spec fn heading_for(lines: [ScreenLine], at: Int) -> Run? {
-  if 0 <= at < lines.size and lines[at].place is some(place) and place.heading.end <= at {
-    place.heading
-  } else {
-    none
-  }
-}
-
-// A warning that fits on a screen begins with lines[at] and wouldn't fit with the heading, or ends
-// with the heading and wouldn't fit with that row.
-spec fn is_parted_by_warning(lines: [ScreenLine], at: Int, capacity: Int) -> Bool {
-  if not (0 < at < lines.size) or divides_warning(lines, at) { return false }
-
-  crowds_out_heading(lines, at, capacity)
-    or (lines[at - 1].is_warning()
-      and warning_size(lines, at - 1) <= capacity
-      and lines[at].place is some(place)
-      and place.table_row.end > full_end(lines, warning_start(lines, at - 1), capacity))
-}
-
-// The line is in a warning that fits on a screen, but not together with its row's heading.
-pub spec fn crowds_out_heading(lines: [ScreenLine], at: Int, capacity: Int) -> Bool {
-  heading_for(lines, at) is some(heading)
-    and lines[at].is_warning()
-    and warning_size(lines, at) <= capacity < heading.size() + warning_size(lines, at)
-}
-
-// Where a screen that starts with lines[start] ends if it's full.
-spec fn full_end(lines: [ScreenLine], start: Int, capacity: Int) -> Int {
-  if heading_for(lines, start) is some(heading) and not crowds_out_heading(lines, start, capacity) {
-    start + capacity - heading.size()
-  } else {
-    start + capacity
-  }
+pub spec fn is_whole_warning(lines: [ScreenLine], start: Int, end: Int) -> Bool {
+  0 <= start < end <= lines.size
+    and (every at in start..end { lines[at].is_warning() })
+    and (start == 0 or not lines[start - 1].is_warning())
+    and (end == lines.size or not lines[end].is_warning())
 }
 
 spec fn divides_warning(lines: [ScreenLine], at: Int) -> Bool {
   0 < at < lines.size and lines[at - 1].is_warning() and lines[at].is_warning()
+}
+
+// Whether ending a screen before lines[at] would divide a warning that fits on one.
+pub spec fn divides_short_warning(lines: [ScreenLine], at: Int, capacity: Int) -> Bool {
+  any start in 0..at {
+    any end in at + 1..=lines.size {
+      is_whole_warning(lines, start, end) and end - start <= capacity
+    }
+  }
 }
 
 // These measure the warning that lines[at] is in.
@@ -306,6 +156,34 @@ spec fn warning_end(lines: [ScreenLine], at: Int) -> Int {
   if 0 <= at < lines.size and lines[at].is_warning() { warning_end(lines, at + 1) } else { at }
 }
 
+// A screen only ends inside a warning's paragraph if that paragraph overfills the screen, by itself
+// or below its title.
+pub spec fn spares_paragraphs(lines: [ScreenLine], page: Page, capacity: Int) -> Bool {
+  paragraph = lines.get(page.end)?.warning_paragraph else return true
+  if lines.get(page.end - 1)?.warning_paragraph != paragraph { return true }
+  if lines[page.end - 1].place != lines[page.end].place { return true }
+  if lines[page.end - 1].is_title != lines[page.end].is_title { return true }
+  if is_divided_for_title(lines, page, capacity) { return true }
+
+  page.start + capacity < lines.size
+    and every at in page.start..=page.start + capacity { lines[at].warning_paragraph == paragraph }
+}
+
+spec fn divides_paragraph(lines: [ScreenLine], at: Int) -> Bool {
+  divides_warning(lines, at)
+    and lines[at - 1].warning_paragraph == lines[at].warning_paragraph
+    and lines[at - 1].place == lines[at].place
+}
+
+// This is true anywhere in a table, whose rows have their own rule.
+spec fn is_paragraph_start(lines: [ScreenLine], at: Int) -> Bool {
+  not divides_paragraph(lines, at)
+    or lines[at].place is not none
+    or lines[at - 1].is_title != lines[at].is_title
+}
+
+// Tables and their headings.
+
 // The places agree with each other, and each of a table's rows fits on a screen with its heading.
 pub spec fn are_placed(lines: [ScreenLine], capacity: Int) -> Bool {
   every at in 0..lines.size { is_placed(lines, at, capacity) }
@@ -329,9 +207,139 @@ pub spec fn is_placed(lines: [ScreenLine], at: Int, capacity: Int) -> Bool {
     }
 }
 
-// A screen may start inside a short warning only by leaving out blank lines, which no table has.
-spec fn may_start_screen(lines: [ScreenLine], at: Int, capacity: Int) -> Bool {
-  0 <= at < lines.size
-    and not divides_table_row(lines, at)
-    and (heading_for(lines, at) is none or not divides_short_warning(lines, at, capacity))
+// The heading that lines[at] is read against, if it's in a table and isn't the heading itself.
+pub spec fn heading_for(lines: [ScreenLine], at: Int) -> Run? {
+  if 0 <= at < lines.size and lines[at].place is some(place) and place.heading.end <= at {
+    place.heading
+  } else {
+    none
+  }
+}
+
+// Each of a table's rows has its heading above it, unless that would divide a warning that fits on
+// a screen. Nothing is repeated but the heading of the table that the screen continues.
+pub spec fn shows_headings(lines: [ScreenLine], page: Page, capacity: Int) -> Bool {
+  (page.heading.size() == 0 or heading_for(lines, page.start) == page.heading)
+    and every at in page.start..page.end {
+      if heading_for(lines, at) is some(heading) {
+        page.start <= heading.start
+          or page.heading == heading
+          or crowds_out_heading(lines, at, capacity)
+      }
+    }
+}
+
+// Ending a screen before lines[at] divides no row of a table, and only parts a heading from the row
+// below it for a warning's sake.
+pub spec fn spares_tables(lines: [ScreenLine], at: Int, capacity: Int) -> Bool {
+  not divides_table_row(lines, at)
+    and (not parts_heading(lines, at) or is_parted_by_warning(lines, at, capacity))
+}
+
+pub spec fn divides_table_row(lines: [ScreenLine], at: Int) -> Bool {
+  0 <= at < lines.size and lines[at].place is some(place) and place.table_row.start < at
+}
+
+spec fn parts_heading(lines: [ScreenLine], at: Int) -> Bool {
+  heading_for(lines, at) is some(heading) and heading.end == at
+}
+
+// A warning that fits on a screen begins with lines[at] and wouldn't fit with the heading, or ends
+// with the heading and wouldn't fit with that row.
+spec fn is_parted_by_warning(lines: [ScreenLine], at: Int, capacity: Int) -> Bool {
+  if not (0 < at < lines.size) or divides_warning(lines, at) { return false }
+
+  crowds_out_heading(lines, at, capacity)
+    or (lines[at - 1].is_warning()
+      and warning_size(lines, at - 1) <= capacity
+      and lines[at].place is some(place)
+      and place.table_row.end > full_end(lines, warning_start(lines, at - 1), capacity))
+}
+
+// The line is in a warning that fits on a screen, but not together with its row's heading.
+pub spec fn crowds_out_heading(lines: [ScreenLine], at: Int, capacity: Int) -> Bool {
+  heading_for(lines, at) is some(heading)
+    and lines[at].is_warning()
+    and warning_size(lines, at) <= capacity < heading.size() + warning_size(lines, at)
+}
+
+// Titles.
+
+pub spec fn keeps_titles(lines: [ScreenLine], pages: [Page], capacity: Int) -> Bool {
+  every page in pages { keeps_title(lines, page, capacity) }
+}
+
+// If a screen parts one of its titles from the first line of its text, then any screen that could
+// show them together would have parted an earlier one.
+pub spec fn keeps_title(lines: [ScreenLine], page: Page, capacity: Int) -> Bool {
+  if not parts_title(lines, page.start, page.end) { return true }
+
+  every other: Page {
+    if is_possible(lines, other, capacity)
+        and other.start <= title_start(lines, page.end)
+        and text_start(lines, page.end) < other.end {
+      parts_title(lines, page.start, other.start)
+    }
+  }
+}
+
+// Ending a screen before lines[at] would part a title that begins in lines[start..] from its text.
+pub spec fn parts_title(lines: [ScreenLine], start: Int, at: Int) -> Bool {
+  start <= title_start(lines, at) < at and text_start(lines, at) < lines.size
+}
+
+// Neither blank nor part of a title.
+pub spec fn is_text(line: ScreenLine) -> Bool { not line.is_title and not line.text.is_empty() }
+
+// The first line of the titles that have no text between them and lines[at], or else `at`.
+pub spec fn title_start(lines: [ScreenLine], at: Int) -> Int {
+  claim if 0 <= at <= lines.size {
+    0 <= result <= at
+      and (every other in result..at { not is_text(lines[other]) })
+      and (result == at or lines[result].is_title)
+      and (result == 0 or not lines[result - 1].is_title)
+  }
+
+  if not (0 < at <= lines.size) or is_text(lines[at - 1]) { return at }
+
+  above = title_start(lines, at - 1)
+  if above < at - 1 or lines[at - 1].is_title { above } else { at }
+}
+
+// The first line of text from lines[at] on, or else the end of the notice.
+pub spec fn text_start(lines: [ScreenLine], at: Int) -> Int {
+  claim if 0 <= at <= lines.size {
+    at <= result <= lines.size
+      and (every other in at..result { not is_text(lines[other]) })
+      and (result == lines.size or is_text(lines[result]))
+  }
+
+  decreases lines.size - at
+
+  if 0 <= at < lines.size and not is_text(lines[at]) { text_start(lines, at + 1) } else { at }
+}
+
+// The screen has a title, and could only have ended between paragraphs by parting one from its
+// text.
+spec fn is_divided_for_title(lines: [ScreenLine], page: Page, capacity: Int) -> Bool {
+  (any at in page.start + 1..page.end { parts_title(lines, page.start, at) })
+    and every at in page.start + 1..=full_end(lines, page.start, capacity) {
+      if may_end(lines, at, capacity) {
+        divides_paragraph(lines, at) or parts_title(lines, page.start, at)
+      }
+    }
+}
+
+// No screen can end inside lines[start..end] without parting one of its titles from its text.
+spec fn is_unbroken(lines: [ScreenLine], start: Int, end: Int, capacity: Int) -> Bool {
+  every at in start + 1..end {
+    not may_end(lines, at, capacity) or parts_title(lines, start, at)
+  }
+}
+
+// The lines from lines[top] on can leave the screen that starts with lines[start].
+spec fn may_move_from(lines: [ScreenLine], start: Int, top: Int, capacity: Int) -> Bool {
+  may_end(lines, top, capacity)
+    and is_paragraph_start(lines, top)
+    and not parts_title(lines, start, top)
 }
