@@ -67,7 +67,7 @@ fn page_from(lines: [ScreenLine], start: Size, capacity: Size, moves_titles: Boo
   end = if moves_titles {
     end_keeping_titles(lines, start, capacity)
   } else {
-    page_end(lines, start, start + 1, capacity)
+    page_end(lines, start, capacity)
   }
 
   Page { heading, start, end }
@@ -80,47 +80,64 @@ fn find_full_end(lines: [ScreenLine], start: Size, capacity: Size) -> Int {
   start + capacity - repeated_heading(lines, start, capacity).size()
 }
 
-// Ends the screen as late as it can among the places from `earliest` on that divide least.
-fn page_end(lines: [ScreenLine], start: Size, earliest: Size, capacity: Size) -> Size {
-  require start < lines.size and capacity >= 1
-  proved require are_placed(lines, capacity) and may_start_screen(lines, start, capacity)
-  proved require earliest == start + 1
-    or (start < earliest <= min(full_end(lines, start, capacity), lines.size)
-      and may_end(lines, earliest, capacity))
-  claim earliest <= result <= min(full_end(lines, start, capacity), lines.size)
-  claim spares_tables(lines, result, capacity)
-  claim not divides_short_warning(lines, result, capacity)
-  claim if earliest == start + 1 {
-    spares_paragraphs(lines, Page { start, end: result }, capacity)
-  }
+// Where a screen ends if titles are paged like any other text.
+fn page_end(lines: [ScreenLine], start: Size, capacity: Size) -> Size {
+  proved require capacity >= 1
+    and are_placed(lines, capacity)
+    and may_start_screen(lines, start, capacity)
+  claim is_good_end(lines, start, result, capacity)
+  claim result == lines.size or is_last_clean_end(lines, start, result, capacity)
 
-  claim if divides_paragraph(lines, result) {
-    every at in earliest..=full_end(lines, start, capacity) {
-      if spares_tables(lines, at, capacity) { divides_paragraph(lines, at) }
+  full = find_full_end(lines, start, capacity)
+  proof tables_can_be_spared(lines, start, capacity)
+  end = best_end(lines, start + 1, full, capacity)
+  prove not divides_short_warning(lines, end, capacity) by {
+    if divides_short_warning(lines, end, capacity) {
+      short_warning_can_be_spared(lines, start, end, capacity)
     }
   }
 
+  prove spares_paragraphs(lines, Page { start, end }, capacity) by {
+    if divides_paragraph(lines, end) { paragraph_fills_screen(lines, start, full, capacity) }
+  }
+
+  end
+}
+
+// Of the ends from `first` to `last`, this is the latest of those that divide least.
+fn best_end(lines: [ScreenLine], first: Size, last: Int, capacity: Size) -> Size {
+  require 0 < first <= min(last, lines.size)
+  claim first <= result <= min(last, lines.size)
   claim result == lines.size
-    or (full_end(lines, start, capacity) < lines.size
-      and every at in result + 1..=full_end(lines, start, capacity) {
-        not divides_nothing(lines, at, capacity)
-      })
+    or (last < lines.size
+      and every at in result + 1..=last { not divides_nothing(lines, at, capacity) })
 
-  full = find_full_end(lines, start, capacity)
-  if lines.size <= full { return lines.size }
+  claim every at in first..=last {
+    if divides_nothing(lines, at, capacity) { divides_nothing(lines, result, capacity) }
+  }
 
-  var best = full, least = divided_at(lines, full, capacity)
-  for end in reverse earliest..full {
-    invariant earliest <= end <= best <= full and is_divided(lines, best, capacity, least)
-    invariant every at in end..=full {
+  claim every at in first..=last {
+    if spares_tables(lines, at, capacity) {
+      spares_tables(lines, result, capacity)
+        and (divides_paragraph(lines, at) or not divides_paragraph(lines, result))
+    }
+  }
+
+  if lines.size <= last { return lines.size }
+
+  var best = last, least = divided_at(lines, last, capacity)
+  for end in reverse first..last {
+    invariant first <= end <= best <= last and is_divided(lines, best, capacity, least)
+    invariant every at in best + 1..=last { not divides_nothing(lines, at, capacity) }
+    invariant every at in end..=last {
       if divides_nothing(lines, at, capacity) { least == :nothing }
     }
 
-    invariant every at in end..=full {
+    invariant every at in end..=last {
       if spares_tables(lines, at, capacity) { spares_tables(lines, best, capacity) }
     }
 
-    invariant every at in end..=full {
+    invariant every at in end..=last {
       if spares_tables(lines, at, capacity) and least == :warning_paragraph {
         divides_paragraph(lines, at)
       }
@@ -131,23 +148,6 @@ fn page_end(lines: [ScreenLine], start: Size, earliest: Size, capacity: Size) ->
       best = end
       least = divided
     }
-  }
-
-  proof tables_can_be_spared(lines, start, capacity)
-  prove not divides_short_warning(lines, best, capacity) by {
-    if divides_short_warning(lines, best, capacity) {
-      if earliest == start + 1 {
-        short_warning_can_be_spared(lines, start, best, capacity)
-      } else {
-        short_warning_can_move(lines, earliest, best, capacity)
-      }
-    }
-  }
-
-  prove if earliest == start + 1 {
-    spares_paragraphs(lines, Page { start, end: best }, capacity)
-  } by {
-    if least == :warning_paragraph { paragraph_fills_screen(lines, start, full, capacity) }
   }
 
   best

@@ -10,7 +10,7 @@ fn end_keeping_titles(lines: [ScreenLine], start: Size, capacity: Size) -> Size 
   claim is_good_end(lines, start, result, capacity)
   claim keeps_title(lines, Page { start, end: result }, capacity)
 
-  var end = page_end(lines, start, start + 1, capacity)
+  var end = page_end(lines, start, capacity)
   while kept_with_title(lines, start, end, capacity) is some(kept) {
     invariant is_good_end(lines, start, end, capacity)
     invariant end == lines.size or is_last_clean_end(lines, start, end, capacity)
@@ -19,7 +19,12 @@ fn end_keeping_titles(lines: [ScreenLine], start: Size, capacity: Size) -> Size 
     if kept.start > start { return kept.start }
 
     // The title is at the top already, so the long warning that wanted a new screen starts here.
-    end = page_end(lines, start, kept.end, capacity)
+    end = best_end(lines, kept.end, find_full_end(lines, start, capacity), capacity)
+    prove not divides_short_warning(lines, end, capacity) by {
+      if divides_short_warning(lines, end, capacity) {
+        short_warning_can_move(lines, kept.end, end, capacity)
+      }
+    }
   }
 
   end
