@@ -113,7 +113,7 @@ fn fill_screens(lines: [ScreenLine], display: Display) -> List<Screen> {
 
   // Moving titles can add screens, and no notice may be refused for that.
   if "{pages.size}/{pages.size}".size > display.width {
-    pages = paging.paginate(lines, capacity, moves_titles: false)
+    pages = paging.paginate_ignoring_titles(lines, capacity)
   }
 
   var screens = List<Screen>()

@@ -25,35 +25,59 @@ pub fn ScreenLine.is_warning(self) -> Bool { @warning_paragraph is not none }
 // A screen repeats the heading's lines, if it has any, and then shows lines[start..end].
 pub data Page { heading: Run = no_lines, start: Size, end: Size }
 
-pub fn paginate(lines: [ScreenLine], capacity: Size, moves_titles: Bool = true) -> List<Page> {
+pub fn paginate(lines: [ScreenLine], capacity: Size) -> List<Page> {
   require capacity >= 1
   proved require are_placed(lines, capacity)
   claim terminates
   claim is_paging(lines, result, capacity)
-  claim if moves_titles { keeps_titles(lines, result, capacity) }
+  claim keeps_titles(lines, result, capacity)
 
-  var pages = List<Page>(), start = 0
-  while start < lines.size {
-    if lines[start].text.is_empty() {
-      start += 1
-    } else {
-      page = page_from(lines, start, capacity, moves_titles)
-      pages.push(page)
-      start = page.end
-    }
+  var pages = List<Page>(), done = 0
+  while next_start(lines, done) is some(start) {
+    decreases lines.size - done
+
+    page = with_titles_kept(lines, page_from(lines, start, capacity), capacity)
+    pages.push(page)
+    done = page.end
   }
 
   pages
 }
 
-fn page_from(lines: [ScreenLine], start: Size, capacity: Size, moves_titles: Bool) -> Page {
+// This pages titles like any other text, which may take fewer screens.
+pub fn paginate_ignoring_titles(lines: [ScreenLine], capacity: Size) -> List<Page> {
+  require capacity >= 1
+  proved require are_placed(lines, capacity)
+  claim terminates
+  claim is_paging(lines, result, capacity)
+
+  var pages = List<Page>(), done = 0
+  while next_start(lines, done) is some(start) {
+    decreases lines.size - done
+
+    page = page_from(lines, start, capacity)
+    pages.push(page)
+    done = page.end
+  }
+
+  pages
+}
+
+// No screen starts with a blank line.
+fn next_start(lines: [ScreenLine], done: Size) -> Size? {
+  require done <= lines.size
+
+  done + try lines[done..].find_where(line => not line.text.is_empty())
+}
+
+// The screen that starts with lines[start], by the rules for warnings and tables alone.
+fn page_from(lines: [ScreenLine], start: Size, capacity: Size) -> Page {
   proved require capacity >= 1
     and are_placed(lines, capacity)
     and may_start_screen(lines, start, capacity)
-  claim result.start == start and result.heading.start <= result.heading.end <= start
-  claim start < result.end <= min(start + capacity - result.heading.size(), lines.size)
+  claim result.start == start and is_in_bounds(lines, result, capacity)
   claim keeps_rules(lines, result, capacity)
-  claim if moves_titles { keeps_title(lines, result, capacity) }
+  claim is_ready_for_titles(lines, result, capacity)
 
   proof short_by_size(lines, start, capacity)
 
@@ -64,13 +88,7 @@ fn page_from(lines: [ScreenLine], start: Size, capacity: Size, moves_titles: Boo
   }
 
   heading = repeated_heading(lines, start, capacity)
-  end = if moves_titles {
-    end_keeping_titles(lines, start, capacity)
-  } else {
-    page_end(lines, start, capacity)
-  }
-
-  Page { heading, start, end }
+  Page { heading, start, end: page_end(lines, start, capacity) }
 }
 
 // Where a screen that starts with lines[start] ends if it's full.
@@ -80,7 +98,6 @@ fn find_full_end(lines: [ScreenLine], start: Size, capacity: Size) -> Int {
   start + capacity - repeated_heading(lines, start, capacity).size()
 }
 
-// Where a screen ends if titles are paged like any other text.
 fn page_end(lines: [ScreenLine], start: Size, capacity: Size) -> Size {
   proved require capacity >= 1
     and are_placed(lines, capacity)

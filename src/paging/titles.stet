@@ -1,22 +1,28 @@
 // Moves a screen's end to keep a title with the first line of its text.
 part of paging
 
-// Where the screen ends, once any title that it would part from its text has moved to the next.
-fn end_keeping_titles(lines: [ScreenLine], start: Size, capacity: Size) -> Size {
+// If the screen would part a title from its text, the title moves to the next, or its text joins
+// it.
+fn with_titles_kept(lines: [ScreenLine], page: Page, capacity: Size) -> Page {
   proved require capacity >= 1
     and are_placed(lines, capacity)
-    and may_start_screen(lines, start, capacity)
+    and may_start_screen(lines, page.start, capacity)
+  proved require is_in_bounds(lines, page, capacity) and keeps_rules(lines, page, capacity)
+  proved require is_ready_for_titles(lines, page, capacity)
   claim terminates
-  claim is_good_end(lines, start, result, capacity)
-  claim keeps_title(lines, Page { start, end: result }, capacity)
+  claim result.start == page.start and is_in_bounds(lines, result, capacity)
+  claim keeps_rules(lines, result, capacity)
+  claim keeps_title(lines, result, capacity)
 
-  var end = page_end(lines, start, capacity)
+  start = page.start
+  proof short_by_size(lines, start, capacity)
+  var end = page.end
   while kept_with_title(lines, start, end, capacity) is some(kept) {
-    invariant is_good_end(lines, start, end, capacity)
-    invariant end == lines.size or is_last_clean_end(lines, start, end, capacity)
+    invariant end == page.end or is_good_end(lines, start, end, capacity)
+    invariant end == page.end or end == lines.size or is_last_clean_end(lines, start, end, capacity)
     decreases lines.size - end
 
-    if kept.start > start { return kept.start }
+    if kept.start > start { return Page { ..page, end: kept.start } }
 
     // The title is at the top already, so the long warning that wanted a new screen starts here.
     end = best_end(lines, kept.end, find_full_end(lines, start, capacity), capacity)
@@ -27,7 +33,7 @@ fn end_keeping_titles(lines: [ScreenLine], start: Size, capacity: Size) -> Size 
     }
   }
 
-  end
+  Page { ..page, end }
 }
 
 // If ending the screen before lines[end] would part a title from its text, these lines have to

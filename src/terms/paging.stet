@@ -29,6 +29,12 @@ pub spec fn covers(lines: [ScreenLine], pages: [Page], capacity: Int) -> Bool {
     }
 }
 
+// The screen shows some of the lines, below a heading from further up, and they all fit.
+spec fn is_in_bounds(lines: [ScreenLine], page: Page, capacity: Int) -> Bool {
+  page.heading.start <= page.heading.end <= page.start
+    and page.start < page.end <= min(page.start + capacity - page.heading.size(), lines.size)
+}
+
 // A screen is full, unless the notice ends there, or what follows belongs together and wouldn't
 // fit, or needs the heading that this screen went without.
 pub spec fn is_filled(lines: [ScreenLine], page: Page, capacity: Int) -> Bool {
@@ -281,6 +287,17 @@ pub spec fn keeps_title(lines: [ScreenLine], page: Page, capacity: Int) -> Bool 
       parts_title(lines, page.start, other.start)
     }
   }
+}
+
+// A screen that parts a title from its text repeats any heading that it can, and ends as late as
+// warnings and tables let it.
+spec fn is_ready_for_titles(lines: [ScreenLine], page: Page, capacity: Int) -> Bool {
+  if not parts_title(lines, page.start, page.end) { return true }
+
+  heading = heading_for(lines, page.start) else no_lines
+  page.heading == (if crowds_out_heading(lines, page.start, capacity) { no_lines } else { heading })
+    and is_good_end(lines, page.start, page.end, capacity)
+    and is_last_clean_end(lines, page.start, page.end, capacity)
 }
 
 // Ending a screen before lines[at] would part a title that begins in lines[start..] from its text.
