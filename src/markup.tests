@@ -1,3 +1,7 @@
+import random
+import ./testing/generators { draw_notice }
+import ./testing/jumbles { jumble, model_problem }
+
 fn plain(text: Str) -> Span { Span { text } }
 fn part_number(text: Str) -> Span { Span { text, is_part_number: true } }
 
@@ -38,6 +42,18 @@ test "a mistake is reported with its line" {
   expect parse(`{A{B}}`) fails Mistake { line_number: 1, problem: :nested_part }
   expect parse(`{ }`) fails Mistake { line_number: 1, problem: :empty_part }
   expect parse(['\n', 0x88, 0xc0]) fails Mistake { line_number: 2, problem: :not_utf8 }
+}
+
+test "a jumble is refused for its first mistake, and only if it has one" (picks: List<u8>) {
+  source = jumble(picks)
+  for at, line in source.split('\n').list() {
+    if model_problem(line) is some(problem) {
+      expect parse(source) fails found and found == Mistake { line_number: at + 1, problem }
+      return
+    }
+  }
+
+  expect parse(source) succeeds
 }
 
 test "control characters never reach the terminal" {
@@ -151,6 +167,18 @@ test "a byte order mark from a joined file doesn't hide a warning" {
 test "a zero-width space doesn't decide what's a list item" {
   expect label_and_text(each("\u{200b}- 点検", "-\u{200b} 点検")) == "・|点検"
   expect label_and_text("1.\u{200b}5mm") == "|1.5mm"
+}
+
+test "invisible format characters change nothing, wherever they are" (seed: u64) {
+  var rng = random.new(seed), pasted = ""
+  source = draw_notice(edit rng).map(written => written.source()).join("\n")
+  hidden = "\u{ad}\u{200b}\u{200c}\u{200d}\u{2060}\u{2063}\u{feff}".char_list()
+  for c in source.chars {
+    while rng.below(4) == 0 { pasted.push_char(hidden[rng.below(hidden.size)]) }
+    pasted.push_char(c)
+  }
+
+  expect parse(pasted) == parse(source)
 }
 
 test "a part number that shows nothing is empty" {
