@@ -4,6 +4,8 @@ import ../layout { Display }
 import ../widths { Ambiguous }
 import ./written { Lead, Token, Written, WrittenCell }
 
+fn pick<T: Copy>(edit rng: random.Rng, choices: [T]) -> T { choices[rng.below(choices.size)] }
+
 // There's always room for a label by itself, but not always for the text after it.
 pub fn draw_display(edit rng: random.Rng) -> Display {
   margin = u16(rng.below(5))
@@ -11,7 +13,7 @@ pub fn draw_display(edit rng: random.Rng) -> Display {
     width: 6 + margin + rng.below(16),
     height: 2 + rng.below(12),
     margin,
-    ambiguous: Ambiguous.all[rng.below(2)],
+    ambiguous: pick(edit rng, Ambiguous.all),
   }
 }
 
@@ -20,9 +22,9 @@ const number_tokens =
 
 // The rules for numbers need several of these together, so they're drawn more often.
 fn draw_token(edit rng: random.Rng) -> Token {
-  if rng.below(3) == 0 { return number_tokens[rng.below(number_tokens.size)] }
+  if rng.below(3) == 0 { return pick(edit rng, number_tokens) }
 
-  Token.all[rng.below(Token.all.size)]
+  pick(edit rng, Token.all)
 }
 
 const warning_marks: List<Text> = ["! ", "！\u{3000}", " !! ", "!"]
@@ -31,19 +33,19 @@ const warning_marks: List<Text> = ["! ", "！\u{3000}", " !! ", "!"]
 const item_marks: List<Text> = ["!", "! ", "！\u{3000}", "!！! \t\u{3000}", "\u{e0100} ! "]
 
 fn draw_line(edit rng: random.Rng) -> Written {
-  lead: Lead = if rng.below(3) == 0 { :nothing } else { Lead.all[rng.below(Lead.all.size)] }
+  lead: Lead = if rng.below(3) == 0 { :nothing } else { pick(edit rng, Lead.all) }
   has_item_mark = not lead.label.is_empty() and rng.below(3) == 0
   var tokens = List.filled_by(rng.below(5) * rng.below(9), _ => draw_token(edit rng))
 
   // With no mark between them, a dot and a digit are a measurement, and not an item.
-  if lead.ends_with_dot() and not has_item_mark and tokens.first()?.is_digit() == true {
+  if lead.ends_with_dot() and not has_item_mark and tokens.first()?.is_bare_digit() == true {
     tokens[0] = :digits_part
   }
 
   Written {
-    mark: if rng.below(3) == 0 { "" } else { warning_marks[rng.below(warning_marks.size)] },
+    mark: if rng.below(3) == 0 { "" } else { pick(edit rng, warning_marks) },
     lead,
-    item_mark: if has_item_mark { item_marks[rng.below(item_marks.size)] } else { "" },
+    item_mark: if has_item_mark { pick(edit rng, item_marks) } else { "" },
     tokens,
   }
 }
@@ -56,11 +58,11 @@ const bars: List<Text> = ["|", "｜", " | ", "\u{3000}｜\t"]
 
 fn draw_cell(edit rng: random.Rng, size: Int) -> WrittenCell {
   tokens = List.filled_by(size, at => {
-    choices = Token.all.filter(token => token.is_digit() or at > 0 or rng.below(9) == 0)
-    choices[rng.below(choices.size)]
+    choices = Token.all.filter(token => token.is_bare_digit() or at > 0 or rng.below(9) == 0)
+    pick(edit rng, choices)
   })
 
-  WrittenCell { bar: bars[rng.below(bars.size)], tokens }
+  WrittenCell { bar: pick(edit rng, bars), tokens }
 }
 
 // At least one of its cells has text.
@@ -72,7 +74,7 @@ fn draw_row(edit rng: random.Rng, count: Int, longest: Int) -> Written {
   })
 
   is_closed = row[count - 1].tokens.is_empty() or rng.below(2) == 0
-  closing_bar = if is_closed { bars[rng.below(bars.size)] } else { "" }
+  closing_bar = if is_closed { pick(edit rng, bars) } else { "" }
   Written { mark: "", lead: :nothing, item_mark: "", tokens: [], cells: row, closing_bar }
 }
 
@@ -91,12 +93,15 @@ pub fn draw_tables(edit rng: random.Rng, longest: Int) -> List<Written> {
   var is_marked = rng.below(2) == 0
   for edit written in notice {
     if rng.below(3) == 0 { is_marked = not is_marked }
-    written.mark = if is_marked { warning_marks[rng.below(warning_marks.size)] } else { "" }
+    written.mark = if is_marked { pick(edit rng, warning_marks) } else { "" }
   }
 
   notice.truncate(notice.size - rng.below(2))
   notice
 }
+
+// A list item can't be a title.
+const title_leads = Lead.all.filter(lead => lead.label.is_empty())
 
 // Titles and blank lines go anywhere, even between a table's rows, and mostly join their neighbor's
 // warning.
@@ -104,7 +109,12 @@ pub fn draw_titles(edit rng: random.Rng) -> List<Written> {
   var notice = List<Written>()
   for written in if rng.below(2) == 0 { draw_tables(edit rng, 1) } else { draw_notice(edit rng) } {
     while rng.below(3) == 0 {
-      var added = Written { ..draw_line(edit rng), lead: Lead.all[rng.below(4)], item_mark: "" }
+      var added = Written {
+        ..draw_line(edit rng),
+        lead: pick(edit rng, title_leads),
+        item_mark: "",
+      }
+
       added.tokens.truncate(rng.below(12))
       added.tokens.insert(0, if rng.below(4) == 0 { :square_part } else { :square })
       if rng.below(4) == 0 { added.tokens.clear() }
@@ -120,7 +130,7 @@ pub fn draw_titles(edit rng: random.Rng) -> List<Written> {
 
 pub fn draw_from(edit rng: random.Rng, alphabet: Str, size: Int) -> Text {
   choices = alphabet.char_list()
-  List.filled_by(size, _ => "{choices[rng.below(choices.size)]}").join("")
+  List.filled_by(size, _ => "{pick(edit rng, choices)}").join("")
 }
 
 // These are all of U+2070 to U+209C.
@@ -129,7 +139,7 @@ const raised_or_lowered = "⁰ⁱ⁴⁵⁶⁷⁸⁹⁺⁻⁼⁽⁾ⁿ₀₁₂�
 // None begins with just three digits, since a comma would join that to the number before it.
 pub fn draw_word(edit rng: random.Rng) -> Text {
   digits = "019０１９"
-  var word = draw_from(edit rng, digits, [1, 2, 4, 5][rng.below(4)])
+  var word = draw_from(edit rng, digits, pick(edit rng, [1, 2, 4, 5]))
   match rng.below(5) {
     0 => word = draw_from(edit rng, "AzＡｚéφ", 1 + rng.below(6))
     1 => word.add(draw_from(edit rng, ",，", 1) + draw_from(edit rng, digits, 3))

@@ -48,13 +48,23 @@ pub fn model_problem(line: Str) -> Problem? {
   model_text_problem(line) else if model_has_stray_mark(line) { :stray_mark } else { none }
 }
 
+// The line with every mark in its narrow form, and a ? for each escape that could hide one.
+fn with_escapes_hidden(line: Str) -> Text {
+  var text = line
+    .replace("\u{200b}", "")
+    .replace("\u{ff5b}", "\{")
+    .replace("\u{ff5d}", "}")
+    .replace("！", "!")
+  for escape in [`\\`, `\{`, `\}`, `\!`] { text = text.replace(escape, "?") }
+
+  text
+}
+
 // Finds a line's mistake without the parser, from the text on each side of its braces.
 pub fn model_text_problem(line: Str) -> Problem? {
   if line.contains("\u{1b}") { return :control_character }
 
-  braces = line.replace("\u{200b}", "").replace("\u{ff5b}", "\{").replace("\u{ff5d}", "}")
-  unescaped = braces.replace(`\\`, "x").replace(`\{`, "x").replace(`\}`, "x")
-  parts = unescaped.split('}').list()
+  parts = with_escapes_hidden(line).split('}').list()
   for at, part in parts {
     is_closed = at < parts.size - 1
     (_, number) = part.cut('{')
@@ -71,20 +81,13 @@ pub fn model_text_problem(line: Str) -> Problem? {
 
 // The line's braces have to be in pairs.
 fn model_has_stray_mark(line: Str) -> Bool {
-  typed = line
-    .replace("\u{200b}", "")
-    .replace("\u{ff5b}", "\{")
-    .replace("\u{ff5d}", "}")
-    .replace("！", "!")
-  start = unicode.trim(typed).cut('!').0
+  text = with_escapes_hidden(line)
+  start = unicode.trim(text).cut('!').0
   is_warning = ["", "- ", "・", "1.", "①"].any(label => {
     start.strip_prefix(label) is some(rest) and not rest.chars.any(is_drawn)
   })
 
-  var unescaped = typed
-  for escape in [`\\`, `\{`, `\}`, `\!`] { unescaped = unescaped.replace(escape, "?") }
-
-  parts = unescaped.split('!').list()
+  parts = text.split('!').list()
   for at in 1..parts.size {
     (before, after) = (parts[..at].join(""), parts[at..].join(""))
     if before.count("\{") == before.count("}")

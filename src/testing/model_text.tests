@@ -129,7 +129,7 @@ fn model_columns(rows: [Written], line_number: Int, display: Display) -> List<Mo
       column.width = max(column.width, model_width(model_text("", tokens), display))
       column.least = max(column.least, model_stretch(tokens, display))
       if depth == 0 or tokens.is_empty() { continue }
-      if tokens[0].is_digit() { column.numbers += 1 } else { column.others += 1 }
+      if tokens[0].is_bare_digit() { column.numbers += 1 } else { column.others += 1 }
     }
   }
 

@@ -58,8 +58,10 @@ pub fn Token.first(self) -> Char { @shown.char_list()[0] }
 
 pub fn Token.last(self) -> Char { @shown.char_list().reversed()[0] }
 
-pub fn Token.is_digit(self) -> Bool { self is :digit | :wide_digit | :tied_digit }
+// A digit outside braces. Only this aligns a column right, or makes a decimal of an item's dot.
+pub fn Token.is_bare_digit(self) -> Bool { self is :digit | :wide_digit | :tied_digit }
 
+// This goes by what's printed, as the rules for breaks do, so a part number counts too.
 pub fn Token.begins_with_digit(self) -> Bool { is_model_digit(@first()) }
 
 pub fn is_model_digit(c: Char) -> Bool { c is '0'..='9' | '７' }
