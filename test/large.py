@@ -11,25 +11,26 @@ WIDTH, HEIGHT = 40, 12
 REVERSE, NORMAL = "\x1b[7m", "\x1b[0m"
 
 
-def run_program(source, *options):
-    command = [os.environ["PROGRAM"], "-w", str(WIDTH), "-H", str(HEIGHT), *options]
+def run_program(source, *options, width=WIDTH, height=HEIGHT):
+    """Returns the lines that are printed."""
+    command = [os.environ["PROGRAM"], "-w", str(width), "-H", str(height), *options]
     run = subprocess.run(command, input=source.encode(), capture_output=True, check=True, timeout=50)
     return run.stdout.decode().split("\n")[:-1]
 
 
 def screens_for(source, *options):
-    """Returns each screen's rows, having checked its size and number, and that no text is lost."""
-    rows = run_program(source, *options)
-    assert len(rows) % HEIGHT == 0
+    """Returns each screen's lines, having checked its size and number, and that no text is lost."""
+    lines = run_program(source, *options)
+    assert len(lines) % HEIGHT == 0
 
-    screens = [rows[at : at + HEIGHT] for at in range(0, len(rows), HEIGHT)]
+    screens = [lines[at : at + HEIGHT] for at in range(0, len(lines), HEIGHT)]
     for number, screen in enumerate(screens, 1):
         assert screen.pop().strip() == f"{number}/{len(screens)}"
 
-    shown = [row.removeprefix(REVERSE).removesuffix(NORMAL) for screen in screens for row in screen]
-    for row in shown:
+    shown = [line.removeprefix(REVERSE).removesuffix(NORMAL) for screen in screens for line in screen]
+    for line in shown:
         # Shift JIS has no combining dakuten, which takes no columns.
-        assert len(row.replace("\u3099", "").encode("cp932")) <= WIDTH, row
+        assert len(line.replace("\u3099", "").encode("cp932")) <= WIDTH, line
     assert re.sub(r"\s", "", "".join(shown)) == re.sub(r"[\s!{}]", "", source)
     return screens
 
@@ -41,7 +42,7 @@ def every_jis_character_is_wide():
         if len(character.encode("cp932", "ignore")) == 2 and character not in "\u3000！｛｝"
     ]
     screens = screens_for("\n".join("安" * 19 + "A" + character for character in wide), "-m", "0")
-    assert sum(row != "" for screen in screens for row in screen) == 2 * len(wide)
+    assert sum(line != "" for screen in screens for line in screen) == 2 * len(wide)
 
 
 def unicode_widths_are_followed():
@@ -53,13 +54,13 @@ def unicode_widths_are_followed():
         if data.category(character)[0] in "LNPS" and character not in "!{}！｛｝\N{SOFT HYPHEN}"
     ]
     for ambiguous, wide, narrow in [("wide", "W F A", "H"), ("narrow", "W F", "H Na A")]:
-        # After 39 columns, a character takes a second row just if it's wide.
-        for classes, rows in [(wide, 2), (narrow, 1)]:
+        # After 39 columns, a character takes a second line just if it's wide.
+        for classes, count in [(wide, 2), (narrow, 1)]:
             chosen = [c for c in characters if data.east_asian_width(c) in classes.split()]
             source = "\n".join("安" * 19 + "A" + character for character in chosen)
             output = run_program(source, "-m", "0", "--ambiguous", ambiguous)
-            shown = [row for row in output if row and not re.fullmatch(r" +\d+/\d+", row)]
-            assert len(shown) == rows * len(chosen), (ambiguous, classes, len(shown), len(chosen))
+            shown = [line for line in output if line and not re.fullmatch(r" +\d+/\d+", line)]
+            assert len(shown) == count * len(chosen), (ambiguous, classes, len(shown), len(chosen))
 
 
 def a_long_notice_keeps_the_rules():
@@ -72,10 +73,10 @@ def a_long_notice_keeps_the_rules():
 
     for screen in screens_for("\n".join(lines), "--highlight", "on"):
         assert re.fullmatch("(始終)*", re.sub("[^始終]", "", "".join(screen))), screen
-        for row in screen:
-            assert not row.removeprefix(REVERSE).lstrip().startswith(tuple("。、」）ェッ℃ﾞ")), row
-            assert not row.removesuffix(NORMAL).endswith(tuple("「（※")), row
-            assert row.count("B") == row.count("BRG-6204 ZZ"), row
+        for line in screen:
+            assert not line.removeprefix(REVERSE).lstrip().startswith(tuple("。、」）ェッ℃ﾞ")), line
+            assert not line.removesuffix(NORMAL).endswith(tuple("「（※")), line
+            assert line.count("B") == line.count("BRG-6204 ZZ"), line
 
 
 def a_huge_paragraph_is_laid_out_in_time():
@@ -92,8 +93,8 @@ def huge_lists_and_padding_are_laid_out_in_time():
 def a_long_list_keeps_its_numbers_whole():
     rng = random.Random(1)
     items = rng.choices(["1520", "1,200", "▲500", "10⁻³Pa", "CO₂", "500mℓ", "{L2401}"], k=200_000)
-    rows = run_program("，".join(items))
-    shown = [item for at, row in enumerate(rows, 1) if at % HEIGHT for item in row.split("，") if item]
+    lines = run_program("，".join(items))
+    shown = [item for at, line in enumerate(lines, 1) if at % HEIGHT for item in line.split("，") if item]
     assert shown == [item.strip("{}") for item in items]
 
 
@@ -102,14 +103,14 @@ def a_long_table_keeps_its_columns():
     phrases = ["点検する。", "「停止」を", "80℃で", "ﾎﾞﾙﾄの", "※チェック", "（3.5MPa）"]
     notes = ["".join(rng.choices(phrases, k=rng.randint(0, 6))) for _ in range(50_000)]
     plan = [[f"AB-{at}", f"{rng.randint(1, 9999):,}個", note] for at, note in enumerate(notes)]
-    rows = run_program("|品番|数量|備考|\n" + "\n".join("|{%s}|%s|%s|" % tuple(row) for row in plan))
+    lines = run_program("|品番|数量|備考|\n" + "\n".join("|{%s}|%s|%s|" % tuple(row) for row in plan))
 
     shown = []
-    for top in range(0, len(rows), HEIGHT):
-        heading, hyphens, *lines, _ = rows[top : top + HEIGHT]
+    for top in range(0, len(lines), HEIGHT):
+        heading, hyphens, *body, _ = lines[top : top + HEIGHT]
         assert (heading, hyphens) == ("品番         数量  備考", "--------  -------  " + "-" * 19)
-        assert lines[0].startswith("AB-"), lines
-        for line in (line.encode("cp932") for line in lines):
+        assert body[0].startswith("AB-"), body
+        for line in (line.encode("cp932") for line in body):
             assert len(line) <= WIDTH - 2 and not line.endswith(b" "), line
             part, quantity, note = (cell.decode("cp932") for cell in (line[:10], line[10:17], line[19:]))
             if part.strip():
@@ -120,9 +121,7 @@ def a_long_table_keeps_its_columns():
 
 def a_huge_table_is_narrowed_in_time():
     source = "|A" * 10_000 + "\n" + ("|" + "安" * 100) * 10_000
-    command = [os.environ["PROGRAM"], "-w", "65535", "-H", "65535"]
-    run = subprocess.run(command, input=source.encode(), capture_output=True, check=True, timeout=50)
-    assert run.stdout.decode().count("安") == 1_000_000
+    assert "".join(run_program(source, width=65535, height=65535)).count("安") == 1_000_000
 
 
 def every_title_stays_with_its_text():
@@ -140,10 +139,8 @@ def every_title_stays_with_its_text():
 def huge_titles_are_paged_in_time():
     for lines in ["■\n", "\n", "!■\n", "!甲\n!■\n\n", "!甲\n" * 30_000 + "!■\n\n"]:
         source = "始\n■\n" + lines * (1_000_000 // lines.count("\n")) + "終"
-        for height in ["2", "65535"]:
-            command = [os.environ["PROGRAM"], "-H", height]
-            run = subprocess.run(command, input=source.encode(), capture_output=True, check=True, timeout=50)
-            assert run.stdout.decode().count("■") == source.count("■")
+        for height in [2, 65535]:
+            assert "".join(run_program(source, width=80, height=height)).count("■") == source.count("■")
 
 
 every_jis_character_is_wide()
