@@ -136,21 +136,28 @@ fn parse_line(line: [Char], line_number: Int) -> Paragraph {
 
   after_mark = warning_text(line)
   content = after_mark else line
-  var paragraph = Paragraph { line_number, is_warning: after_mark is not none, spans: [] }
-  if after_first_bar(content) is some(row) {
-    paragraph.cells = parse_cells(row)
-  } else {
-    Item { label, has_mark, text } = take split_item(content)
-    if has_mark { paragraph.is_warning = true }
-    paragraph.spans = parse_spans(text)
-    paragraph.label = with_space_before_digit(label, paragraph.spans)
-  }
+  row = after_first_bar(content)
+  cells = if row is some(after_bar) { parse_cells(after_bar) } else { [] }
+  prose = if row is none { parse_prose(content) } else { Prose {} }
+  is_warning = after_mark is not none or prose.has_mark
 
   // This comes last, so that any other mistake in the line is the one that's reported.
-  is_plain = not paragraph.is_warning and not paragraph.is_table_row()
-  if is_plain and has_stray_mark(line) { fail Problem.stray_mark }
+  if row is none and not is_warning and has_stray_mark(line) { fail Problem.stray_mark }
 
-  paragraph
+  Paragraph { line_number, is_warning, label: prose.label, spans: prose.spans, cells }
+}
+
+// What's on a line that isn't a table's row. A warning's mark may follow a list item's label.
+data Prose { label: Text = "", has_mark: Bool = false, spans: List<Span> = [] }
+
+fn parse_prose(content: [Char]) -> Prose {
+  claim if succeeds { result.has_mark == is_marked_item(content) }
+  claim if fails problem { problem != :stray_mark }
+
+  (label, text) = split_label(content)
+  after_mark = if label.is_empty() { none } else { warning_text(text) }
+  spans = parse_spans(if after_mark is some(rest) { split_spaces(rest).1 } else { text })
+  Prose { label: with_space_before_digit(label, spans), has_mark: after_mark is not none, spans }
 }
 
 fn split_spaces(text: [Char]) -> ([Char], [Char]) { split_run(text, c => c.is_space()) }

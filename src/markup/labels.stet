@@ -1,20 +1,6 @@
 // Reads a list item's bullet or number.
 part of markup
 
-// A warning's mark may stand between a label and its text. Any other line has only text.
-data Item { label: Text, has_mark: Bool, text: [Char] }
-
-fn split_item(line: [Char]) -> Item {
-  claim result.has_mark == is_marked_item(line)
-
-  (label, text) = split_label(line)
-  if not label.is_empty() and warning_text(text) is some(rest) {
-    return Item { label, has_mark: true, text: split_spaces(rest).1 }
-  }
-
-  Item { label, has_mark: false, text }
-}
-
 // The label is empty unless the line is a list item.
 fn split_label(line: [Char]) -> (Text, [Char]) {
   claim result.1.size <= line.size and result.1 == line[line.size - result.1.size..]

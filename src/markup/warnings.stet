@@ -2,7 +2,8 @@
 part of markup
 
 // What follows the warning mark and one optional space, or none if the line has no such mark.
-fn warning_text(line: [Char]) -> [Char]? {
+// It's inlined because it's asked of every line, however short.
+inline fn warning_text(line: [Char]) -> [Char]? {
   claim (result is not none) == begins_with_mark(line)
   claim if result is some(text) { text == after_warning_mark(line) }
 
