@@ -145,19 +145,8 @@ fn best_end(lines: [ScreenLine], first: Size, last: Int, capacity: Size) -> Size
   var best = last, least = divided_at(lines, last, capacity)
   for end in reverse first..last {
     invariant first <= end <= best <= last and is_divided(lines, best, capacity, least)
-    invariant every at in best + 1..=last { not divides_nothing(lines, at, capacity) }
     invariant every at in end..=last {
       if divides_nothing(lines, at, capacity) { least == :nothing }
-    }
-
-    invariant every at in end..=last {
-      if spares_tables(lines, at, capacity) { spares_tables(lines, best, capacity) }
-    }
-
-    invariant every at in end..=last {
-      if spares_tables(lines, at, capacity) and least == :warning_paragraph {
-        divides_paragraph(lines, at)
-      }
     }
 
     divided = divided_at(lines, end, capacity)

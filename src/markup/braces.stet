@@ -44,16 +44,12 @@ fn size_before(wanted: Mark, chars: [Char]) -> Size {
 
   var scanner = Scanner {}
   while scanner.at < chars.size {
-    invariant scanner.at <= chars.size
     invariant if wanted == :bar {
       scanner.at + size_before_bar(chars[scanner.at..], scanner.is_in_braces)
         == size_before_bar(chars, false)
     }
 
     invariant if scanner.is_in_braces { not is_unquoted(chars, scanner.at) }
-    invariant every skipped in 0..scanner.at {
-      mark_of(chars[skipped]) != wanted or not is_unquoted(chars, skipped)
-    }
 
     at = scanner.at
     token = scanner.read(chars)
